@@ -1,0 +1,98 @@
+// The car, with its gate and the interlock that cuts the motor.
+import ./cable { Cable }
+import ./hoist { Drive, Heat, Hoist, Load, tick_ms }
+import ./shaft { Floor }
+
+// The gate takes this long to fold open.
+pub const gate_travel_ms = 360
+
+// The gate unlocks only this close to a landing.
+pub const gate_zone_mm = 250
+
+pub type GateTravel = Int where 0 <= it <= gate_travel_ms
+pub type GateRefusal = moving | between_floors
+
+// What those aboard felt during a tick. A skid is the brake dragging at speed, a clunk is the
+// brake coming to rest, and a bump is a buffer.
+pub type Jolt = skid | clunk | bump
+
+// Braking from below this speed is too gentle to count as a skid.
+pub const skid_speed = 800_000
+
+pub type Car {
+  pub readonly machine: Hoist,
+  pub readonly rope: Cable,
+  pub readonly load: Load,
+  pub readonly drive: Drive = 0,
+  pub readonly gate: GateTravel = 0,
+  pub readonly is_gate_wanted: Bool = false,
+}
+  // The motor never drives the car while the gate is open, even by a crack.
+  claim @gate == 0 or @drive == 0
+  // Nor does the gate open on a car that's still sliding.
+  claim (@gate == 0 and not @is_gate_wanted) or @machine.speed == 0
+
+pub fn Car.new(floor: Floor, load: Load, heat: Heat = 0) -> Car {
+  machine = Hoist(floor, heat: heat)
+  Car { machine, rope: Cable(machine, load), load }
+}
+
+pub fn Car.height_mm(self) -> Int { @rope.car_mm() }
+
+pub fn Car.floor(self) -> Floor { shaft.nearest_floor(@height_mm()) }
+
+// How far the car's floor is above the nearest landing. It's negative if the car is low.
+pub fn Car.step_mm(self) -> Int { @height_mm() - shaft.landing_mm(@floor()) }
+
+pub fn Car.is_gate_open(self) -> Bool { @gate == gate_travel_ms }
+
+pub fn Car.is_gate_shut(self) -> Bool { @gate == 0 and not @is_gate_wanted }
+
+// Where the car would hang if the lever were let go now.
+pub fn Car.resting_mm(self) -> Int {
+  slide = (@machine.resting_height(@load) - @machine.height) / 1000
+  cable.hanging_height(@machine, @load).round().to_int_clamped() + slide
+}
+
+pub fn Car.set_load(edit self, load: Load) { @load = load }
+
+// Says why the gate can't be opened now, if it can't.
+pub fn Car.gate_refusal(self) -> GateRefusal? {
+  if @machine.speed != 0 { return GateRefusal.moving }
+  if @step_mm().abs() > gate_zone_mm { return GateRefusal.between_floors }
+  none
+}
+
+pub fn Car.open_gate(edit self) {
+  if @gate_refusal() is some(refusal) { fail refusal }
+  @is_gate_wanted = true
+}
+
+pub fn Car.shut_gate(edit self) { @is_gate_wanted = false }
+
+// Moves on by one tick. The gate waits for anyone who is in the doorway.
+pub fn Car.tick(edit self, lever: Drive, is_doorway_busy: Bool) -> Jolt? {
+  // With the gate open the hoist stays where it is, whatever is done to the lever.
+  claim if old @gate > 0 or @gate > 0 { @machine.height == old @machine.height }
+
+  // With the gate shut the motor obeys the lever.
+  claim if (old self).is_gate_shut() { @drive == lever }
+
+  @drive = if @is_gate_shut() { lever } else { 0 }
+  if @is_gate_wanted {
+    @gate = min(@gate + tick_ms, gate_travel_ms)
+  } else if not is_doorway_busy {
+    @gate = max(@gate - tick_ms, 0)
+  }
+
+  speed_before = @machine.speed.abs()
+  has_hit_buffer = @machine.tick(@drive, @load)
+  @rope.tick(@machine, @load)
+
+  if has_hit_buffer and speed_before > skid_speed { return Jolt.bump }
+  if speed_before > 0 and @machine.speed == 0 and (@drive == 0 or has_hit_buffer) {
+    return Jolt.clunk
+  }
+
+  if @drive == 0 and speed_before > skid_speed { Jolt.skid } else { none }
+}

@@ -1,0 +1,92 @@
+// Holds the lever for a while, and returns what was felt.
+fn run(edit car: Car, lever: Drive, ms: Int) -> List<Jolt> {
+  var jolts = List<Jolt>()
+  for _ in 0..ms / tick_ms {
+    if car.tick(lever, false) is some(jolt) { jolts.push(jolt) }
+  }
+
+  jolts
+}
+
+// The car's step at each tick, after 100 kg has walked out of it.
+fn steps_after_unloading(floor: Floor) -> List<Int> {
+  var car = Car(floor, 100), steps = List<Int>()
+  car.set_load(0)
+  for _ in 0..2000 {
+    _ = car.tick(0, false)
+    steps.push(car.step_mm())
+  }
+
+  steps
+}
+
+test "a load stretches the cable in proportion to its length" {
+  // 34 m and 5.2 m of cable, times 400 kg, times 0.0000065.
+  expect Car(1, 400).step_mm() == -88
+  expect Car(10, 400).step_mm() == -14
+}
+
+test "the car rises when a load steps off, overshoots, and settles" {
+  steps = steps_after_unloading(1)
+  expect steps.first() == -22 and steps.last() == 0
+  expect (steps.max() else 0) >= 10
+}
+
+test "a long cable bounces for longer than a short one" {
+  last_moved_low = steps_after_unloading(1).find_last_where(step => step != 0) else 0
+  last_moved_high = steps_after_unloading(10).find_last_where(step => step != 0) else 0
+  expect last_moved_low > 3 * last_moved_high
+}
+
+test "the lever does nothing from when the gate is asked for until it has shut again" {
+  var car = Car(3, 64)
+  start = car.machine.height
+  car.open_gate()
+  _ = run(edit car, 100, 1000)
+  expect car.is_gate_open()
+  car.shut_gate()
+  _ = run(edit car, 100, gate_travel_ms)
+  expect car.is_gate_shut() and car.machine.height == start
+  _ = run(edit car, 100, 100)
+  expect car.machine.height > start
+}
+
+test "the gate won't open on the move or between floors" {
+  var car = Car(3, 64)
+  _ = run(edit car, 100, 200)
+  expect car.open_gate() fails GateRefusal.moving
+  _ = run(edit car, 100, 600)
+  _ = run(edit car, 0, 3000)
+  expect car.open_gate() fails GateRefusal.between_floors
+}
+
+test "the gate doesn't close on someone in the doorway" {
+  var car = Car(3, 64)
+  car.open_gate()
+  _ = run(edit car, 0, 1000)
+  car.shut_gate()
+  for _ in 0..500 { _ = car.tick(100, true) }
+  expect car.is_gate_open()
+}
+
+test "a stop from speed skids and clunks once, and a stop from a crawl only clunks" {
+  var car = Car(1, 64)
+  expect run(edit car, 100, 3000) == []
+  jolts = run(edit car, 0, 3000)
+  expect jolts.has(:skid) and jolts.count(jolt => jolt == :clunk) == 1
+  _ = run(edit car, 30, 3000)
+  expect run(edit car, 0, 3000) == [:clunk]
+}
+
+test "driving into a buffer is felt once, however long the lever is held" {
+  var car = Car(2, 400)
+  expect run(edit car, -100, 8000) == [:bump]
+}
+
+test "the car ends up within a few millimeters of where it said it would" (lever: Drive) {
+  var car = Car(5, 300)
+  _ = run(edit car, lever, 1000)
+  foretold = car.resting_mm()
+  _ = run(edit car, 0, 12_000)
+  expect (car.height_mm() - foretold).abs() <= 4
+}
