@@ -1,0 +1,59 @@
+// What a guest hands over at the sill, in cents.
+import ./guests { Guest, Kind }
+
+// A step this small counts as dead level.
+pub const dead_level_mm = 3
+
+pub data Tip { level: Int, promptness: Int = 0, care: Int = 0 }
+
+pub fn Tip.cents(self) -> Int { @level + @promptness + @care }
+
+pub fn for_boarding(guest: Guest, step_mm: Int) -> Tip {
+  Tip { level: for_step(guest.kind, step_mm) }
+}
+
+pub fn for_leaving(guest: Guest, step_mm: Int, since_call_ms: Int) -> Tip {
+  Tip {
+    level: for_step(guest.kind, step_mm),
+    promptness: for_promptness(guest.kind, since_call_ms),
+    care: for_care(guest),
+  }
+}
+
+// All that a guest could give for a perfect ride.
+pub fn most_from(kind: Kind) -> Int {
+  kind.generosity * if kind is :tea_cart | :sleepwalker { 5 } else { 3 }
+}
+
+// The guest's whole generosity at dead level, falling evenly to a fifth of it at their tolerance.
+fn for_step(kind: Kind, step_mm: Int) -> Int {
+  claim 0 < result <= kind.generosity
+  claim if step_mm.abs() <= dead_level_mm { result == kind.generosity }
+
+  span = kind.tolerance_mm - dead_level_mm
+  miss = (step_mm.abs() - dead_level_mm).clamp(0, span)
+  kind.generosity - kind.generosity * 4 * miss / (5 * span)
+}
+
+// The whole generosity for the first half of their patience, and then it runs down to nothing.
+fn for_promptness(kind: Kind, since_call_ms: Int) -> Int {
+  claim 0 <= result <= kind.generosity
+
+  half_ms = kind.patience * 500
+  left_ms = (2 * half_ms - since_call_ms).clamp(0, half_ms)
+  kind.generosity * left_ms / half_ms
+}
+
+fn for_care(guest: Guest) -> Int {
+  match guest.kind {
+    :tea_cart => 2 * guest.kind.generosity * guest.tea / guests.full_pot
+    :sleepwalker if guest.sleep > 0 => 2 * guest.kind.generosity
+    else => 0
+  }
+}
+
+// A better stop never earns less, whether the car is high or low.
+pub proof fn closer_pays_no_less(kind: Kind, near_mm: i32, far_mm: i32) {
+  require Int(near_mm).abs() <= Int(far_mm).abs()
+  claim for_step(kind, near_mm) >= for_step(kind, far_mm)
+}

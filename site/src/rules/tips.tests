@@ -1,0 +1,25 @@
+import ./guests { rider }
+
+test "the tip for the step falls from all of a guest's generosity to a fifth" {
+  guest = rider(:wheelchair)
+  cents = [0, -3, 4, -6, 8].map(step => for_boarding(guest, step).cents())
+  expect cents == [30, 30, 26, 16, 6]
+}
+
+test "someone in a hurry pays in full for 22 seconds, and nothing after 45" {
+  guest = rider(:hurried)
+  cents = [0, 22_500, 36_000, 45_000, 999_000].map(ms => for_leaving(guest, 0, ms).promptness)
+  expect cents == [20, 20, 8, 0, 0]
+}
+
+test "care is paid for the tea that's left, and for a sleeper who's still asleep" {
+  expect for_leaving(Guest { ..rider(:tea_cart), tea: 600 }, 0, 0).care == 18
+  expect for_leaving(Guest { ..rider(:sleepwalker), sleep: 1 }, 0, 0).care == 30
+  expect for_leaving(Guest { ..rider(:sleepwalker), sleep: 0 }, 0, 0).care == 0
+  expect for_leaving(rider(:stroller), 0, 0).care == 0
+}
+
+test "a perfect ride earns exactly the most that a guest can give" (kind: Kind) {
+  guest = rider(kind)
+  expect for_boarding(guest, 0).cents() + for_leaving(guest, 0, 0).cents() == most_from(kind)
+}
