@@ -1,0 +1,111 @@
+// The record of a shift: the path of each approach to a floor, and who crossed there.
+import ./car { Car }
+import ./guests { Guest }
+import ./hoist { tick_ms }
+import ./shaft { Floor }
+import ./tips { Tip }
+
+pub const sample_ms = 40
+
+// An approach is drawn from the moment that the car comes this close.
+pub const approach_mm = 3000
+
+// A longer wait than this is left out of the path, so a pause for thought doesn't squash it.
+const rest_samples = 12
+
+// This is the last 30 seconds of movement.
+const trail_samples = 750
+
+pub data Sample { height_mm: Int, is_gate_open: Bool }
+
+// `guest` is as they were just after crossing, so they're either aboard or delivered.
+pub data Crossing { guest: Guest, step_mm: Int, tip: Tip }
+
+// A crossing, and the position in the path at which it happened.
+pub data Mark { sample: Int, crossing: Crossing }
+
+// One visit to a floor. Shutting the gate to level the car again is another try at the same one.
+// The step, the load and the temperature are those at which the gate first opened.
+pub data Approach {
+  floor: Floor,
+  step_mm: Int,
+  load_kg: Int,
+  brake_celsius: Int,
+  tries: Int = 1,
+  path: List<Sample>,
+  marks: List<Mark> = [],
+}
+
+pub fn Approach.cents(self) -> Int { @marks.sum(mark => mark.crossing.tip.cents()) }
+
+// `trail` is the car's path since the gate last shut.
+pub type Logbook {
+  pub readonly approaches: List<Approach> = [],
+  trail: List<Sample> = [],
+  was_gate_open: Bool = false,
+  since_sample_ms: Int = 0,
+}
+
+pub fn Logbook.new() -> Logbook { Logbook {} }
+
+pub fn Logbook.cents(self) -> Int { @approaches.sum(approach => approach.cents()) }
+
+// Call this once a tick.
+pub fn Logbook.watch(edit self, car: Car) {
+  is_gate_open = car.gate > 0
+  if is_gate_open and not @was_gate_open { @arrive(car) }
+  @was_gate_open = is_gate_open
+
+  @since_sample_ms += tick_ms
+  if @since_sample_ms < sample_ms { return }
+  @since_sample_ms = 0
+
+  sample = Sample { height_mm: car.height_mm(), is_gate_open }
+  if is_gate_open {
+    extend(edit @approaches[@approaches.size - 1].path, sample)
+  } else {
+    extend(edit @trail, sample)
+    if @trail.size > trail_samples { _ = @trail.remove(0) }
+  }
+}
+
+// Enters a crossing under the latest approach. There is one, since the gate is open.
+pub fn Logbook.note(edit self, take crossing: Crossing) {
+  claim @cents() == (old self).cents() + crossing.tip.cents()
+
+  edit approach = @approaches[@approaches.size - 1]
+  approach.marks.push(Mark { sample: approach.path.size - 1, crossing })
+}
+
+fn Logbook.arrive(edit self, car: Car) {
+  floor = car.floor()
+  var trail = replace(edit @trail, [])
+  trail.push(Sample { height_mm: car.height_mm(), is_gate_open: true })
+
+  has_stayed = trail.all(sample => shaft.nearest_floor(sample.height_mm) == floor)
+  if has_stayed and @approaches.last()?.floor == floor {
+    edit approach = @approaches[@approaches.size - 1]
+    approach.tries += 1
+    approach.path.append(trail)
+    return
+  }
+
+  landing = shaft.landing_mm(floor)
+  start = trail.find_where(sample => (sample.height_mm - landing).abs() <= approach_mm)
+    else panic("the gate opened far from any landing")
+
+  @approaches.push(Approach {
+    floor,
+    step_mm: car.step_mm(),
+    load_kg: car.load,
+    brake_celsius: car.machine.brake_celsius(),
+    path: trail[start..],
+  })
+}
+
+fn extend(edit path: List<Sample>, sample: Sample) {
+  is_resting =
+    path.size >= rest_samples and path[path.size - rest_samples..].all(earlier => earlier == sample)
+
+  if not is_resting { path.push(sample) }
+}
