@@ -1,0 +1,165 @@
+// One shift at the lever: the car, the guests who ring for it, and their crossings of the sill.
+import ./car { Car, Jolt }
+import ./guests { Guest, Place }
+import ./hoist { Drive, Heat, rated_kg, tick_ms }
+import ./logbook { Crossing, Logbook }
+import ./shaft { Floor }
+import ./tips
+
+// The player is aboard too.
+pub const operator_kg = 64
+
+// One guest is in the doorway at a time, for this long.
+pub const crossing_ms = 1100
+
+// While nobody needs the car, the clock hurries on to the next call.
+const idle_speedup = 20
+
+// Something that can be heard.
+pub type Cue = bell | coin | felt(Jolt)
+
+// What a guest who wants to cross at this floor makes of the car.
+pub type Verdict = willing | too_high | too_low | no_room
+
+pub type Shift {
+  pub readonly car: Car,
+  pub readonly guests: List<Guest>,
+  pub readonly book: Logbook = Logbook(),
+  pub readonly clock_ms: Int = 0,
+  pub readonly doorway_ms: Int = 0,
+}
+  // The load is exactly the sum of everyone and everything aboard.
+  claim @car.load == operator_kg + @guests.sum(weight_aboard)
+  // The gate never closes on anyone, so the motor is never on while someone is in the doorway.
+  claim @doorway_ms <= 0 or @car.is_gate_open()
+
+spec fn weight_aboard(guest: Guest) -> Int {
+  if guest.place == :aboard { guest.body_kg + guest.kind.luggage_kg } else { 0 }
+}
+
+// Whether a guest at this place should cross now, if it's their turn.
+spec fn should_cross(guest: Guest, car: Car) -> Bool {
+  is_leaving = guest.place == :aboard and guest.to == car.floor()
+  is_boarding = guest.place == :waiting
+    and guest.from == car.floor()
+    and car.load + guest.body_kg + guest.kind.luggage_kg <= rated_kg
+
+  car.is_gate_open()
+    and (is_leaving or is_boarding)
+    and car.step_mm().abs() <= guest.kind.tolerance_mm
+}
+
+// A guest crosses the sill by getting in or by getting out.
+spec fn has_crossed(before: Place, after: Place) -> Bool {
+  before != after and after is :aboard | :delivered
+}
+
+// Everyone on the list is still to call, and the car stands empty in the lobby.
+pub fn Shift.new(list: [Guest], heat: Heat = 0) -> Shift {
+  Shift {
+    car: Car(1, operator_kg, heat: heat),
+    guests: list.map(guest => Guest { ..guest, place: :expected }),
+  }
+}
+
+pub fn Shift.count_at(self, place: Place) -> Size { @guests.count(guest => guest.place == place) }
+
+pub fn Shift.is_over(self) -> Bool {
+  @doorway_ms <= 0 and @guests.all(guest => guest.place == :delivered)
+}
+
+// Those who want to get in or out at this floor.
+pub fn Shift.guests_for(self, floor: Floor) -> List<Guest> {
+  @guests.filter(guest => guest.next_stop() == floor)
+}
+
+pub fn Shift.verdict_of(self, guest: Guest) -> Verdict {
+  if guest.place == :waiting and @car.load + guest.weight_kg() > rated_kg { return :no_room }
+  step = @car.step_mm()
+  if guest.accepts(step) { :willing } else if step > 0 { :too_high } else { :too_low }
+}
+
+pub fn Shift.toggle_gate(edit self) {
+  if @car.is_gate_wanted { @car.shut_gate() } else { @car.open_gate() }
+}
+
+pub fn Shift.tick(edit self, lever: Drive) -> List<Cue> {
+  // Nobody ever crosses a step that's beyond their tolerance, or through a gate that isn't open.
+  claim @guests.size == old @guests.size
+  claim every i, guest in @guests {
+    if has_crossed((old @guests)[i].place, guest.place) {
+      @car.is_gate_open() and @car.step_mm().abs() <= guest.kind.tolerance_mm
+    }
+  }
+
+  var cues = List<Cue>()
+  is_idle = @guests.all(guest => guest.next_stop() is none)
+  @clock_ms += if is_idle { idle_speedup * tick_ms } else { tick_ms }
+  @doorway_ms = max(@doorway_ms - tick_ms, 0)
+
+  jolt = @car.tick(lever, @doorway_ms > 0)
+  if jolt is some(felt) { cues.push(:felt(felt)) }
+  if pass_time(edit @guests, @clock_ms, jolt) { cues.push(:bell) }
+
+  @book.watch(@car)
+  if @let_one_cross() { cues.push(:coin) }
+  cues
+}
+
+// Those aboard feel the jolt, and those whose time has come ring. Returns true if anyone rang.
+fn pass_time(edit guests: List<Guest>, clock_ms: Int, jolt: Jolt?) -> Bool {
+  claim guests.size == old guests.size
+  claim guests.sum(weight_aboard) == (old guests).sum(weight_aboard)
+  claim every i, guest in guests { not has_crossed((old guests)[i].place, guest.place) }
+
+  var has_rung = false
+  for edit guest in guests {
+    if jolt is some(felt) { guest.feel(felt) }
+    if guest.place == :expected and guest.calls_at_ms <= clock_ms {
+      guest.place = :waiting
+      has_rung = true
+    }
+  }
+
+  has_rung
+}
+
+// Those who are getting out go first. Returns true if someone crossed.
+fn Shift.let_one_cross(edit self) -> Bool {
+  // If the doorway is free and anyone should cross then someone does, and only such a guest.
+  claim result
+    == (old @doorway_ms <= 0 and any guest in old @guests { should_cross(guest, old @car) })
+  claim @guests.size == old @guests.size
+  claim every i, guest in old @guests { @guests[i] == guest or should_cross(guest, old @car) }
+  claim result == (@guests != old @guests)
+
+  if @doorway_ms > 0 or not @car.is_gate_open() { return false }
+  index = @first_willing(:aboard) else @first_willing(:waiting) else return false
+  @cross(index)
+  true
+}
+
+fn Shift.first_willing(self, place: Place) -> Size? {
+  @guests.find_where(guest => {
+    guest.place == place and guest.next_stop() == @car.floor() and @verdict_of(guest) == :willing
+  })
+}
+
+fn Shift.cross(edit self, index: Size) {
+  proved require index < @guests.size and should_cross(@guests[index], @car)
+
+  step_mm = @car.step_mm()
+  edit guest = @guests[index]
+  tip = if guest.place == :waiting {
+    guest.place = :aboard
+    @car.set_load(@car.load + guest.weight_kg())
+    tips.for_boarding(guest, step_mm)
+  } else {
+    guest.place = :delivered
+    @car.set_load(@car.load - guest.weight_kg())
+    tips.for_leaving(guest, step_mm, @clock_ms - guest.calls_at_ms)
+  }
+
+  @book.note(Crossing { guest, step_mm, tip })
+  @doorway_ms = crossing_ms
+}
