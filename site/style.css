@@ -24,3 +24,8 @@
 .midnight { --sky-high: #070b1e; --sky-low: #22305c; --city: #0c1226; --city-window: #4a4a46 }
 
 .hotel { height: 100dvh; background: var(--ink); color: var(--cream) }
+
+@keyframes stride {
+  from { rotate: -16deg }
+  to { rotate: 16deg }
+}

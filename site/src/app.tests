@@ -1,4 +1,4 @@
-import test_tabs { open_tab, wait }
+import test_tabs { css, open_tab, wait }
 import ./helpers { drawn_height_mm, hold }
 
 with test_tabs
@@ -26,4 +26,10 @@ test "the motor doesn't drive the car while the gate is open" {
   tab.press("space")
   hold(tab, "up", 2s)
   expect drawn_height_mm(tab) > 500
+}
+
+test "a waiting guest shows their tolerance and their floor" {
+  tab = open_tab("/")
+  wait(1s)
+  expect tab.texts(css(".tag text")) == ["±30 mm", "L"]
 }

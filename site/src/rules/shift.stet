@@ -73,6 +73,13 @@ pub fn Shift.guests_for(self, floor: Floor) -> List<Guest> {
   @guests.filter(guest => guest.next_stop() == floor)
 }
 
+// The crossing that's under way, if someone is in the doorway.
+pub fn Shift.crossing(self) -> Crossing? {
+  if @doorway_ms <= 0 { return none }
+  approach = try @book.approaches.last()
+  approach.marks.last()?.crossing
+}
+
 pub fn Shift.verdict_of(self, guest: Guest) -> Verdict {
   if guest.place == :waiting and @car.load + guest.weight_kg() > rated_kg { return :no_room }
   step = @car.step_mm()

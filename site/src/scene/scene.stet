@@ -4,6 +4,7 @@ import ../rules/hoist { Drive, Hoist }
 import ../rules/shaft
 import ../rules/shift { Shift }
 import ./building
+import ./crowd
 import ./machinery
 
 // Where a height in millimeters is drawn.
@@ -28,7 +29,9 @@ pub view Scene(shift: Shift, lever: Drive) {
       <building.Building/>
       <machinery.Winding machine={shift.car.machine} car_mm={shift.car.height_mm()}/>
       <machinery.Cabin car={shift.car} lever={lever}/>
+      <crowd.Crowd shift={shift}/>
       <machinery.Gate car={shift.car}/>
+      <crowd.Badges shift={shift}/>
     </g>
   </svg>
 }

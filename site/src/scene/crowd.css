@@ -1,0 +1,36 @@
+.placed { transition: translate 1s cubic-bezier(0.2, 0.7, 0.4, 1), opacity 0.5s }
+.placed.expected, .placed.delivered { opacity: 0 }
+.placed.delivered { transition: translate 3s cubic-bezier(0.2, 0.5, 0.6, 0.9), opacity 0.8s 2.2s }
+.placed.walking { --stride: stride }
+
+/* A guest walks in, and only then turns to face the gate. */
+.facing { transition: scale 0.2s 0.8s }
+.expected .facing, .waiting .facing { scale: -1 1; --facing: -1 }
+
+.tag { --tag: var(--cream) }
+.tag[data-mood="willing"] { --tag: var(--good) }
+.tag[data-mood^="too"] { --tag: var(--bad) }
+.tag[data-mood="no_room"] { --tag: var(--faded) }
+.tag rect { fill: var(--tag) }
+.tag path { stroke: var(--tag); stroke-width: 2 }
+.tag circle { fill: var(--ink) }
+.tag text { font-size: 14px; font-weight: 700; text-anchor: middle }
+.tolerance { fill: var(--ink); letter-spacing: -0.5px }
+.bound-for { fill: var(--cream) }
+
+.coin {
+  fill: #ffe08a;
+  stroke: var(--ink);
+  stroke-width: 6;
+  paint-order: stroke;
+  font: 700 38px var(--font-heading);
+}
+
+@media (prefers-reduced-motion: no-preference) {
+  .coin { animation: toss 1.1s ease-out forwards }
+}
+
+@keyframes toss {
+  75% { opacity: 1 }
+  to { translate: 0 -50px; opacity: 0 }
+}
