@@ -23,7 +23,7 @@
 .gala { --sky-high: #2c2a5c; --sky-low: #d9706a; --city: #2a2440; --city-window: #d9a95c }
 .midnight { --sky-high: #070b1e; --sky-low: #22305c; --city: #0c1226; --city-window: #4a4a46 }
 
-.hotel { height: 100dvh; background: var(--ink); color: var(--cream) }
+.hotel { min-height: 100dvh; background: var(--ink); color: var(--cream) }
 
 @keyframes stride {
   from { rotate: -16deg }

@@ -11,6 +11,13 @@ pub var duty = Duty.breakfast
 pub var shift = Duty.breakfast.begin()
 pub var handle = Lever()
 
+// Where the car would stop, in a shift that shows it.
+pub live chalk_mm: Int? = if @duty.has_chalk_mark() and @shift.car.machine.speed != 0 {
+  @shift.car.resting_mm()
+} else {
+  none
+}
+
 pub fn toggle_gate() {
   @shift.toggle_gate() catch _ { return }
 }

@@ -97,9 +97,9 @@ view Badge(guest: Guest, shift: Shift) {
 
   <g class="tag" data-mood={@mood} data-guest={guest.name} transform="translate(0 {@y})">
     <path d="M 0 0 V {-176 - @y}"/>
-    <rect x="-46" y="-13" width="92" height="26" rx="13"/>
-    <circle cx="33" r="11"/>
-    <text class="tolerance" x="-10" y="5">"±{guest.kind.tolerance_mm} mm"</text>
-    <text class="bound-for" x="33" y="5">{shaft.sign(guest.to)}</text>
+    <rect x="-49" y="-13" width="98" height="26" rx="13"/>
+    <circle cx="36" r="11"/>
+    <text class="tolerance" x="-11" y="5">"±{guest.kind.tolerance_mm} mm"</text>
+    <text class="bound-for" x="36" y="5">{shaft.sign(guest.to)}</text>
   </g>
 }

@@ -14,13 +14,13 @@ pub fn y_of(height_mm: Int) -> F64 { F64(-height_mm) / 10.0 }
 // speed, and upward at each end, where there's a wheel to see or only earth below.
 fn camera_height(machine: Hoist) -> F64 {
   height = F64(machine.height) / 10_000.0
-  look_ahead = F64(machine.speed) / 30_000.0
+  look_ahead = F64(machine.speed) / 17_000.0
   to_an_end = min(height, F64(shaft.top_landing_mm) / 10.0 - height)
   look_up = (400.0 - to_an_end).clamp(0.0, 400.0) * 0.25
   height + look_ahead + look_up
 }
 
-pub view Scene(shift: Shift, lever: Drive) {
+pub view Scene(shift: Shift, lever: Drive, chalk_mm: Int? = none) {
   live camera = camera_height(shift.car.machine)
 
   <svg class="scene" viewBox="-345 -500 690 780" role="img" aria-label="The elevator in its shaft">
@@ -32,6 +32,9 @@ pub view Scene(shift: Shift, lever: Drive) {
       <crowd.Crowd shift={shift}/>
       <machinery.Gate car={shift.car}/>
       <crowd.Badges shift={shift}/>
+      if chalk_mm is some(height) {
+        <path class="chalk" d="M -310 0 H 40" transform="translate(0 {y_of(height)})"/>
+      }
     </g>
   </svg>
 }

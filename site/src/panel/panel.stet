@@ -1,0 +1,63 @@
+// The operator's controls and instruments.
+import ../game
+import ../rules/car { Car }
+import ../rules/hoist { balanced_kg, rated_kg }
+import ./gauge { Gauge }
+import ./quadrant { Quadrant }
+
+pub view Controls() {
+  <section class="controls" aria-label="Controls">
+    <Gauge shift={game.shift} chalk_mm={game.chalk_mm}/>
+    <Quadrant setting={game.handle.setting()}/>
+    <div class="switches">
+      <button
+        class="gate-button"
+        class.primary={game.shift.car.gate_refusal() is none}
+        on.click={game.toggle_gate()}
+      >
+        if game.shift.car.is_gate_wanted { "Shut the gate" } else { "Open the gate" }
+      </button>
+      <Dials car={game.shift.car}/>
+    </div>
+  </section>
+}
+
+view Dials(car: Car) {
+  live celsius = car.machine.brake_celsius()
+
+  <dl class="dials">
+    <Dial
+      name="Load"
+      reading="{car.load} kg"
+      percent={car.load * 100 / rated_kg}
+      is_high={car.load > 400}
+    >
+      <i class="balance" style.left="{balanced_kg * 100 / rated_kg}%"></i>
+    </Dial>
+    <Dial
+      name="Brake"
+      reading="{@celsius} °C"
+      percent={car.machine.heat * 100 / hoist.hottest}
+      is_high={@celsius > 90}
+    />
+    <div>
+      <dt>"Motor"</dt>
+      <dd class="motor" class.cut={not car.is_gate_shut()}>{motor_state(car)}</dd>
+    </div>
+  </dl>
+}
+
+view Dial(name: Str, reading: Str, percent: Int, is_high: Bool, children: view() = view() {}) {
+  <div>
+    <dt>{name}</dt>
+    <dd>
+      {reading}
+      <span class="bar" class.high={is_high}><i style.width="{percent}%"></i>children()</span>
+    </dd>
+  </div>
+}
+
+fn motor_state(car: Car) -> Str {
+  if not car.is_gate_shut() { return "Cut out" }
+  if car.drive == 0 { "Off" } else if car.drive > 0 { "Up" } else { "Down" }
+}

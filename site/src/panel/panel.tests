@@ -1,0 +1,82 @@
+import test_tabs { BrowserTab, css, open_tab, wait }
+import ../helpers { drawn_height_mm, hold }
+
+with test_tabs
+
+fn setting(tab: BrowserTab) -> Text? { tab.attribute("Lever", "aria-valuenow") }
+
+test "the gauge and the dials read the car as it starts" {
+  tab = open_tab("/")
+  expect tab.texts(css(".gauge p > *")) == ["Lobby", "14 mm low"]
+  expect tab.texts(css(".dials dd")) == ["64 kg", "20 °C", "Off"]
+
+  // 140 × asinh(14 / 8) / asinh(1600 / 8) is 31.0, and down the picture is positive.
+  expect tab.attribute(css(".car-sill"), "transform") == "translate(0 31)"
+}
+
+test "the dials show the motor, the interlock and a brake that has been used hard" {
+  tab = open_tab("/")
+  tab.click("Open the gate")
+  tab.key_down("up")
+  wait(1s)
+  expect tab.texts(css(".motor")) == ["Cut out"] and setting(tab) == "100"
+  tab.click("Shut the gate")
+  wait(3s)
+  expect tab.texts(css(".motor")) == ["Up"]
+  tab.key_up("up")
+  wait(2s)
+  celsius = tab.texts(css(".dials dd"))[1].replace(" °C", "").to_int() else 0
+  expect 50 <= celsius <= 70
+}
+
+test "Shift holds the lever at slow, and the later of two arrows counts" {
+  tab = open_tab("/")
+  tab.key_down("up")
+  wait(1s)
+  tab.key_down("shift")
+  wait(100ms)
+  expect setting(tab) == "32"
+  tab.key_down("down")
+  wait(1s)
+  expect setting(tab) == "-32"
+  tab.key_up("down")
+  tab.key_up("shift")
+  wait(1s)
+  expect setting(tab) == "100"
+}
+
+test "the lever follows a dragging pointer, and springs back when it's let go" {
+  tab = open_tab("/")
+  tab.point_at("Lever", 210.0, -120.0)
+  wait(100ms)
+  expect setting(tab) == "0"
+  tab.pointer_down()
+  wait(1s)
+  expect setting(tab) == "100" and drawn_height_mm(tab) > 500
+  tab.point_at("Lever", 210.0, 59.0)
+  wait(100ms)
+  expect setting(tab) == "-50"
+  tab.pointer_up()
+  wait(100ms)
+  expect setting(tab) == "0"
+}
+
+test "a touch that the browser cancels puts the brake on" {
+  tab = open_tab("/")
+  tab.finger_down("Lever", 210.0, -130.0)
+  wait(100ms)
+  expect setting(tab) == "100"
+  tab.cancel_touch()
+  wait(100ms)
+  expect setting(tab) == "0"
+}
+
+test "the chalk mark is drawn where the car then stops" {
+  tab = open_tab("/")
+  expect tab.count(css(".scene .chalk")) == 0
+  hold(tab, "up", 2s)
+  mark = helpers.drawn_mm(tab, ".scene .chalk")
+  expect mark > drawn_height_mm(tab) + 1000
+  wait(9s)
+  expect (drawn_height_mm(tab) - mark).abs() <= 2
+}
