@@ -1,7 +1,6 @@
 import ./game
 import ./hands
-import ./panel/panel { Controls }
-import ./scene/scene { Scene }
+import ./workplace { Workplace }
 
 view Page() {
   <main
@@ -16,11 +15,6 @@ view Page() {
     }
     on.keyup={hands.release_key(event)}
   >
-    <div class="workplace">
-      <div class="stage">
-        <Scene shift={game.shift} lever={game.handle.setting()} chalk_mm={game.chalk_mm}/>
-      </div>
-      <Controls/>
-    </div>
+    <Workplace/>
   </main>
 }

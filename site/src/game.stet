@@ -1,5 +1,7 @@
 // The game's state, and the loop that moves it on.
+import ./advice
 import ./hands
+import ./rules/car { GateRefusal }
 import ./rules/hoist { tick_ms }
 import ./rules/lever { Lever }
 import ./rules/rota { Duty }
@@ -11,6 +13,15 @@ pub var duty = Duty.breakfast
 pub var shift = Duty.breakfast.begin()
 pub var handle = Lever()
 
+// Why the gate has just refused to open.
+var refusal: GateRefusal? = none
+
+pub live advice_line: Text = if @refusal is some(why) {
+  advice.on_refusal(why)
+} else {
+  advice.on_shift(@shift, @handle.setting())
+}
+
 // Where the car would stop, in a shift that shows it.
 pub live chalk_mm: Int? = if @duty.has_chalk_mark() and @shift.car.machine.speed != 0 {
   @shift.car.resting_mm()
@@ -19,7 +30,16 @@ pub live chalk_mm: Int? = if @duty.has_chalk_mark() and @shift.car.machine.speed
 }
 
 pub fn toggle_gate() {
-  @shift.toggle_gate() catch _ { return }
+  @refusal = none
+  @shift.toggle_gate() catch why { explain(why) }
+}
+
+action explain(why: GateRefusal) {
+  restart if running
+
+  @refusal = why
+  await sleep(1500ms)
+  @refusal = none
 }
 
 task run_shift {

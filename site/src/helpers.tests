@@ -14,3 +14,40 @@ pub fn drawn_mm(tab: BrowserTab, selector: Str) -> Int {
   y = transform.replace("translate(0 ", "").replace(")", "").to_float() else panic("{transform}")
   (y * -10.0).round().to_int_clamped()
 }
+
+fn gap_mm(tab: BrowserTab, floor: Int) -> Int { (floor - 1) * 3200 - drawn_height_mm(tab) }
+
+// Levels the car at a floor as a careful player would, by the keys and by what's drawn.
+pub fn drive_to(tab: BrowserTab, floor: Int, within_mm: Int = 3) {
+  for _ in 0..40 {
+    gap = gap_mm(tab, floor)
+    if gap.abs() <= within_mm { return }
+    key = if gap > 0 { "up" } else { "down" }
+    if gap.abs() > 250 {
+      cruise(tab, floor, key)
+    } else {
+      hold(tab, key, Duration.from_ms((F64(gap.abs()).cbrt() * 90.0).to_int_clamped()))
+    }
+
+    wait(2500ms)
+  }
+
+  panic("the car never came level with floor {floor}")
+}
+
+fn cruise(tab: BrowserTab, floor: Int, key: Str) {
+  tab.key_down(key)
+  while gap_mm(tab, floor).abs() > 4500 { wait(200ms) }
+  tab.key_down("shift")
+  while gap_mm(tab, floor).abs() > 60 { wait(100ms) }
+  tab.key_up(key)
+  tab.key_up("shift")
+}
+
+// Opens the gate for long enough to let this many cross, and shuts it.
+pub fn let_cross(tab: BrowserTab, guests: Int = 1) {
+  tab.press("space")
+  wait(400ms + 1200ms * guests)
+  tab.press("space")
+  wait(500ms)
+}

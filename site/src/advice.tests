@@ -1,0 +1,32 @@
+import ./rules/shift { park, serve }
+
+fn waiting(name: Str, kind: guests.Kind, from: shaft.Floor, to: shaft.Floor) -> Guest {
+  Guest { name, kind, body_kg: 70, from, to, calls_at_ms: 0 }
+}
+
+test "the advice follows a guest from their call to their floor" {
+  var shift = Shift([waiting("Wren", :wheelchair, 9, 1)])
+  expect on_shift(shift, 0) == "Nobody is ringing just now."
+  _ = shift.tick(0)
+  expect on_shift(shift, 0) == "Wren is ringing from floor 9."
+  park(edit shift, 9, step_mm: -40)
+  expect on_shift(shift, 0) == "Too low for Wren, who takes 8 mm. Nudge the car up."
+  park(edit shift, 9, step_mm: 40)
+  serve(edit shift)
+  expect on_shift(shift, 0)
+    == "Too high for Wren, who takes 8 mm. Shut the gate and nudge the car down."
+  expect on_shift(shift, -10).starts_with("The motor is cut out")
+  park(edit shift, 9)
+  expect on_shift(shift, 0) == "That will do for Wren. Open the gate."
+  serve(edit shift)
+  expect on_shift(shift, 0) == "Shut the gate. Take Wren to the lobby."
+}
+
+test "the advice doesn't send the car for someone who wouldn't fit" {
+  var shift = Shift([waiting("Sal", :piano, 9, 1), waiting("Otto", :porter, 8, 1)])
+  park(edit shift, 9)
+  serve(edit shift)
+  expect on_shift(shift, 0) == "Shut the gate. Take Sal to the lobby."
+  park(edit shift, 8)
+  expect on_shift(shift, 0) == "There's no room for Otto until someone gets out."
+}

@@ -1,0 +1,58 @@
+.workplace {
+  --lever-height: clamp(200px, 42dvh, 400px);
+  display: grid;
+  grid-template:
+    "top top top" auto
+    "tower stage controls" auto
+    "tower stage manifest" minmax(0, 1fr)
+    / 112px minmax(0, 1fr) 360px;
+  height: 100dvh;
+  background: var(--lacquer);
+}
+
+header {
+  grid-area: top;
+  display: flex;
+  align-items: center;
+  gap: 22px;
+  padding: 6px 14px;
+  border-bottom: 3px double var(--brass);
+  background: var(--ink);
+}
+h1 { flex: 1; margin: 0; font-size: 1.3rem; line-height: 1.1 }
+h1 span { margin-right: 16px; color: var(--brass); letter-spacing: 0.1em; text-transform: uppercase }
+h1 em { font-weight: 400 }
+header p { display: flex; align-items: baseline; gap: 8px; margin: 0; white-space: nowrap }
+header small { color: var(--faded); font-size: 0.72rem; letter-spacing: 0.12em; text-transform: uppercase }
+header b { font-size: 1.15rem; font-variant-numeric: tabular-nums }
+.tips { color: #ffe08a }
+
+.stage { grid-area: stage; position: relative; min-height: 0; contain: size }
+
+.advice {
+  position: absolute;
+  inset: auto 12px 12px;
+  width: fit-content;
+  margin: 0 auto;
+  padding: 8px 18px;
+  border: 1px solid var(--brass);
+  border-radius: 20px;
+  background: #0e1a1ae6;
+  text-align: center;
+}
+
+@media (max-width: 760px) {
+  .workplace {
+    --lever-height: clamp(190px, 32dvh, 280px);
+    grid-template:
+      "top top" auto
+      "tower stage" minmax(0, 1fr)
+      "controls controls" auto
+      / 66px minmax(0, 1fr);
+  }
+  header { gap: 12px; padding: 4px 8px }
+  h1 { font-size: 1.05rem }
+  header p { display: grid; gap: 0; line-height: 1.15 }
+  header b { font-size: 0.95rem }
+  .advice { inset: auto 4px 4px; padding: 4px 10px; border-radius: 10px; font-size: 0.8rem }
+}

@@ -1,0 +1,31 @@
+// The screen on which a shift is worked.
+import ./game
+import ./panel/manifest { Manifest }
+import ./panel/panel { Controls }
+import ./panel/tower { Tower }
+import ./scene/scene { Scene }
+import ./words
+
+pub view Workplace() {
+  <div class="workplace">
+    <Masthead/>
+    <Tower shift={game.shift}/>
+    <div class="stage">
+      <Scene shift={game.shift} lever={game.handle.setting()} chalk_mm={game.chalk_mm}/>
+      <p class="advice" role="status">{game.advice_line}</p>
+    </div>
+    <Controls/>
+    <Manifest shift={game.shift}/>
+  </div>
+}
+
+view Masthead() {
+  <header>
+    <h1><span class="wide-only">"Mind the Step"</span><em>{game.duty.title}</em></h1>
+    <p>
+      <small>"Guests"</small>
+      <b class="served">"{game.shift.count_at(:delivered)} of {game.shift.guests.size}"</b>
+    </p>
+    <p><small>"Tips"</small><b class="tips">{words.money(game.shift.book.cents())}</b></p>
+  </header>
+}
