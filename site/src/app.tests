@@ -1,5 +1,5 @@
 import test_tabs { css, open_tab, wait }
-import ./helpers { drawn_height_mm, hold }
+import ./helpers { drawn_height_mm, drive_to, hold, let_cross }
 
 with test_tabs
 
@@ -32,4 +32,45 @@ test "a waiting guest shows their tolerance and their floor" {
   tab = open_tab("/")
   wait(1s)
   expect tab.texts(css(".tag text")) == ["±30 mm", "L"]
+}
+
+fn cents(text: Str) -> Int {
+  text.replace("$", "").replace(".", "").replace("¢", "").to_int() else panic("that isn't money")
+}
+
+test "a whole shift ends in a report that has every approach beside its tip" {
+  set_time_limit(5m)
+  tab = open_tab("/")
+  tab.set_frame_rate(10)
+  for (floor, guests) in [(3, 1), (1, 1), (6, 2), (4, 1), (2, 2), (1, 1), (1, 1), (8, 1)] {
+    drive_to(tab, floor)
+    let_cross(tab, guests: guests)
+  }
+
+  expect tab.texts(css(".summary")) == ["5 of 5 guests delivered, in 7 approaches."]
+  expect tab.texts(css(".approach h2")) == [
+    "1. Floor 3", "2. Lobby", "3. Floor 6", "4. Floor 4", "5. Floor 2", "6. Lobby", "7. Floor 8",
+  ]
+
+  // The car rises too far for Lady Plume when Mr. Dash gets out, so the lobby takes a second try.
+  facts = tab.texts(css(".facts")).map(line => line.split_text(" · ").list().map(part => "{part}"))
+  expect facts.map(parts => parts[1])
+    == ["64 kg", "143 kg", "64 kg", "153 kg", "243 kg", "154 kg", "129 kg"]
+
+  expect facts.filter_map(parts => parts.get(3)) == ["2 tries"]
+  expect tab.texts(css(".approach:nth-child(6) .receipt b")) == ["Mr. Dash out", "Lady Plume in"]
+  expect tab.count(css(".chart polyline")) == 7 and tab.count(css(".chart circle")) == 10
+  expect tab.count(css(".approach:nth-child(6) .open")) == 2
+
+  // Mr. Finch was met dead level, and let out dead level in good time.
+  tips = tab.texts(css(".tip")).map(cents)
+  expect tips[..2] == [10, 20]
+  for i, tip in tips {
+    lines = tab.texts(css(".approach:nth-child({i + 1}) .receipt span"))
+    expect lines.sum(line => cents(line.cut(' ').0)) == tip
+  }
+
+  expect tab.texts(css(".total")).map(cents) == [tips.sum()]
+  tab.click("Next shift: Checkout")
+  expect tab.texts(css(".served, .tips")) == ["0 of 8", "0¢"]
 }

@@ -9,6 +9,9 @@ import ./rules/rota { Duty }
 // A longer gap between frames counts as this long, so the car doesn't leap after a stall.
 const longest_frame_ms = 100.0
 
+pub type Phase = working | reporting
+
+pub var phase = Phase.working
 pub var duty = Duty.breakfast
 pub var shift = Duty.breakfast.begin()
 pub var handle = Lever()
@@ -29,6 +32,13 @@ pub live chalk_mm: Int? = if @duty.has_chalk_mark() and @shift.car.machine.speed
   none
 }
 
+pub fn begin(chosen: Duty) {
+  @duty = chosen
+  @shift = chosen.begin()
+  @handle = Lever()
+  @phase = :working
+}
+
 pub fn toggle_gate() {
   @refusal = none
   @shift.toggle_gate() catch why { explain(why) }
@@ -43,8 +53,10 @@ action explain(why: GateRefusal) {
 }
 
 task run_shift {
+  run while @phase == :working
+
   var last_frame = await Window.next_frame(), owed_ms = 0.0
-  loop {
+  while not @shift.is_over() {
     now = await Window.next_frame()
     owed_ms += min(now - last_frame, longest_frame_ms)
     last_frame = now
@@ -53,6 +65,8 @@ task run_shift {
       tick()
     }
   }
+
+  @phase = :reporting
 }
 
 fn tick() {

@@ -8,7 +8,9 @@ fn advice(tab: BrowserTab) -> Text { tab.texts(css(".advice")).join("") }
 fn calls(tab: BrowserTab) -> List<Text> { tab.texts(css(".tower .wanted :is(.sign, b)")) }
 
 test "a guest is fetched and delivered, and each figure on the page follows" {
+  set_time_limit(2m)
   tab = open_tab("/")
+  tab.set_frame_rate(10)
   wait(100ms)
   expect advice(tab) == "Mr. Finch is ringing from floor 3." and calls(tab) == ["3", "1 in"]
   drive_to(tab, 3)

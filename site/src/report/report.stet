@@ -1,0 +1,111 @@
+// The shift report, which draws every approach beside the tip that it earned.
+import ../rules/logbook { Approach, Crossing }
+import ../rules/rota { Duty }
+import ../rules/shift { Shift }
+import ../scene/figures { Figure }
+import ../stars { Stars }
+import ../words { money }
+import ./chart { Chart }
+
+const remarks = [
+  "The manager would like a word.",
+  "Nobody fell over.",
+  "A steady hand. The guests have noticed.",
+  "They never felt it stop.",
+]
+
+// The children are the buttons.
+pub view Report(duty: Duty, shift: Shift, children: view()) {
+  live cents = shift.book.cents()
+  live stars = duty.stars_for(@cents)
+
+  <div class="report">
+    <header>
+      <hgroup>
+        <h1 tabindex="-1" autofocus>"Shift report: {duty.title}"</h1>
+        <p class="summary">{summary(shift)}</p>
+        <div class="row">children()</div>
+      </hgroup>
+      <div class="takings">
+        <strong class="total">{money(@cents)}</strong>
+        <Stars count={@stars}/>
+        <p class="remark">
+          {remarks[@stars]}
+          if duty.star_cents().get(@stars) is some(next) { " The next star is at {money(next)}." }
+        </p>
+      </div>
+    </header>
+    if shift.book.approaches.is_empty() {
+      <p class="legend">"The gate never opened, so there's nothing to draw."</p>
+    } else {
+      <p class="legend">
+        "Each line is the car's height against time, magnified near level and marked in millimeters. "
+        "The gate was open where it's shaded. A dot is a guest crossing, and its bar is their tolerance."
+      </p>
+    }
+    <ol>
+      for i, approach in shift.book.approaches key i { <Card number={i + 1} approach={approach}/> }
+    </ol>
+  </div>
+}
+
+fn summary(shift: Shift) -> Text {
+  stops = shift.book.approaches.size.with_noun("approach", "approaches")
+  "{shift.count_at(:delivered)} of {shift.guests.size} guests delivered, in {stops}."
+}
+
+view Card(number: Int, approach: Approach) {
+  <li class="approach">
+    <div>
+      <h2>"{number}. {words.floor_title(approach.floor)}"</h2>
+      <p class="facts">{facts(approach)}</p>
+      <Chart approach={approach}/>
+    </div>
+    <div class="earnings">
+      <strong class="tip">{money(approach.cents())}</strong>
+      if approach.marks.is_empty() { <p>"Nobody crossed."</p> }
+      for i, mark in approach.marks key i { <Receipt crossing={mark.crossing}/> }
+    </div>
+  </li>
+}
+
+fn facts(approach: Approach) -> Text {
+  tries = if approach.tries > 1 { " · {approach.tries} tries" } else { "" }
+  "Opened {words.step(approach.step_mm)} · {approach.load_kg} kg · brake {approach.brake_celsius} °C{tries}"
+}
+
+view Receipt(crossing: Crossing) {
+  live guest = crossing.guest
+
+  <div class="receipt">
+    <svg viewBox="-90 -190 180 195" aria-hidden="true">
+      <Figure
+        kind={@guest.kind}
+        name={@guest.name}
+        tea_percent={@guest.tea_percent()}
+        sleep={@guest.sleep}
+      />
+    </svg>
+    <p>
+      <b>"{@guest.name} {if @guest.place == :aboard { "in" } else { "out" }}"</b>
+      for item in items(crossing) { <span>{item}</span> }
+    </p>
+  </div>
+}
+
+// What each part of a tip was for.
+fn items(crossing: Crossing) -> List<Text> {
+  Crossing { guest, step_mm, tip } = crossing
+  var lines: List<Text> = ["{money(tip.level)} for {words.step(step_mm)}"]
+  if guest.place == :aboard { return lines }
+
+  lines.push("{money(tip.promptness)} for speed")
+  match guest.kind {
+    :tea_cart => lines.push("{money(tip.care)} for {guest.tea_percent()}% of the tea")
+    :sleepwalker if guest.sleep > 0 => lines.push("{money(tip.care)} for sound sleep")
+    :sleepwalker => lines.push("{money(tip.care)} for being woken")
+    else => {}
+  }
+
+  lines
+}
