@@ -18,7 +18,7 @@ pub table Kind | label: Str | tolerance_mm: Int | luggage: Str | luggage_kg: Int
 }
 
 pub const full_pot = 1000
-const spill_per_skid = 2
+const spill_per_skid = 4
 const spill_per_bump = 500
 
 // A sleepwalker wakes at this many clunks of the brake.

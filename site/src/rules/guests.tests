@@ -13,9 +13,9 @@ test "skids and buffers spill tea, and clunks don't" {
   guest.feel(:clunk)
   expect guest.tea_percent() == 100
   for _ in 0..100 { guest.feel(:skid) }
-  expect guest.tea_percent() == 80
+  expect guest.tea_percent() == 60
   guest.feel(:bump)
-  expect guest.tea_percent() == 30
+  expect guest.tea_percent() == 10
 }
 
 test "a sleepwalker sleeps through skids and two clunks, and wakes at the third" {

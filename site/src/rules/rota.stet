@@ -24,7 +24,7 @@ pub fn Duty.next(self) -> Duty? { Duty.all.get(Int(self) + 1) }
 pub fn Duty.most_cents(self) -> Int { @guests().sum(guest => tips.most_from(guest.kind)) }
 
 // Each star takes this percentage of the most that the shift could earn.
-const star_percents = [45, 65, 82]
+const star_percents = [50, 70, 88]
 
 pub fn Duty.star_cents(self) -> List<Int> {
   star_percents.map(percent => (@most_cents() * percent).ceil_div(100))

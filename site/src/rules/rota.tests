@@ -32,8 +32,8 @@ test "every guest has a name of their own, somewhere to go, and fits in the car"
   expect list.all(guest => guest.from != guest.to and guest.weight_kg() <= 550 - 64)
 }
 
-test "breakfast can earn $2.10, and its stars come at 45%, 65% and 82% of that" {
+test "breakfast can earn $2.10, and its stars come at 50%, 70% and 88% of that" {
   expect Duty.breakfast.most_cents() == 3 * (10 + 10 + 5 + 20 + 25)
-  stars = [0, 94, 95, 136, 137, 172, 173].map(cents => Duty.breakfast.stars_for(cents))
+  stars = [0, 104, 105, 146, 147, 184, 185].map(cents => Duty.breakfast.stars_for(cents))
   expect stars == [0, 0, 1, 1, 2, 2, 3]
 }
