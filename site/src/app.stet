@@ -1,26 +1,48 @@
+// The page: which screen is showing, and what the keys do.
+import widgets/shortcuts { Command }
+import widgets/tooltips { Tooltips }
 import ./game
 import ./hands
+import ./menu { Menu }
+import ./pause { Pause }
 import ./report/report { Report }
 import ./workplace { Workplace }
+
+type Shortcut = gate | pause
+
+// Shift may still be down from a slow approach when the player reaches for the gate.
+const commands: List<Command<Shortcut>> = [
+  Command { id: :gate, label: "Open or shut the gate", keys: "space" },
+  Command { id: :gate, label: "Open or shut the gate", keys: "shift+space" },
+  Command { id: :pause, label: "Pause", keys: "escape" },
+]
+
+var listener = shortcuts.Listener()
+
+fn press_key(event: KeyEvent) {
+  if game.phase != :working { return }
+  hands.press_key(event)
+  shortcut = @listener.press(event, commands) else return
+  if event.repeat { return }
+  match shortcut {
+    :gate => game.toggle_gate()
+    :pause => game.pause()
+  }
+}
 
 view Page() {
   <main
     class="dark hotel {game.duty.name}"
-    on.keydown={
-      if game.phase != :working { return }
-      if event.key == " " {
-        event.prevent_default()
-        if not event.repeat { game.toggle_gate() }
-      } else {
-        hands.press_key(event)
-      }
-    }
+    on.keydown={press_key(event)}
     on.keyup={hands.release_key(event)}
   >
     match game.phase {
-      :working => <Workplace/>
+      :choosing => <Menu/>
+      :working | :paused => <Workplace/>
       :reporting => <Report duty={game.duty} shift={game.shift}><WhatNext/></Report>
     }
+    if game.phase == :paused { <Pause/> }
+    <Tooltips/>
   </main>
 }
 
@@ -29,4 +51,5 @@ view WhatNext() {
     <button class="primary" on.click={game.begin(next)}>"Next shift: {next.title}"</button>
   }
   <button on.click={game.begin(game.duty)}>"Work it again"</button>
+  <button on.click={game.show_menu()}>"All shifts"</button>
 }

@@ -1,10 +1,10 @@
-import test_tabs { css, open_tab, wait }
-import ./helpers { drawn_height_mm, drive_to, hold, let_cross }
+import test_tabs { css, wait }
+import ./helpers { drawn_height_mm, drive_to, hold, let_cross, start }
 
 with test_tabs
 
 test "an arrow key drives the car, and letting go stops it" {
-  tab = open_tab("/")
+  tab = start()
 
   // The operator's 64 kg stretch 34 m of cable by 14 mm.
   expect drawn_height_mm(tab) == -14
@@ -19,7 +19,7 @@ test "an arrow key drives the car, and letting go stops it" {
 }
 
 test "the motor doesn't drive the car while the gate is open" {
-  tab = open_tab("/")
+  tab = start()
   tab.press("space")
   hold(tab, "up", 2s)
   expect drawn_height_mm(tab) == -14
@@ -29,7 +29,7 @@ test "the motor doesn't drive the car while the gate is open" {
 }
 
 test "a waiting guest shows their tolerance and their floor" {
-  tab = open_tab("/")
+  tab = start()
   wait(1s)
   expect tab.texts(css(".tag text")) == ["±30 mm", "L"]
 }
@@ -40,7 +40,7 @@ fn cents(text: Str) -> Int {
 
 test "a whole shift ends in a report that has every approach beside its tip" {
   set_time_limit(5m)
-  tab = open_tab("/")
+  tab = start()
   tab.set_frame_rate(10)
   for (floor, guests) in [(3, 1), (1, 1), (6, 2), (4, 1), (2, 2), (1, 1), (1, 1), (8, 1)] {
     drive_to(tab, floor)

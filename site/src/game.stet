@@ -1,6 +1,7 @@
 // The game's state, and the loop that moves it on.
 import ./advice
 import ./hands
+import ./records
 import ./rules/car { GateRefusal }
 import ./rules/hoist { tick_ms }
 import ./rules/lever { Lever }
@@ -9,9 +10,9 @@ import ./rules/rota { Duty }
 // A longer gap between frames counts as this long, so the car doesn't leap after a stall.
 const longest_frame_ms = 100.0
 
-pub type Phase = working | reporting
+pub type Phase = choosing | working | paused | reporting
 
-pub var phase = Phase.working
+pub var phase = Phase.choosing
 pub var duty = Duty.breakfast
 pub var shift = Duty.breakfast.begin()
 pub var handle = Lever()
@@ -36,7 +37,32 @@ pub fn begin(chosen: Duty) {
   @duty = chosen
   @shift = chosen.begin()
   @handle = Lever()
+  @refusal = none
+  resume()
+}
+
+pub fn pause() {
+  if @phase == :working { @phase = :paused }
+}
+
+// The page may not have heard a key or a finger lift while the shift wasn't running.
+pub fn resume() {
+  hands.let_go()
   @phase = :working
+}
+
+pub fn finish() {
+  records.enter(@duty, @shift.book.cents())
+  @phase = :reporting
+}
+
+pub fn show_menu() { @phase = :choosing }
+
+task pause_when_away {
+  loop {
+    await Window.wait_for(["blur", "visibilitychange"])
+    pause()
+  }
 }
 
 pub fn toggle_gate() {
@@ -66,7 +92,7 @@ task run_shift {
     }
   }
 
-  @phase = :reporting
+  finish()
 }
 
 fn tick() {

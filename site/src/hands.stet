@@ -17,6 +17,12 @@ pub live hand: Hand = match (@grip, @held_arrows.last()) {
   (none, none) => :off
 }
 
+pub fn let_go() {
+  @held_arrows = []
+  @is_shift_held = false
+  @grip = none
+}
+
 pub fn grab(pointer: Int, setting: Drive) { @grip = Grip { pointer, setting } }
 
 pub fn drag(pointer: Int, setting: Drive) {

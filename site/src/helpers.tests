@@ -1,4 +1,15 @@
-import test_tabs { BrowserTab, css, wait }
+import test_tabs { BrowserTab, css, open_tab, wait }
+
+pub fn start(title: Str = "Breakfast") -> BrowserTab {
+  tab = open_tab("/")
+  tab.click("Work the shift: {title}")
+  tab
+}
+
+pub fn end_shift(tab: BrowserTab) {
+  tab.click("Pause")
+  tab.click("End the shift")
+}
 
 pub fn hold(tab: BrowserTab, key: Str, time: Duration) {
   tab.key_down(key)

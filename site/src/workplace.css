@@ -25,6 +25,7 @@ h1 em { font-weight: 400 }
 header p { display: flex; align-items: baseline; gap: 8px; margin: 0; white-space: nowrap }
 header small { color: var(--faded); font-size: 0.72rem; letter-spacing: 0.12em; text-transform: uppercase }
 header b { font-size: 1.15rem; font-variant-numeric: tabular-nums }
+.buttons { display: flex }
 .tips { color: #ffe08a }
 
 .stage { grid-area: stage; position: relative; min-height: 0; contain: size }

@@ -1,4 +1,5 @@
 // The screen on which a shift is worked.
+import icons { Icon }
 import ./game
 import ./panel/manifest { Manifest }
 import ./panel/panel { Controls }
@@ -27,5 +28,16 @@ view Masthead() {
       <b class="served">"{game.shift.count_at(:delivered)} of {game.shift.guests.size}"</b>
     </p>
     <p><small>"Tips"</small><b class="tips">{words.money(game.shift.book.cents())}</b></p>
+    <div class="buttons">
+      <button
+        class="ghost icon"
+        aria-label="Pause"
+        data-tip="Pause"
+        data-tip-keys="Esc"
+        on.click={game.pause()}
+      >
+        <Icon name={icons.pause}/>
+      </button>
+    </div>
   </header>
 }

@@ -1,5 +1,5 @@
-import test_tabs { BrowserTab, css, open_tab, role, wait }
-import ./helpers { drawn_height_mm, drive_to, hold, let_cross }
+import test_tabs { BrowserTab, css, role, wait }
+import ./helpers { drawn_height_mm, drive_to, hold, let_cross, start }
 
 with test_tabs
 
@@ -9,7 +9,7 @@ fn calls(tab: BrowserTab) -> List<Text> { tab.texts(css(".tower .wanted :is(.sig
 
 test "a guest is fetched and delivered, and each figure on the page follows" {
   set_time_limit(2m)
-  tab = open_tab("/")
+  tab = start()
   tab.set_frame_rate(10)
   wait(100ms)
   expect advice(tab) == "Mr. Finch is ringing from floor 3." and calls(tab) == ["3", "1 in"]
@@ -38,7 +38,7 @@ test "a guest is fetched and delivered, and each figure on the page follows" {
 }
 
 test "a guest refuses a step beyond their badge, and the page says which way to go" {
-  tab = open_tab("/")
+  tab = start()
   drive_to(tab, 3)
   hold(tab, "up", 400ms)
   wait(4s)
@@ -53,7 +53,7 @@ test "a guest refuses a step beyond their badge, and the page says which way to 
 }
 
 test "the page says why the gate won't open, for a moment" {
-  tab = open_tab("/")
+  tab = start()
   hold(tab, "up", 1s)
   tab.press("space")
   expect advice(tab) == "The gate is locked until the car has stopped."
@@ -65,7 +65,7 @@ test "the page says why the gate won't open, for a moment" {
 }
 
 test "holding Space down works the gate once" {
-  tab = open_tab("/")
+  tab = start()
   tab.key_down("space")
   tab.key_repeat("space")
   tab.key_up("space")

@@ -1,12 +1,12 @@
-import test_tabs { BrowserTab, css, open_tab, wait }
-import ../helpers { drawn_height_mm, hold }
+import test_tabs { BrowserTab, css, wait }
+import ../helpers { drawn_height_mm, hold, start }
 
 with test_tabs
 
 fn setting(tab: BrowserTab) -> Text? { tab.attribute("Lever", "aria-valuenow") }
 
 test "the gauge and the dials read the car as it starts" {
-  tab = open_tab("/")
+  tab = start()
   expect tab.texts(css(".gauge p > *")) == ["Lobby", "14 mm low"]
   expect tab.texts(css(".dials dd")) == ["64 kg", "20 °C", "Off"]
 
@@ -15,7 +15,7 @@ test "the gauge and the dials read the car as it starts" {
 }
 
 test "the dials show the motor, the interlock and a brake that has been used hard" {
-  tab = open_tab("/")
+  tab = start()
   tab.click("Open the gate")
   tab.key_down("up")
   wait(1s)
@@ -30,7 +30,7 @@ test "the dials show the motor, the interlock and a brake that has been used har
 }
 
 test "Shift holds the lever at slow, and the later of two arrows counts" {
-  tab = open_tab("/")
+  tab = start()
   tab.key_down("up")
   wait(1s)
   tab.key_down("shift")
@@ -46,7 +46,7 @@ test "Shift holds the lever at slow, and the later of two arrows counts" {
 }
 
 test "the lever follows a dragging pointer, and springs back when it's let go" {
-  tab = open_tab("/")
+  tab = start()
   tab.point_at("Lever", 210.0, -120.0)
   wait(100ms)
   expect setting(tab) == "0"
@@ -62,7 +62,7 @@ test "the lever follows a dragging pointer, and springs back when it's let go" {
 }
 
 test "a touch that the browser cancels puts the brake on" {
-  tab = open_tab("/")
+  tab = start()
   tab.finger_down("Lever", 210.0, -130.0)
   wait(100ms)
   expect setting(tab) == "100"
@@ -72,7 +72,7 @@ test "a touch that the browser cancels puts the brake on" {
 }
 
 test "the chalk mark is drawn where the car then stops" {
-  tab = open_tab("/")
+  tab = start()
   expect tab.count(css(".scene .chalk")) == 0
   hold(tab, "up", 2s)
   mark = helpers.drawn_mm(tab, ".scene .chalk")

@@ -32,6 +32,21 @@ pub fn Duty.star_cents(self) -> List<Int> {
 
 pub fn Duty.stars_for(self, cents: Int) -> Size { @star_cents().count(needed => cents >= needed) }
 
+// A moment for the first screen. The tea cart has sunk the car, and the next guests won't follow.
+pub fn poster() -> Shift {
+  var moment = Shift([
+    call(0, "Mabel", :tea_cart, 57, 1, 7),
+    call(0, "Judge Amari", :wheelchair, 76, 1, 9),
+    call(0, "Lady Plume", :dowager, 58, 1, 4),
+    call(0, "Mr. Nod", :sleepwalker, 73, 2, 10),
+    call(0, "Otto", :porter, 74, 2, 1),
+  ])
+
+  moment.toggle_gate() catch _ { panic("the car starts at rest in the lobby") }
+  for _ in 0..1000 { _ = moment.tick(0) }
+  moment
+}
+
 fn call(second: Int, name: Str, kind: Kind, body_kg: BodyKg, from: Floor, to: Floor) -> Guest {
   Guest { name, kind, body_kg, from, to, calls_at_ms: second * 1000 }
 }

@@ -1,0 +1,14 @@
+// The instructions, which the first screen and the pause share.
+
+pub view Help() {
+  <dl class="help">
+    <dt><kbd>"↑"</kbd><kbd>"↓"</kbd></dt>
+    <dd>"Hold to drive, and let go to brake. Tap to inch. Or drag the lever."</dd>
+    <dt><kbd>"Shift"</kbd></dt>
+    <dd>"Hold with an arrow to slow to a crawl."</dd>
+    <dt><kbd>"Space"</kbd></dt>
+    <dd>"Open or shut the gate, once the bouncing has died down."</dd>
+    <dt><span class="sample">"±30 mm"</span></dt>
+    <dd>"The biggest step that a guest will cross. Closer earns more."</dd>
+  </dl>
+}

@@ -1,0 +1,53 @@
+import test_tabs { css, open_tab, role, wait }
+import ./helpers { drawn_height_mm, drive_to, end_shift, let_cross, start }
+
+with test_tabs
+
+test "each shift starts with its own guests" {
+  tab = open_tab("/")
+  expect tab.count(css(".choice")) == 5 and tab.count(css(".best")) == 0
+  tab.click("Work the shift: The gala")
+  wait(100ms)
+  expect tab.texts(css(".served")) == ["0 of 9"]
+  expect tab.texts(css(".tag .tolerance")) == ["±20 mm", "±45 mm"]
+  expect tab.texts(css(".dials dd"))[1] is "99 °C" | "100 °C"
+}
+
+test "the best takings outlast a worse shift and a reload" {
+  set_time_limit(2m)
+  tab = start()
+  tab.set_frame_rate(10)
+  drive_to(tab, 3)
+  let_cross(tab)
+  end_shift(tab)
+  expect tab.texts(css(".summary")) == ["0 of 5 guests delivered, in 1 approach."]
+  expect tab.texts(css(".remark")) == ["The manager would like a word. The next star is at $1.05."]
+
+  tab.click("Work it again")
+  end_shift(tab)
+  expect tab.texts(css(".total")) == ["0¢"]
+  expect tab.is_visible("The gate never opened, so there's nothing to draw.")
+  tab.click("All shifts")
+  expect tab.texts(css(".best")) == ["Best 10¢"]
+  tab.reload()
+  expect tab.texts(css(".best")) == ["Best 10¢"]
+  expect tab.texts(css(".next b")) == ["Checkout"]
+}
+
+test "a saved record shows its stars, and a damaged one is ignored" {
+  tab = open_tab("/")
+  tab.store(:local, "mind-the-step", `{"best_cents":{"breakfast":150}}`)
+  expect tab.texts(css(".best")) == ["Best $1.50"] and tab.count(css(".earned")) == 2
+  tab.store(:local, "mind-the-step", "oops")
+  tab.reload()
+  expect tab.count(css(".best")) == 0 and tab.texts(css(".next b")) == ["Breakfast"]
+}
+
+test "the keys do nothing on the first screen" {
+  tab = open_tab("/")
+  tab.key_down("up")
+  tab.press("escape")
+  tab.click("Work the shift: Breakfast")
+  wait(1s)
+  expect drawn_height_mm(tab) == -14 and tab.count(role(:dialog)) == 0
+}

@@ -1,0 +1,48 @@
+import test_tabs { css, role, wait }
+import ./helpers { drawn_height_mm, end_shift, start }
+
+with test_tabs
+
+test "a pause freezes the car, and carrying on finds the lever let go" {
+  tab = start()
+  tab.key_down("up")
+  wait(2s)
+  tab.press("escape")
+  tab.key_up("up")
+  paused_at = drawn_height_mm(tab)
+  wait(3s)
+  expect tab.count(role(:dialog)) == 1 and drawn_height_mm(tab) == paused_at
+  tab.click("Carry on")
+  wait(200ms)
+  expect drawn_height_mm(tab) > paused_at and tab.attribute("Lever", "aria-valuenow") == "0"
+}
+
+test "leaving the window pauses the shift" {
+  tab = start()
+  tab.hide()
+  tab.show()
+  expect tab.count(role(:dialog)) == 1
+}
+
+test "Space works the gate, and not the button that last had the focus" {
+  tab = start()
+  tab.click("Pause")
+  tab.press("escape")
+  tab.press("space")
+  expect tab.count(role(:dialog)) == 0 and tab.is_visible("Shut the gate")
+  tab.click("Shut the gate")
+  tab.press("shift+space")
+  expect tab.is_visible("Shut the gate")
+}
+
+test "a finger that was on the lever when a shift ended doesn't drive the next one" {
+  tab = start()
+  tab.finger_down("Lever", 210.0, -120.0)
+  wait(300ms)
+  tab.press("escape")
+  tab.press_in("End the shift", "enter")
+  tab.finger_up()
+  tab.click("Work it again")
+  wait(500ms)
+  expect drawn_height_mm(tab) == -14
+}
