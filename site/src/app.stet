@@ -6,15 +6,17 @@ import ./hands
 import ./menu { Menu }
 import ./pause { Pause }
 import ./report/report { Report }
+import ./sound
 import ./workplace { Workplace }
 
-type Shortcut = gate | pause
+type Shortcut = gate | pause | mute
 
 // Shift may still be down from a slow approach when the player reaches for the gate.
 const commands: List<Command<Shortcut>> = [
   Command { id: :gate, label: "Open or shut the gate", keys: "space" },
   Command { id: :gate, label: "Open or shut the gate", keys: "shift+space" },
   Command { id: :pause, label: "Pause", keys: "escape" },
+  Command { id: :mute, label: "Turn the sound on or off", keys: "m" },
 ]
 
 var listener = shortcuts.Listener()
@@ -27,6 +29,7 @@ fn press_key(event: KeyEvent) {
   match shortcut {
     :gate => game.toggle_gate()
     :pause => game.pause()
+    :mute => sound.toggle()
   }
 }
 

@@ -6,6 +6,7 @@ import ./rules/car { GateRefusal }
 import ./rules/hoist { tick_ms }
 import ./rules/lever { Lever }
 import ./rules/rota { Duty }
+import ./sound
 
 // A longer gap between frames counts as this long, so the car doesn't leap after a stall.
 const longest_frame_ms = 100.0
@@ -38,11 +39,14 @@ pub fn begin(chosen: Duty) {
   @shift = chosen.begin()
   @handle = Lever()
   @refusal = none
+  sound.wake()
   resume()
 }
 
 pub fn pause() {
-  if @phase == :working { @phase = :paused }
+  if @phase != :working { return }
+  sound.hush()
+  @phase = :paused
 }
 
 // The page may not have heard a key or a finger lift while the shift wasn't running.
@@ -52,6 +56,7 @@ pub fn resume() {
 }
 
 pub fn finish() {
+  sound.hush()
   records.enter(@duty, @shift.book.cents())
   @phase = :reporting
 }
@@ -67,7 +72,12 @@ task pause_when_away {
 
 pub fn toggle_gate() {
   @refusal = none
-  @shift.toggle_gate() catch why { explain(why) }
+  @shift.toggle_gate() catch why {
+    explain(why)
+    return
+  }
+
+  sound.rattle_gate()
 }
 
 action explain(why: GateRefusal) {
@@ -90,6 +100,8 @@ task run_shift {
       owed_ms -= F64(tick_ms)
       tick()
     }
+
+    sound.follow(@shift.car)
   }
 
   finish()
@@ -97,5 +109,5 @@ task run_shift {
 
 fn tick() {
   @handle.tick(hands.hand)
-  _ = @shift.tick(@handle.setting())
+  for cue in @shift.tick(@handle.setting()) { sound.play(cue) }
 }

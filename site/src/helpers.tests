@@ -1,7 +1,9 @@
 import test_tabs { BrowserTab, css, open_tab, wait }
 
+// The sound is off, because it would move each test into Chromium, which is several times slower.
 pub fn start(title: Str = "Breakfast") -> BrowserTab {
   tab = open_tab("/")
+  tab.store(:local, "mind-the-step-sound", "false")
   tab.click("Work the shift: {title}")
   tab
 }

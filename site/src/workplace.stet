@@ -5,6 +5,7 @@ import ./panel/manifest { Manifest }
 import ./panel/panel { Controls }
 import ./panel/tower { Tower }
 import ./scene/scene { Scene }
+import ./sound
 import ./words
 
 pub view Workplace() {
@@ -29,6 +30,16 @@ view Masthead() {
     </p>
     <p><small>"Tips"</small><b class="tips">{words.money(game.shift.book.cents())}</b></p>
     <div class="buttons">
+      <button
+        class="ghost icon"
+        aria-label="Sound"
+        aria-pressed={sound.is_on}
+        data-tip="Sound"
+        data-tip-keys="M"
+        on.click={sound.toggle()}
+      >
+        <Icon name={if sound.is_on { icons.volume_2 } else { icons.volume_x }}/>
+      </button>
       <button
         class="ghost icon"
         aria-label="Pause"

@@ -1,4 +1,4 @@
-import test_tabs { BrowserTab, css, role, wait }
+import test_tabs { BrowserTab, css, wait }
 import ./helpers { drawn_height_mm, drive_to, hold, let_cross, start }
 
 with test_tabs
@@ -70,4 +70,18 @@ test "holding Space down works the gate once" {
   tab.key_repeat("space")
   tab.key_up("space")
   expect tab.is_visible("Shut the gate")
+}
+
+test "the sound is switched by its button or by M, plays without a fault, and is remembered" {
+  tab = start()
+  tab.click("Sound")
+  expect tab.attribute("Sound", "aria-pressed") == "true"
+  tab.press("space")
+  tab.press("space")
+  hold(tab, "down", 1500ms)
+  expect tab.browser_messages() == []
+  tab.press("m")
+  tab.reload()
+  tab.click("Work the shift: Breakfast")
+  expect tab.attribute("Sound", "aria-pressed") == "false"
 }

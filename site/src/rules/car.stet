@@ -17,7 +17,7 @@ pub type GateRefusal = moving | between_floors
 pub type Jolt = skid | clunk | bump
 
 // Braking from below this speed is too gentle to count as a skid.
-pub const skid_speed = 800_000
+const skid_speed = 800_000
 
 pub type Car {
   pub readonly machine: Hoist,
@@ -47,6 +47,8 @@ pub fn Car.step_mm(self) -> Int { @height_mm() - shaft.landing_mm(@floor()) }
 pub fn Car.is_gate_open(self) -> Bool { @gate == gate_travel_ms }
 
 pub fn Car.is_gate_shut(self) -> Bool { @gate == 0 and not @is_gate_wanted }
+
+pub fn Car.is_skidding(self) -> Bool { @drive == 0 and @machine.speed.abs() > skid_speed }
 
 // Where the car would hang if the lever were let go now.
 pub fn Car.resting_mm(self) -> Int {
@@ -94,5 +96,5 @@ pub fn Car.tick(edit self, lever: Drive, is_doorway_busy: Bool) -> Jolt? {
     return Jolt.clunk
   }
 
-  if @drive == 0 and speed_before > skid_speed { Jolt.skid } else { none }
+  if @is_skidding() { Jolt.skid } else { none }
 }
