@@ -17,6 +17,8 @@ pub fn on_shift(shift: Shift, lever: Drive) -> Text {
     return "The motor is cut out while the gate is open. Shut the gate first."
   }
 
+  has_tea = shift.guests.any(guest => guest.place == :aboard and guest.kind == :tea_cart)
+  if has_tea and shift.car.is_skidding() { return "The tea is spilling!" }
   if shift.crossing() is some(crossing) { return on_crossing(crossing) }
   if shift.car.gate_refusal() is none and at_landing(shift) is some(advice) { return advice }
   if shift.car.is_gate_wanted { "Shut the gate. {next_errand(shift)}" } else { next_errand(shift) }
@@ -27,16 +29,19 @@ fn on_crossing(crossing: Crossing) -> Text {
   "{crossing.guest.name} gets {way}, and tips {words.money(crossing.tip.cents())}."
 }
 
-// Speaks for whoever will cross here, or else for whoever is the easiest to please.
+// Speaks for whoever will cross here, or else for whoever is the easiest to please. It goes by
+// where the car will settle, or it would say "too high" and "too low" by turns as the car bounced.
 fn at_landing(shift: Shift) -> Text? {
   here = shift.guests_for(shift.car.floor())
-  guest = try here.min_by(other => (Int(shift.verdict_of(other)), -other.kind.tolerance_mm))
+  step = shift.car.resting_mm() - shaft.landing_mm(shift.car.floor())
+  guest = try here.min_by(other => (Int(shift.verdict_at(other, step)), -other.kind.tolerance_mm))
   is_open = shift.car.is_gate_wanted
   nudge = if is_open { "Shut the gate and nudge" } else { "Nudge" }
   limit = "{guest.name}, who takes {guest.kind.tolerance_mm} mm"
 
-  match shift.verdict_of(guest) {
+  match shift.verdict_at(guest, step) {
     :willing if is_open => "Mind the step, please."
+    :willing if shift.car.is_bouncing() => "Nearly there. Let the bouncing die down."
     :willing => "That will do for {guest.name}. Open the gate."
     :too_high => "Too high for {limit}. {nudge} the car down."
     :too_low => "Too low for {limit}. {nudge} the car up."
@@ -54,8 +59,22 @@ fn next_errand(shift: Shift) -> Text {
     else return "Nobody is ringing just now."
 
   if guest.place == :aboard {
-    "Take {guest.name} to {floor_name(floor)}."
+    "Take {guest.name} to {floor_name(floor)}.{care_for(guest)}"
   } else {
     "{guest.name} is ringing from {floor_name(floor)}."
   }
 }
+
+fn care_for(guest: Guest) -> Text {
+  match guest.kind {
+    :tea_cart => " Slow down before you brake."
+    :sleepwalker if guest.sleep == 1 => " One more clunk will wake them."
+    :sleepwalker if guest.sleep > 1 => " {guest.sleep} more clunks will wake them."
+    :wheelchair => " Stop dead level."
+    else => ""
+  }
+}
+
+// What a new operator is told until they first touch the lever.
+pub const first_lesson =
+  "Hold ↑ or drag the lever up. Let go as the white chalk line reaches floor 3."

@@ -19,7 +19,7 @@ test "the advice follows a guest from their call to their floor" {
   park(edit shift, 9)
   expect on_shift(shift, 0) == "That will do for Wren. Open the gate."
   serve(edit shift)
-  expect on_shift(shift, 0) == "Shut the gate. Take Wren to the lobby."
+  expect on_shift(shift, 0) == "Shut the gate. Take Wren to the lobby. Stop dead level."
 }
 
 test "the advice doesn't send the car for someone who wouldn't fit" {
@@ -29,4 +29,31 @@ test "the advice doesn't send the car for someone who wouldn't fit" {
   expect on_shift(shift, 0) == "Shut the gate. Take Sal to the lobby."
   park(edit shift, 8)
   expect on_shift(shift, 0) == "There's no room for Otto until someone gets out."
+}
+
+test "a bouncing car is told to wait, and not to go up and down by turns" {
+  var shift = Shift([waiting("Sam", :stroller, 2, 1)])
+  while shift.car.resting_mm() < 3200 { _ = shift.tick(70) }
+  var said = Set<Text>()
+  for _ in 0..1500 {
+    _ = shift.tick(0)
+    if shift.car.machine.speed == 0 { said.add(on_shift(shift, 0)) }
+  }
+
+  expect said
+    == Set.of(["Nearly there. Let the bouncing die down.", "That will do for Sam. Open the gate."])
+}
+
+test "a hard stop with the tea aboard is pointed out, and a sleeper's clunks are counted" {
+  var shift = Shift([waiting("Nod", :sleepwalker, 9, 2), waiting("Mabel", :tea_cart, 9, 1)])
+  park(edit shift, 9)
+  serve(edit shift)
+  shift.toggle_gate()
+  for _ in 0..700 { _ = shift.tick(-100) }
+  expect on_shift(shift, -100) == "Take Nod to floor 2. 3 more clunks will wake them."
+  _ = shift.tick(0)
+  expect on_shift(shift, 0) == "The tea is spilling!"
+  for _ in 0..700 { _ = shift.tick(0) }
+  expect on_shift(shift, 0) == "Take Nod to floor 2. 2 more clunks will wake them."
+  expect 10 < shift.guests[1].tea_percent() < 50
 }

@@ -12,7 +12,7 @@ test "a guest is fetched and delivered, and each figure on the page follows" {
   tab = start()
   tab.set_frame_rate(10)
   wait(100ms)
-  expect advice(tab) == "Mr. Finch is ringing from floor 3." and calls(tab) == ["3", "1 in"]
+  expect advice(tab).starts_with("Hold ↑ or drag the lever up.") and calls(tab) == ["3", "1 in"]
   drive_to(tab, 3)
   expect tab.attribute(css(".tag", text: "±30 mmL"), "data-mood") == "willing"
   tab.press("space")

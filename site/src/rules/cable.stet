@@ -21,7 +21,7 @@ pub fn Cable.new(machine: Hoist, load: Load) -> Cable {
 }
 
 pub fn Cable.tick(edit self, machine: Hoist, load: Load) {
-  frequency = (gravity / (give(machine) * (car_kg + F64(load)))).sqrt()
+  frequency = bounce_frequency(machine, load)
   spring = frequency * frequency * (hanging_height(machine, load) - @height)
   friction = 2.0 * damping_ratio * frequency * (F64(machine.speed) / 1000.0 - @speed)
   @speed += (spring + friction) * tick_seconds
@@ -31,6 +31,16 @@ pub fn Cable.tick(edit self, machine: Hoist, load: Load) {
 // The height of the car's floor, to the nearest millimeter.
 pub fn Cable.car_mm(self) -> Int {
   @height.round().to_int_clamped(-shaft.story_mm, shaft.wheel_mm)
+}
+
+// How far the car is bouncing to each side of where it will settle, with the hoist at rest.
+pub fn Cable.swing(self, machine: Hoist, load: Load) -> F64 {
+  (@height - hanging_height(machine, load)).hypot(@speed / bounce_frequency(machine, load))
+}
+
+// This is in radians a second.
+fn bounce_frequency(machine: Hoist, load: Load) -> F64 {
+  (gravity / (give(machine) * (car_kg + F64(load)))).sqrt()
 }
 
 // Where the car hangs once it has stopped bouncing. Its own weight was taken up when it was rigged.

@@ -50,6 +50,8 @@ pub fn Car.is_gate_shut(self) -> Bool { @gate == 0 and not @is_gate_wanted }
 
 pub fn Car.is_skidding(self) -> Bool { @drive == 0 and @machine.speed.abs() > skid_speed }
 
+pub fn Car.is_bouncing(self) -> Bool { @rope.swing(@machine, @load) > 5.0 }
+
 // Where the car would hang if the lever were let go now.
 pub fn Car.resting_mm(self) -> Int {
   slide = (@machine.resting_height(@load) - @machine.height) / 1000

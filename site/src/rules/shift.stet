@@ -80,9 +80,10 @@ pub fn Shift.crossing(self) -> Crossing? {
   approach.marks.last()?.crossing
 }
 
-pub fn Shift.verdict_of(self, guest: Guest) -> Verdict {
+pub fn Shift.verdict_of(self, guest: Guest) -> Verdict { @verdict_at(guest, @car.step_mm()) }
+
+pub fn Shift.verdict_at(self, guest: Guest, step: Int) -> Verdict {
   if guest.place == :waiting and @car.load + guest.weight_kg() > rated_kg { return :no_room }
-  step = @car.step_mm()
   if guest.accepts(step) { :willing } else if step > 0 { :too_high } else { :too_low }
 }
 
