@@ -29,3 +29,4 @@
   from { rotate: -16deg }
   to { rotate: 16deg }
 }
+dialog { border-color: var(--brass); background: var(--lacquer) }

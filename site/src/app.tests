@@ -1,5 +1,5 @@
 import test_tabs { css, wait }
-import ./helpers { drawn_height_mm, drive_to, hold, let_cross, start }
+import ./helpers { drawn_height_mm, drive_to, end_shift, hold, let_cross, start }
 
 with test_tabs
 
@@ -73,4 +73,26 @@ test "a whole shift ends in a report that has every approach beside its tip" {
   expect tab.texts(css(".total")).map(cents) == [tips.sum()]
   tab.click("Next shift: Checkout")
   expect tab.texts(css(".served, .tips")) == ["0 of 8", "0¢"]
+}
+
+test "each screen fits a phone, and the controls stay in reach either way up" {
+  (width, height) = each((360, 640), (667, 375))
+  tab = start()
+  tab.resize(width, height)
+  for control in ["Lever", "Open the gate", "Pause"] {
+    box = tab.bounding_box(control)
+    expect box.x + box.width <= F64(width) and box.y + box.height <= F64(height)
+  }
+
+  tab.press("space")
+  wait(500ms)
+  end_shift(tab)
+  expect not tab.overflows_horizontally(css("html"))
+  tab.click("All shifts")
+  expect not tab.overflows_horizontally(css("html"))
+}
+
+test "random clicks and keys never break the page" {
+  set_time_limit(2m)
+  start().run_random_steps(40)
 }

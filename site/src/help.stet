@@ -3,7 +3,7 @@
 pub view Help() {
   <dl class="help">
     <dt><kbd>"↑"</kbd><kbd>"↓"</kbd></dt>
-    <dd>"Hold to drive, and let go to brake. Tap to inch. Or drag the lever."</dd>
+    <dd>"Hold to drive, let go to brake, tap to inch. Or drag the lever."</dd>
     <dt><kbd>"Shift"</kbd></dt>
     <dd>"Hold with an arrow to slow to a crawl."</dd>
     <dt><kbd>"Space"</kbd></dt>

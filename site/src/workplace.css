@@ -5,6 +5,7 @@
     "top top top" auto
     "tower stage controls" auto
     "tower stage manifest" minmax(0, 1fr)
+    "tower stage keys" auto
     / 112px minmax(0, 1fr) 360px;
   height: 100dvh;
   background: var(--lacquer);
@@ -30,6 +31,10 @@ header b { font-size: 1.15rem; font-variant-numeric: tabular-nums }
 
 .stage { grid-area: stage; position: relative; min-height: 0; contain: size }
 
+.keys { grid-area: keys; margin: 0; padding: 8px 14px 12px; color: var(--faded); font-size: 0.85rem }
+.keys kbd { border-color: var(--seam); background: var(--ink); color: var(--cream) }
+.keys kbd + kbd { margin-left: 12px }
+
 .advice {
   position: absolute;
   inset: auto 12px 12px;
@@ -42,7 +47,7 @@ header b { font-size: 1.15rem; font-variant-numeric: tabular-nums }
   text-align: center;
 }
 
-@media (max-width: 760px) {
+@media (max-width: 760px) and (orientation: portrait) {
   .workplace {
     --lever-height: clamp(190px, 32dvh, 280px);
     grid-template:
@@ -51,9 +56,17 @@ header b { font-size: 1.15rem; font-variant-numeric: tabular-nums }
       "controls controls" auto
       / 66px minmax(0, 1fr);
   }
-  header { gap: 12px; padding: 4px 8px }
   h1 { font-size: 1.05rem }
   header p { display: grid; gap: 0; line-height: 1.15 }
   header b { font-size: 0.95rem }
+}
+
+@media (max-width: 760px), (max-height: 500px) {
+  .keys { display: none }
+  header { gap: 12px; padding: 4px 8px }
   .advice { inset: auto 4px 4px; padding: 4px 10px; border-radius: 10px; font-size: 0.8rem }
+}
+
+@media (max-height: 500px) {
+  .workplace { --lever-height: calc(100dvh - 170px); grid-template-columns: 96px minmax(0, 1fr) 280px }
 }

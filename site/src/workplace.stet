@@ -18,6 +18,7 @@ pub view Workplace() {
     </div>
     <Controls/>
     <Manifest shift={game.shift}/>
+    <p class="keys"><kbd>"↑ ↓"</kbd>" drive "<kbd>"Shift"</kbd>" slow "<kbd>"Space"</kbd>" gate"</p>
   </div>
 }
 

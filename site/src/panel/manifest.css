@@ -14,6 +14,6 @@ small { display: block; color: var(--faded); font-size: 0.78rem }
 b { font-variant-numeric: tabular-nums; white-space: nowrap }
 
 /* On a phone the badges and the figures have to do. */
-@media (max-width: 760px) {
+@media (max-width: 760px) and (orientation: portrait), (max-height: 500px) {
   .manifest { display: none }
 }

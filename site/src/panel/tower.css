@@ -28,9 +28,13 @@ b { padding: 1px 6px; border-radius: 9px; color: var(--ink); font-size: 0.78rem;
   background: #d8ae5a33;
 }
 
-@media (max-width: 760px) {
+@media (max-width: 760px) and (orientation: portrait) {
   .tower { --well: 22px; margin: 2px 2px 2px 4px }
   li { gap: 2px }
   .sign { font-size: 0.8rem }
   b { padding: 0 3px; font-size: 0.62rem; line-height: 1.3 }
+}
+
+@media (max-height: 500px) {
+  b { font-size: 0.62rem; line-height: 1.2 }
 }

@@ -11,12 +11,16 @@
 .tag[data-mood="willing"] { --tag: var(--good) }
 .tag[data-mood^="too"] { --tag: var(--bad) }
 .tag[data-mood="no_room"] { --tag: var(--faded) }
-.tag rect { fill: var(--tag) }
-.tag path { stroke: var(--tag); stroke-width: 2 }
+.tag rect, .tag path { fill: var(--tag); stroke: var(--ink); stroke-width: 1.5 }
 .tag circle { fill: var(--ink) }
 .tag text { font-size: 14px; font-weight: 700; text-anchor: middle }
 .tolerance { fill: var(--ink); letter-spacing: -0.5px }
-.bound-for { fill: var(--cream) }
+.bound-for { fill: var(--cream); letter-spacing: -1px }
+
+/* A tolerance has to stay readable when the scene is small. */
+@media (max-width: 760px), (max-height: 500px) {
+  .tag { scale: 1.45 }
+}
 
 .coin {
   fill: #ffe08a;

@@ -93,13 +93,17 @@ pub view Badges(shift: Shift) {
 view Badge(guest: Guest, shift: Shift) {
   live is_asked = guest.next_stop() == shift.car.floor() and shift.car.gate_refusal() is none
   live mood = if @is_asked { shift.verdict_of(guest).name } else { "idle" }
-  live y = -198 - 30 * (spot_of(guest, shift.guests).turn % 3)
+  live y = -18 - 29 * (spot_of(guest, shift.guests).turn % 3)
 
-  <g class="tag" data-mood={@mood} data-guest={guest.name} transform="translate(0 {@y})">
-    <path d="M 0 0 V {-176 - @y}"/>
-    <rect x="-49" y="-13" width="98" height="26" rx="13"/>
-    <circle cx="36" r="11"/>
-    <text class="tolerance" x="-11" y="5">"±{guest.kind.tolerance_mm} mm"</text>
-    <text class="bound-for" x="36" y="5">{shaft.sign(guest.to)}</text>
+  <g transform="translate(0 -180)">
+    <g class="tag" data-mood={@mood}>
+      <g transform="translate(0 {@y})">
+        <path d="M -6 12 l 6 8 l 6 -8 Z"/>
+        <rect x="-49" y="-13" width="98" height="26" rx="13"/>
+        <circle cx="36" r="11"/>
+        <text class="tolerance" x="-11" y="5">"±{guest.kind.tolerance_mm} mm"</text>
+        <text class="bound-for" x="36" y="5">{shaft.sign(guest.to)}</text>
+      </g>
+    </g>
   </g>
 }

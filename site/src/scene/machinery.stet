@@ -55,7 +55,7 @@ pub view Cabin(car: Car, lever: Drive) {
 view Operator(lever: Drive) {
   live hand_y = -104.0 - F64(lever) * 0.22
 
-  <g class="operator" transform="translate(-240 0)">
+  <g class="operator" transform="translate(-233 0)">
     <path class="trousers" d="M -11 -78 h 22 l -1 74 l 9 4 h -29 Z"/>
     <path class="tunic" d="M -15 -124 q 15 -14 30 0 l -2 50 h -26 Z"/>
     <path class="buttons" d="M 8 -120 V -80"/>
