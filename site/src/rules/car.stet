@@ -42,7 +42,11 @@ pub fn Car.height_mm(self) -> Int { @rope.car_mm() }
 pub fn Car.floor(self) -> Floor { shaft.nearest_floor(@height_mm()) }
 
 // How far the car's floor is above the nearest landing. It's negative if the car is low.
-pub fn Car.step_mm(self) -> Int { @height_mm() - shaft.landing_mm(@floor()) }
+pub fn Car.step_mm(self) -> Int {
+  claim result == @height_mm() - (@floor() - 1) * shaft.story_mm
+
+  @height_mm() - shaft.landing_mm(@floor())
+}
 
 pub fn Car.is_gate_open(self) -> Bool { @gate == gate_travel_ms }
 

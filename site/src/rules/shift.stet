@@ -92,13 +92,19 @@ pub fn Shift.toggle_gate(edit self) {
 }
 
 pub fn Shift.tick(edit self, lever: Drive) -> List<Cue> {
-  // Nobody ever crosses a step that's beyond their tolerance, or through a gate that isn't open.
+  // Nobody ever crosses a step that's beyond their tolerance, through a gate that isn't open, or at
+  // the wrong floor.
   claim @guests.size == old @guests.size
   claim every i, guest in @guests {
     if has_crossed((old @guests)[i].place, guest.place) {
-      @car.is_gate_open() and @car.step_mm().abs() <= guest.kind.tolerance_mm
+      @car.is_gate_open()
+        and @car.step_mm().abs() <= guest.kind.tolerance_mm
+        and @car.floor() == if guest.place == :aboard { guest.from } else { guest.to }
     }
   }
+
+  // Nor is anyone who accepts the step left standing at an empty doorway.
+  claim @doorway_ms > 0 or not any guest in @guests { should_cross(guest, @car) }
 
   var cues = List<Cue>()
   is_idle = @guests.all(guest => guest.next_stop() is none)
