@@ -29,7 +29,7 @@ pub view Scene(shift: Shift, lever: Drive, chalk_mm: Int? = none) {
       <building.Building/>
       <machinery.Winding machine={shift.car.machine} car_mm={shift.car.height_mm()}/>
       <machinery.Cabin car={shift.car} lever={lever}/>
-      <crowd.Crowd shift={shift}/>
+      <g class="crowd"><crowd.Crowd shift={shift}/></g>
       <machinery.Gate car={shift.car}/>
       <crowd.Badges shift={shift}/>
       if chalk_mm is some(height) {
