@@ -20,7 +20,7 @@ pub fn on_shift(shift: Shift, lever: Drive) -> Text {
   has_tea = shift.guests.any(guest => guest.place == :aboard and guest.kind == :tea_cart)
   if has_tea and shift.car.is_skidding() { return "The tea is spilling!" }
   if shift.crossing() is some(crossing) { return on_crossing(crossing) }
-  if shift.car.gate_refusal() is none and at_landing(shift) is some(advice) { return advice }
+  if shift.car.machine.speed == 0 and at_landing(shift) is some(advice) { return advice }
   if shift.car.is_gate_wanted { "Shut the gate. {next_errand(shift)}" } else { next_errand(shift) }
 }
 
@@ -75,6 +75,10 @@ fn care_for(guest: Guest) -> Text {
   }
 }
 
-// What a new operator is told until they first touch the lever.
+// What a new operator is told on the way up to the day's first guest.
 pub const first_lesson =
   "Hold ↑ or drag the lever up. Let go as the white chalk line reaches floor 3."
+
+pub fn is_first_trip(shift: Shift) -> Bool {
+  shift.book.approaches.is_empty() and shift.car.floor() < 3
+}

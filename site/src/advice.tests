@@ -9,7 +9,7 @@ test "the advice follows a guest from their call to their floor" {
   expect on_shift(shift, 0) == "Nobody is ringing just now."
   _ = shift.tick(0)
   expect on_shift(shift, 0) == "Wren is ringing from floor 9."
-  park(edit shift, 9, step_mm: -40)
+  park(edit shift, 9, step_mm: -400)
   expect on_shift(shift, 0) == "Too low for Wren, who takes 8 mm. Nudge the car up."
   park(edit shift, 9, step_mm: 40)
   serve(edit shift)

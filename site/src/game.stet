@@ -23,9 +23,7 @@ var refusal: GateRefusal? = none
 
 pub live advice_line: Text = if @refusal is some(why) {
   advice.on_refusal(why)
-} else if @duty == :breakfast
-    and @shift.car.machine.height == 0
-    and @shift.book.approaches.is_empty() {
+} else if @duty == :breakfast and advice.is_first_trip(@shift) {
   advice.first_lesson
 } else {
   advice.on_shift(@shift, @handle.setting())

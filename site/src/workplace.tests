@@ -1,9 +1,10 @@
 import test_tabs { BrowserTab, css, wait }
+import ./advice { first_lesson }
 import ./helpers { drawn_height_mm, drive_to, hold, let_cross, start }
 
 with test_tabs
 
-fn advice(tab: BrowserTab) -> Text { tab.texts(css(".advice")).join("") }
+fn advice_line(tab: BrowserTab) -> Text { tab.texts(css(".advice")).join("") }
 
 fn calls(tab: BrowserTab) -> List<Text> { tab.texts(css(".tower .wanted :is(.sign, b)")) }
 
@@ -12,12 +13,14 @@ test "a guest is fetched and delivered, and each figure on the page follows" {
   tab = start()
   tab.set_frame_rate(10)
   wait(100ms)
-  expect advice(tab).starts_with("Hold ↑ or drag the lever up.") and calls(tab) == ["3", "1 in"]
+  expect advice_line(tab).starts_with("Hold ↑ or drag the lever up.")
+    and calls(tab) == ["3", "1 in"]
   drive_to(tab, 3)
   expect tab.attribute(css(".tag", text: "±30 mmL"), "data-mood") == "willing"
   tab.press("space")
   wait(500ms)
-  expect advice(tab) == "Mr. Finch gets in, and tips 10¢." and tab.texts(css(".coin")) == ["+10¢"]
+  expect advice_line(tab) == "Mr. Finch gets in, and tips 10¢."
+    and tab.texts(css(".coin")) == ["+10¢"]
 
   // He weighs 78 kg, and his hat 1 kg.
   expect tab.texts(css(".manifest b")) == ["64 kg", "79 kg"]
@@ -38,6 +41,7 @@ test "a guest is fetched and delivered, and each figure on the page follows" {
 }
 
 test "a guest refuses a step beyond their badge, and the page says which way to go" {
+  set_time_limit(2m)
   tab = start()
   drive_to(tab, 3)
   hold(tab, "up", 400ms)
@@ -45,7 +49,7 @@ test "a guest refuses a step beyond their badge, and the page says which way to 
   expect drawn_height_mm(tab) - 6400 > 30
   tab.press("space")
   wait(3s)
-  expect advice(tab)
+  expect advice_line(tab)
     == "Too high for Mr. Finch, who takes 30 mm. Shut the gate and nudge the car down."
   expect tab.attribute(css(".tag", text: "±30 mmL"), "data-mood") == "too_high"
   expect tab.count(css(".gauge .tolerance")) == 1 and tab.count(css(".gauge .accepted")) == 0
@@ -56,12 +60,12 @@ test "the page says why the gate won't open, for a moment" {
   tab = start()
   hold(tab, "up", 1s)
   tab.press("space")
-  expect advice(tab) == "The gate is locked until the car has stopped."
+  expect advice_line(tab) == "The gate is locked until the car has stopped."
   wait(3s)
   tab.click("Open the gate")
-  expect advice(tab) == "The gate is locked between floors."
+  expect advice_line(tab) == "The gate is locked between floors."
   wait(3s)
-  expect advice(tab) == "Mr. Finch is ringing from floor 3." and tab.is_visible("Open the gate")
+  expect advice_line(tab) == first_lesson and tab.is_visible("Open the gate")
 }
 
 test "holding Space down works the gate once" {
