@@ -66,6 +66,7 @@ pub fn Guest.next_stop(self) -> Floor? {
 
 pub fn Guest.feel(edit self, jolt: Jolt) {
   claim identical(self, Guest { ..old self, tea: @tea, sleep: @sleep })
+  claim @tea <= old @tea and @sleep <= old @sleep
 
   if @place != :aboard { return }
   match (@kind, jolt) {

@@ -32,6 +32,8 @@ pub type Shift {
   claim @car.load == operator_kg + @guests.sum(weight_aboard)
   // The gate never closes on anyone, so the motor is never on while someone is in the doorway.
   claim @doorway_ms <= 0 or @car.is_gate_open()
+  // The guests stay who they are, and only go forward.
+  claim every method { all_go_forward(old @guests, @guests) }
 
 spec fn weight_aboard(guest: Guest) -> Int {
   if guest.place == :aboard { guest.body_kg + guest.kind.luggage_kg } else { 0 }
@@ -49,6 +51,27 @@ spec fn should_cross(guest: Guest, car: Car) -> Bool {
     and car.step_mm().abs() <= guest.kind.tolerance_mm
 }
 
+// A guest keeps their name, tolerance, weight and journey, and nothing gives back their tea or
+// their sleep. They go from expected to waiting to aboard to delivered, and can't skip the ride.
+spec fn goes_forward(before: Guest, after: Guest) -> Bool {
+  is_same_person = after
+    == Guest { ..before, place: after.place, tea: after.tea, sleep: after.sleep }
+
+  is_onward = match before.place {
+    // They may ring and walk through an open gate in the same tick.
+    :expected => after.place is :expected | :waiting | :aboard
+    :waiting => after.place is :waiting | :aboard
+    :aboard => after.place is :aboard | :delivered
+    :delivered => after.place is :delivered
+  }
+
+  is_same_person and is_onward and after.tea <= before.tea and after.sleep <= before.sleep
+}
+
+spec fn all_go_forward(before: [Guest], after: [Guest]) -> Bool {
+  after.size == before.size and every i, guest in before { goes_forward(guest, after[i]) }
+}
+
 // A guest crosses the sill by getting in or by getting out.
 spec fn has_crossed(before: Place, after: Place) -> Bool {
   before != after and after is :aboard | :delivered
@@ -56,6 +79,8 @@ spec fn has_crossed(before: Place, after: Place) -> Bool {
 
 // Everyone on the list is still to call, and the car stands empty in the lobby.
 pub fn Shift.new(list: [Guest], heat: Heat = 0) -> Shift {
+  claim result.guests == list.map(guest => Guest { ..guest, place: :expected })
+
   Shift {
     car: Car(1, operator_kg, heat: heat),
     guests: list.map(guest => Guest { ..guest, place: :expected }),
@@ -65,6 +90,9 @@ pub fn Shift.new(list: [Guest], heat: Heat = 0) -> Shift {
 pub fn Shift.count_at(self, place: Place) -> Size { @guests.count(guest => guest.place == place) }
 
 pub fn Shift.is_over(self) -> Bool {
+  // A shift doesn't end by itself with anyone left behind.
+  claim result == (@doorway_ms <= 0 and every guest in @guests { guest.place == :delivered })
+
   @doorway_ms <= 0 and @guests.all(guest => guest.place == :delivered)
 }
 
@@ -106,6 +134,14 @@ pub fn Shift.tick(edit self, lever: Drive) -> List<Cue> {
   // Nor is anyone who accepts the step left standing at an empty doorway.
   claim @doorway_ms > 0 or not any guest in @guests { should_cross(guest, @car) }
 
+  // The clock never stands still, and each guest rings as soon as it reaches their time.
+  claim @clock_ms >= old @clock_ms + tick_ms
+  claim every i, guest in old @guests {
+    if guest.place == :expected {
+      (@guests[i].place == :expected) == (@clock_ms < guest.calls_at_ms)
+    }
+  }
+
   var cues = List<Cue>()
   is_idle = @guests.all(guest => guest.next_stop() is none)
   @clock_ms += if is_idle { idle_speedup * tick_ms } else { tick_ms }
@@ -122,9 +158,14 @@ pub fn Shift.tick(edit self, lever: Drive) -> List<Cue> {
 
 // Those aboard feel the jolt, and those whose time has come ring. Returns true if anyone rang.
 fn pass_time(edit guests: List<Guest>, clock_ms: Int, jolt: Jolt?) -> Bool {
-  claim guests.size == old guests.size
+  claim all_go_forward(old guests, guests)
   claim guests.sum(weight_aboard) == (old guests).sum(weight_aboard)
   claim every i, guest in guests { not has_crossed((old guests)[i].place, guest.place) }
+  claim every i, guest in old guests {
+    if guest.place == :expected {
+      (guests[i].place == :expected) == (clock_ms < guest.calls_at_ms)
+    }
+  }
 
   var has_rung = false
   for edit guest in guests {

@@ -99,6 +99,24 @@ test "a guest rings at their time, which comes sooner if the car has nothing to 
   expect shift.places() == [:waiting, :waiting]
 }
 
+test "a buffer wakes a sleeper who is aboard, and brings back nobody who has left" {
+  var shift = Shift([guest("Sam", :stroller, 60, 9, 10), guest("Nod", :sleepwalker, 60, 9, 1)])
+  for floor in [9, 10] {
+    park(edit shift, floor)
+    serve(edit shift)
+  }
+
+  expect shift.places() == [:delivered, :aboard] and shift.guests[1].sleep == 2
+  takings = shift.book.cents()
+  shift.toggle_gate()
+  shift.run(100, 3000)
+  expect shift.guests[1].sleep == 0
+
+  park(edit shift, 9)
+  serve(edit shift)
+  expect shift.places() == [:delivered, :aboard] and shift.book.cents() == takings
+}
+
 type Move = hold(Drive, u8) | toggle
 
 test "whatever the operator does, every crossing is logged and within tolerance" (
