@@ -34,6 +34,9 @@ pub type Shift {
   claim @doorway_ms <= 0 or @car.is_gate_open()
   // The guests stay who they are, and only go forward.
   claim every method { all_go_forward(old @guests, @guests) }
+  // Only a tick moves anyone or enters anything, so a method that's added later can't go around
+  // the claims of `tick`.
+  claim every pub method except [tick] { identical(self, Shift { ..old self, car: @car }) }
 
 spec fn weight_aboard(guest: Guest) -> Int {
   if guest.place == :aboard { guest.body_kg + guest.kind.luggage_kg } else { 0 }
@@ -75,6 +78,11 @@ spec fn all_go_forward(before: [Guest], after: [Guest]) -> Bool {
 // A guest crosses the sill by getting in or by getting out.
 spec fn has_crossed(before: Place, after: Place) -> Bool {
   before != after and after is :aboard | :delivered
+}
+
+spec fn nobody_crossed(before: [Guest], after: [Guest]) -> Bool {
+  after.size == before.size
+    and every i, guest in after { not has_crossed(before[i].place, guest.place) }
 }
 
 // Everyone on the list is still to call, and the car stands empty in the lobby.
@@ -134,6 +142,23 @@ pub fn Shift.tick(edit self, lever: Drive) -> List<Cue> {
   // Nor is anyone who accepts the step left standing at an empty doorway.
   claim @doorway_ms > 0 or not any guest in @guests { should_cross(guest, @car) }
 
+  // Guests cross one at a time. Each has the doorway for all of `crossing_ms`, and nothing else
+  // holds it.
+  claim every i, guest in @guests {
+    if has_crossed((old @guests)[i].place, guest.place) {
+      old @doorway_ms <= tick_ms and @doorway_ms == crossing_ms and every j, other in @guests {
+        j == i or not has_crossed((old @guests)[j].place, other.place)
+      }
+    }
+  }
+
+  claim if nobody_crossed(old @guests, @guests) { @doorway_ms == max(old @doorway_ms - tick_ms, 0) }
+
+  // Nobody gets in while a rider is ready to get out.
+  claim if any rider in old @guests { rider.place == :aboard and should_cross(rider, @car) } {
+    every i, guest in old @guests { guest.place == :aboard or @guests[i].place != :aboard }
+  }
+
   // The clock never stands still, and each guest rings as soon as it reaches their time.
   claim @clock_ms >= old @clock_ms + tick_ms
   claim every i, guest in old @guests {
@@ -160,7 +185,7 @@ pub fn Shift.tick(edit self, lever: Drive) -> List<Cue> {
 fn pass_time(edit guests: List<Guest>, clock_ms: Int, jolt: Jolt?) -> Bool {
   claim all_go_forward(old guests, guests)
   claim guests.sum(weight_aboard) == (old guests).sum(weight_aboard)
-  claim every i, guest in guests { not has_crossed((old guests)[i].place, guest.place) }
+  claim nobody_crossed(old guests, guests)
   claim every i, guest in old guests {
     if guest.place == :expected {
       (guests[i].place == :expected) == (clock_ms < guest.calls_at_ms)

@@ -86,6 +86,43 @@ test "a guest waits if they'd overload the car, and gets in once someone has got
   expect shift.book.approaches[1].marks.map(mark => mark.crossing.guest.name) == ["Big", "Otto"]
 }
 
+// The tick at which each guest crosses, while the gate stands open for five seconds.
+fn crossing_ticks(edit shift: Shift) -> List<(Text, Int)> {
+  var crossed = List<(Text, Int)>()
+  shift.toggle_gate()
+  for tick in 1..=1250 {
+    before = shift.places()
+    _ = shift.tick(0)
+    for i, guest in shift.guests {
+      if guest.place != before[i] { crossed.push((guest.name, tick)) }
+    }
+  }
+
+  crossed
+}
+
+test "those getting out go first, even if there's room for all, and each takes 1.1 seconds" {
+  var shift = Shift([
+    guest("In", :child, 30, 10, 1),
+    guest("Out", :child, 30, 9, 10),
+    guest("Also out", :child, 30, 9, 10),
+  ])
+  park(edit shift, 9)
+  serve(edit shift)
+  park(edit shift, 10)
+
+  // The gate takes 90 ticks to open, and 1.1 seconds is 275.
+  expect crossing_ticks(edit shift) == [("Out", 90), ("Also out", 365), ("In", 640)]
+}
+
+test "a rider who refuses the step doesn't hold up a guest who accepts it" {
+  var shift = Shift([guest("Wren", :wheelchair, 60, 9, 10), guest("Pip", :child, 30, 10, 1)])
+  park(edit shift, 9)
+  serve(edit shift)
+  park(edit shift, 10, step_mm: 30)
+  expect crossing_ticks(edit shift) == [("Pip", 90)]
+}
+
 test "a guest rings at their time, which comes sooner if the car has nothing to do" {
   var shift = Shift([
     guest("A", :child, 30, 2, 3, at_ms: 20_000),
