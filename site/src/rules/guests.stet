@@ -36,7 +36,7 @@ pub data Guest {
   body_kg: BodyKg,
   from: Floor,
   to: Floor,
-  calls_at_ms: Int,
+  calls_at_ms: Size,
   place: Place = :expected,
   tea: Tea = full_pot,
   sleep: Sleep = clunks_to_wake,

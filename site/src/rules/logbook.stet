@@ -36,7 +36,15 @@ pub data Approach {
   marks: List<Mark> = [],
 }
 
-pub fn Approach.cents(self) -> Int { @marks.sum(mark => mark.crossing.tip.cents()) }
+pub spec fn Crossing.paid(self) -> Int { @tip.level + @tip.promptness + @tip.care }
+
+spec fn Approach.crossings(self) -> [Crossing] { @marks.map(mark => mark.crossing) }
+
+pub fn Approach.cents(self) -> Int {
+  claim result == @crossings().sum(crossing => crossing.paid())
+
+  @marks.sum(mark => mark.crossing.tip.cents())
+}
 
 // `trail` is the car's path since the gate last shut.
 pub type Logbook {
@@ -45,13 +53,40 @@ pub type Logbook {
   was_gate_open: Bool = false,
   since_sample_ms: Int = 0,
 }
+  // Only `note` enters a crossing, and nothing loses one or moves it to another approach.
+  claim every method except [note] { @crossings() == (old self).crossings() }
+  claim every method { keeps_entries(old @approaches, @approaches) }
+
+// All that has been entered, in order.
+pub spec fn Logbook.crossings(self) -> [Crossing] {
+  @approaches.flat_map(approach => approach.crossings())
+}
+
+pub spec fn Logbook.takings(self) -> Int { @crossings().sum(crossing => crossing.paid()) }
+
+// Each approach keeps its floor, and the marks that it had.
+pub spec fn keeps_entries(before: [Approach], after: [Approach]) -> Bool {
+  after.size >= before.size and every i, approach in before {
+    after[i].floor == approach.floor
+      and after[i].marks.size >= approach.marks.size
+      and after[i].marks[..approach.marks.size] == approach.marks
+  }
+}
 
 pub fn Logbook.new() -> Logbook { Logbook {} }
 
-pub fn Logbook.cents(self) -> Int { @approaches.sum(approach => approach.cents()) }
+pub fn Logbook.cents(self) -> Int {
+  claim result == @takings()
+
+  @approaches.sum(approach => approach.cents())
+}
 
 // Call this once a tick.
 pub fn Logbook.watch(edit self, car: Car) {
+  // When the gate opens, the latest approach is one to the floor that the car is at.
+  claim @was_gate_open == (car.gate > 0)
+  claim if car.gate > 0 and not old @was_gate_open { @approaches.last()?.floor == car.floor() }
+
   is_gate_open = car.gate > 0
   if is_gate_open and not @was_gate_open { @arrive(car) }
   @was_gate_open = is_gate_open
@@ -71,7 +106,10 @@ pub fn Logbook.watch(edit self, car: Car) {
 
 // Enters a crossing under the latest approach. There is one, since the gate is open.
 pub fn Logbook.note(edit self, take crossing: Crossing) {
-  claim @cents() == (old self).cents() + crossing.tip.cents()
+  claim @crossings() == (old self).crossings() + [crossing]
+  claim @takings() == (old self).takings() + crossing.paid()
+  claim @approaches.size == old @approaches.size
+    and @approaches.last()?.marks.last()?.crossing == crossing
 
   edit approach = @approaches[@approaches.size - 1]
   approach.marks.push(Mark { sample: approach.path.size - 1, crossing })

@@ -25,13 +25,17 @@ pub type Shift {
   pub readonly car: Car,
   pub readonly guests: List<Guest>,
   pub readonly book: Logbook = Logbook(),
-  pub readonly clock_ms: Int = 0,
+  pub readonly clock_ms: Size = 0,
   pub readonly doorway_ms: Int = 0,
 }
   // The load is exactly the sum of everyone and everything aboard.
   claim @car.load == operator_kg + @guests.sum(weight_aboard)
   // The gate never closes on anyone, so the motor is never on while someone is in the doorway.
   claim @doorway_ms <= 0 or @car.is_gate_open()
+  // The logbook has one entry for each guest who has got in, and another for each who has got out.
+  claim @book.crossings().size == @guests.sum(crossings_made)
+  // So nobody tips twice: the takings are at most what one perfect ride each would have earned.
+  claim 0 <= @book.takings() <= @guests.sum(most_so_far)
   // The guests stay who they are, and only go forward.
   claim every method { all_go_forward(old @guests, @guests) }
   // Only a tick moves anyone or enters anything, so a method that's added later can't go around
@@ -40,6 +44,33 @@ pub type Shift {
 
 spec fn weight_aboard(guest: Guest) -> Int {
   if guest.place == :aboard { guest.body_kg + guest.kind.luggage_kg } else { 0 }
+}
+
+spec fn crossings_made(guest: Guest) -> Int {
+  match guest.place {
+    :expected | :waiting => 0
+    :aboard => 1
+    :delivered => 2
+  }
+}
+
+spec fn most_so_far(guest: Guest) -> Int {
+  match guest.place {
+    :expected | :waiting => 0
+    :aboard => guest.kind.generosity
+    :delivered => tips.most_from(guest.kind)
+  }
+}
+
+// What the logbook should say of a guest who has just crossed.
+spec fn entry_for(guest: Guest, step_mm: Int, clock_ms: Size) -> Crossing {
+  tip = if guest.place == :aboard {
+    tips.for_boarding(guest, step_mm)
+  } else {
+    tips.for_leaving(guest, step_mm, clock_ms - guest.calls_at_ms)
+  }
+
+  Crossing { guest, step_mm, tip }
 }
 
 // Whether a guest at this place should cross now, if it's their turn.
@@ -52,6 +83,10 @@ spec fn should_cross(guest: Guest, car: Car) -> Bool {
   car.is_gate_open()
     and (is_leaving or is_boarding)
     and car.step_mm().abs() <= guest.kind.tolerance_mm
+}
+
+spec fn is_rider_ready(guests: [Guest], car: Car) -> Bool {
+  any guest in guests { guest.place == :aboard and should_cross(guest, car) }
 }
 
 // A guest keeps their name, tolerance, weight and journey, and nothing gives back their tea or
@@ -155,9 +190,21 @@ pub fn Shift.tick(edit self, lever: Drive) -> List<Cue> {
   claim if nobody_crossed(old @guests, @guests) { @doorway_ms == max(old @doorway_ms - tick_ms, 0) }
 
   // Nobody gets in while a rider is ready to get out.
-  claim if any rider in old @guests { rider.place == :aboard and should_cross(rider, @car) } {
+  claim if is_rider_ready(old @guests, @car) {
     every i, guest in old @guests { guest.place == :aboard or @guests[i].place != :aboard }
   }
+
+  // Each crossing is entered once, with its own guest, step and tip. Nothing else changes the
+  // entries, so the takings never fall.
+  claim every i, guest in @guests {
+    if has_crossed((old @guests)[i].place, guest.place) {
+      @book.crossings() == (old @book).crossings() + [entry_for(guest, @car.step_mm(), @clock_ms)]
+    }
+  }
+
+  claim if nobody_crossed(old @guests, @guests) { @book.crossings() == (old @book).crossings() }
+  claim @book.takings() >= (old @book).takings()
+  claim logbook.keeps_entries(old @book.approaches, @book.approaches)
 
   // The clock never stands still, and each guest rings as soon as it reaches their time.
   claim @clock_ms >= old @clock_ms + tick_ms
@@ -177,7 +224,11 @@ pub fn Shift.tick(edit self, lever: Drive) -> List<Cue> {
   if pass_time(edit @guests, @clock_ms, jolt) { cues.push(:bell) }
 
   @book.watch(@car)
-  if @let_one_cross() { cues.push(:coin) }
+  if @next_to_cross() is some(index) {
+    @cross(index)
+    cues.push(:coin)
+  }
+
   cues
 }
 
@@ -185,6 +236,8 @@ pub fn Shift.tick(edit self, lever: Drive) -> List<Cue> {
 fn pass_time(edit guests: List<Guest>, clock_ms: Int, jolt: Jolt?) -> Bool {
   claim all_go_forward(old guests, guests)
   claim guests.sum(weight_aboard) == (old guests).sum(weight_aboard)
+  claim guests.sum(crossings_made) == (old guests).sum(crossings_made)
+  claim guests.sum(most_so_far) == (old guests).sum(most_so_far)
   claim nobody_crossed(old guests, guests)
   claim every i, guest in old guests {
     if guest.place == :expected {
@@ -204,19 +257,17 @@ fn pass_time(edit guests: List<Guest>, clock_ms: Int, jolt: Jolt?) -> Bool {
   has_rung
 }
 
-// Those who are getting out go first. Returns true if someone crossed.
-fn Shift.let_one_cross(edit self) -> Bool {
-  // If the doorway is free and anyone should cross then someone does, and only such a guest.
-  claim result
-    == (old @doorway_ms <= 0 and any guest in old @guests { should_cross(guest, old @car) })
-  claim @guests.size == old @guests.size
-  claim every i, guest in old @guests { @guests[i] == guest or should_cross(guest, old @car) }
-  claim result == (@guests != old @guests)
+// The guest whose turn it is to cross, if there is one. Those who are getting out go first.
+fn Shift.next_to_cross(self) -> Size? {
+  claim (result is none)
+    == (@doorway_ms > 0 or not any guest in @guests { should_cross(guest, @car) })
+  claim if result is some(index) { index < @guests.size and should_cross(@guests[index], @car) }
+  claim if result is some(index) and is_rider_ready(@guests, @car) {
+    @guests[index].place == :aboard
+  }
 
-  if @doorway_ms > 0 or not @car.is_gate_open() { return false }
-  index = @first_willing(:aboard) else @first_willing(:waiting) else return false
-  @cross(index)
-  true
+  if @doorway_ms > 0 or not @car.is_gate_open() { return none }
+  @first_willing(:aboard) else @first_willing(:waiting)
 }
 
 fn Shift.first_willing(self, place: Place) -> Size? {
@@ -227,6 +278,12 @@ fn Shift.first_willing(self, place: Place) -> Size? {
 
 fn Shift.cross(edit self, index: Size) {
   proved require index < @guests.size and should_cross(@guests[index], @car)
+  claim every i, guest in old @guests { i == index or @guests[i] == guest }
+  claim has_crossed((old @guests)[index].place, @guests[index].place)
+  claim @book.crossings()
+    == (old @book).crossings() + [entry_for(@guests[index], @car.step_mm(), @clock_ms)]
+  claim @book.takings() > (old @book).takings()
+  claim @car.step_mm() == (old @car).step_mm() and @car.floor() == (old @car).floor()
 
   step_mm = @car.step_mm()
   edit guest = @guests[index]

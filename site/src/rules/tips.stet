@@ -9,10 +9,17 @@ pub data Tip { level: Int, promptness: Int = 0, care: Int = 0 }
 pub fn Tip.cents(self) -> Int { @level + @promptness + @care }
 
 pub fn for_boarding(guest: Guest, step_mm: Int) -> Tip {
+  claim 0 < result.level <= guest.kind.generosity and result.promptness == 0 and result.care == 0
+
   Tip { level: for_step(guest.kind, step_mm) }
 }
 
 pub fn for_leaving(guest: Guest, step_mm: Int, since_call_ms: Int) -> Tip {
+  // With the tip for getting in, this is never more than a perfect ride's.
+  claim result.level > 0 and result.promptness >= 0 and result.care >= 0
+  claim result.level + result.promptness + result.care
+    <= most_from(guest.kind) - guest.kind.generosity
+
   Tip {
     level: for_step(guest.kind, step_mm),
     promptness: for_promptness(guest.kind, since_call_ms),
