@@ -46,13 +46,16 @@ pub fn Approach.cents(self) -> Int {
   @marks.sum(mark => mark.crossing.tip.cents())
 }
 
-// `trail` is the car's path since the gate last shut.
+// `trail` is the car's path since the gate last shut. `stayed_at` is the floor of the latest
+// approach, until the car comes nearer to another.
 pub type Logbook {
   pub readonly approaches: List<Approach> = [],
   trail: List<Sample> = [],
+  stayed_at: Floor? = none,
   was_gate_open: Bool = false,
   since_sample_ms: Int = 0,
 }
+  claim if @stayed_at is some(floor) { @approaches.last()?.floor == floor }
   // Only `note` enters a crossing, and nothing loses one or moves it to another approach.
   claim every method except [note] { @crossings() == (old self).crossings() }
   claim every method { keeps_entries(old @approaches, @approaches) }
@@ -83,10 +86,15 @@ pub fn Logbook.cents(self) -> Int {
 
 // Call this once a tick.
 pub fn Logbook.watch(edit self, car: Car) {
-  // When the gate opens, the latest approach is one to the floor that the car is at.
+  // When the gate opens, the latest approach is one to the floor that the car is at. It's a new one
+  // unless the car has stayed there since the last.
+  spec is_opening = car.gate > 0 and not old @was_gate_open
+  spec has_stayed = old @stayed_at == car.floor()
   claim @was_gate_open == (car.gate > 0)
-  claim if car.gate > 0 and not old @was_gate_open { @approaches.last()?.floor == car.floor() }
+  claim @stayed_at == if is_opening or has_stayed { some(car.floor()) } else { none }
+  claim @approaches.size == old @approaches.size + if is_opening and not has_stayed { 1 } else { 0 }
 
+  if @stayed_at != car.floor() { @stayed_at = none }
   is_gate_open = car.gate > 0
   if is_gate_open and not @was_gate_open { @arrive(car) }
   @was_gate_open = is_gate_open
@@ -120,8 +128,7 @@ fn Logbook.arrive(edit self, car: Car) {
   var trail = replace(edit @trail, [])
   trail.push(Sample { height_mm: car.height_mm(), is_gate_open: true })
 
-  has_stayed = trail.all(sample => shaft.nearest_floor(sample.height_mm) == floor)
-  if has_stayed and @approaches.last()?.floor == floor {
+  if @stayed_at == floor {
     edit approach = @approaches[@approaches.size - 1]
     approach.tries += 1
     approach.path.append(trail)
@@ -132,6 +139,7 @@ fn Logbook.arrive(edit self, car: Car) {
   start = trail.find_where(sample => (sample.height_mm - landing).abs() <= approach_mm)
     else panic("the gate opened far from any landing")
 
+  @stayed_at = floor
   @approaches.push(Approach {
     floor,
     step_mm: car.step_mm(),

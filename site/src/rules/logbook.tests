@@ -51,6 +51,21 @@ test "leveling again is another try, but leaving and coming back is another appr
   expect rig.book.approaches.map(approach => approach.tries) == [2, 1]
 }
 
+test "leaving and coming back is another approach, however long the leveling then takes" {
+  var rig = Rig { car: Car(3, 64) }
+  rig.open_and_shut()
+  rig.drive_to(4)
+  rig.drive_to(3)
+  for _ in 0..20 {
+    rig.run(15, 1000)
+    rig.run(-15, 1000)
+  }
+
+  rig.drive_to(3)
+  rig.open_and_shut()
+  expect rig.book.approaches.map(approach => (approach.floor, approach.tries)) == [(3, 1), (3, 1)]
+}
+
 test "a long wait adds nothing to the path, and a long wander only its last half minute" {
   var rig = Rig { car: Car(3, 64) }
   rig.car.open_gate()
