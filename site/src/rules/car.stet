@@ -31,6 +31,28 @@ pub type Car {
   claim @gate == 0 or @drive == 0
   // Nor does the gate open on a car that's still sliding.
   claim (@gate == 0 and not @is_gate_wanted) or @machine.speed == 0
+  // With the gate open the hoist stays where it is, whatever is done to the lever.
+  claim every method {
+    if old @gate > 0 or @gate > 0 { @machine.height == old @machine.height }
+  }
+  // Only time moves the hoist, the cable or the gate. Nothing levels the car for the player.
+  claim every method except [tick] { stands_still(old self, self) }
+  // The gate unlocks only when the hoist has stopped near a landing, and opens only once unlocked.
+  claim every method {
+    if @is_gate_wanted and not old @is_gate_wanted { may_unlock(old self) }
+  }
+  claim every method { @gate <= old @gate or @is_gate_wanted }
+
+pub spec fn stands_still(before: Car, after: Car) -> Bool {
+  identical(after, Car { ..before, load: after.load, is_gate_wanted: after.is_gate_wanted })
+}
+
+pub spec fn may_unlock(car: Car) -> Bool { car.machine.speed == 0 and car.step_mm().abs() <= 250 }
+
+// The power that should reach the motor. With the gate shut it's the lever's setting.
+pub spec fn power_for(car: Car, lever: Drive) -> Drive {
+  if car.gate == 0 and not car.is_gate_wanted { lever } else { 0 }
+}
 
 pub fn Car.new(floor: Floor, load: Load, heat: Heat = 0) -> Car {
   machine = Hoist(floor, heat: heat)
@@ -44,6 +66,9 @@ pub fn Car.floor(self) -> Floor { shaft.nearest_floor(@height_mm()) }
 // How far the car's floor is above the nearest landing. It's negative if the car is low.
 pub fn Car.step_mm(self) -> Int {
   claim result == @height_mm() - (@floor() - 1) * shaft.story_mm
+  claim every other in 1..=shaft.top_floor {
+    result.abs() <= (@height_mm() - (other - 1) * shaft.story_mm).abs()
+  }
 
   @height_mm() - shaft.landing_mm(@floor())
 }
@@ -72,6 +97,9 @@ pub fn Car.gate_refusal(self) -> GateRefusal? {
 }
 
 pub fn Car.open_gate(edit self) {
+  claim succeeds == may_unlock(old self)
+  claim @is_gate_wanted == (succeeds or old @is_gate_wanted)
+
   if @gate_refusal() is some(refusal) { fail refusal }
   @is_gate_wanted = true
 }
@@ -80,11 +108,13 @@ pub fn Car.shut_gate(edit self) { @is_gate_wanted = false }
 
 // Moves on by one tick. The gate waits for anyone who is in the doorway.
 pub fn Car.tick(edit self, lever: Drive, is_doorway_busy: Bool) -> Jolt? {
-  // With the gate open the hoist stays where it is, whatever is done to the lever.
-  claim if old @gate > 0 or @gate > 0 { @machine.height == old @machine.height }
+  // The hoist really gets that power, and the whole load.
+  claim @drive == power_for(old self, lever)
+  claim @machine == (old @machine).after_tick(@drive, @load) and @load == old @load
 
-  // With the gate shut the motor obeys the lever.
-  claim if (old self).is_gate_shut() { @drive == lever }
+  // The gate never sticks.
+  claim if @is_gate_wanted { @gate > old @gate or @gate == gate_travel_ms }
+  claim if not @is_gate_wanted and not is_doorway_busy { @gate < old @gate or @gate == 0 }
 
   @drive = if @is_gate_shut() { lever } else { 0 }
   if @is_gate_wanted {

@@ -26,6 +26,14 @@ test "a load stretches the cable in proportion to its length" {
   expect Car(10, 400).step_mm() == -14
 }
 
+test "under any load, the car settles where the cable's length says" (floor: Floor, load: Load) {
+  var car = Car(floor, 64)
+  car.set_load(load)
+  _ = run(edit car, 0, 8000)
+  cable_mm = 34_000 - 3200 * (floor - 1)
+  expect F64(car.step_mm()).is_near(F64(cable_mm * load) * -0.0000065, 0.6)
+}
+
 test "the car rises when a load steps off, overshoots, and settles" {
   steps = steps_after_unloading(1)
   expect steps.first() == -22 and steps.last() == 0

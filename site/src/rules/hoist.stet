@@ -52,6 +52,10 @@ pub fn Hoist.tick(edit self, drive: Drive, load: Load) -> Bool {
   claim if drive == 0 and old @speed != 0 { @speed.abs() < (old @speed).abs() }
   claim if drive == 0 and old @speed == 0 { @speed == 0 and @height == old @height }
 
+  // Whatever the load, the motor starts the car the way that it's driven, unless a buffer is there.
+  claim if drive > 0 and old @speed == 0 and old @height < highest { @height > old @height }
+  claim if drive < 0 and old @speed == 0 and old @height > lowest { @height < old @height }
+
   @heat -= (@heat * tick_ms).ceil_div(cooling_ms)
   if drive == 0 { @brake(load) } else { @run_motor(drive, load) }
 
@@ -60,6 +64,13 @@ pub fn Hoist.tick(edit self, drive: Drive, load: Load) -> Bool {
   if @height == wanted { return false }
   @speed = 0
   true
+}
+
+// The same as `tick`, in a form that a claim can call.
+pub fn Hoist.after_tick(self, drive: Drive, load: Load) -> Hoist {
+  var later = copy self
+  _ = later.tick(drive, load)
+  later
 }
 
 fn Hoist.run_motor(edit self, drive: Drive, load: Load) {

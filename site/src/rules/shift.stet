@@ -1,5 +1,5 @@
 // One shift at the lever: the car, the guests who ring for it, and their crossings of the sill.
-import ./car { Car, Jolt }
+import ./car { Car, Jolt, gate_travel_ms, may_unlock, power_for, stands_still }
 import ./guests { Guest, Place }
 import ./hoist { Drive, Heat, rated_kg, tick_ms }
 import ./logbook { Crossing, Logbook }
@@ -31,7 +31,7 @@ pub type Shift {
   // The load is exactly the sum of everyone and everything aboard.
   claim @car.load == operator_kg + @guests.sum(weight_aboard)
   // The gate never closes on anyone, so the motor is never on while someone is in the doorway.
-  claim @doorway_ms <= 0 or @car.is_gate_open()
+  claim @doorway_ms <= 0 or @car.gate == gate_travel_ms
   // The logbook has one entry for each guest who has got in, and another for each who has got out.
   claim @book.crossings().size == @guests.sum(crossings_made)
   // So nobody tips twice: the takings are at most what one perfect ride each would have earned.
@@ -40,7 +40,10 @@ pub type Shift {
   claim every method { all_go_forward(old @guests, @guests) }
   // Only a tick moves anyone or enters anything, so a method that's added later can't go around
   // the claims of `tick`.
-  claim every pub method except [tick] { identical(self, Shift { ..old self, car: @car }) }
+  claim every pub method except [tick] {
+    identical(self, Shift { ..old self, car: @car }) and stands_still(old @car, @car)
+  }
+  claim every pub method except [toggle_gate] { @car.is_gate_wanted == old @car.is_gate_wanted }
 
 spec fn weight_aboard(guest: Guest) -> Int {
   if guest.place == :aboard { guest.body_kg + guest.kind.luggage_kg } else { 0 }
@@ -80,7 +83,7 @@ spec fn should_cross(guest: Guest, car: Car) -> Bool {
     and guest.from == car.floor()
     and car.load + guest.body_kg + guest.kind.luggage_kg <= rated_kg
 
-  car.is_gate_open()
+  car.gate == gate_travel_ms
     and (is_leaving or is_boarding)
     and car.step_mm().abs() <= guest.kind.tolerance_mm
 }
@@ -154,21 +157,37 @@ pub fn Shift.crossing(self) -> Crossing? {
 pub fn Shift.verdict_of(self, guest: Guest) -> Verdict { @verdict_at(guest, @car.step_mm()) }
 
 pub fn Shift.verdict_at(self, guest: Guest, step: Int) -> Verdict {
+  // This colors the guest's badge, and tells the player which way to go.
+  spec fits =
+    guest.place != :waiting or @car.load + guest.body_kg + guest.kind.luggage_kg <= rated_kg
+  claim (result == :willing) == (fits and step.abs() <= guest.kind.tolerance_mm)
+  claim (result == :too_high) == (fits and step > guest.kind.tolerance_mm)
+  claim (result == :too_low) == (fits and step < -guest.kind.tolerance_mm)
+
   if guest.place == :waiting and @car.load + guest.weight_kg() > rated_kg { return :no_room }
   if guest.accepts(step) { :willing } else if step > 0 { :too_high } else { :too_low }
 }
 
 pub fn Shift.toggle_gate(edit self) {
+  claim succeeds == (old @car.is_gate_wanted or may_unlock(old @car))
+  claim succeeds == (@car.is_gate_wanted != old @car.is_gate_wanted)
+
   if @car.is_gate_wanted { @car.shut_gate() } else { @car.open_gate() }
 }
 
 pub fn Shift.tick(edit self, lever: Drive) -> List<Cue> {
+  // The hoist gets the lever's setting if the gate is shut, and no power if it isn't. While the
+  // gate is open, even by a crack, the hoist stays where it is.
+  claim @car.drive == power_for(old @car, lever)
+  claim @car.machine == (old @car.machine).after_tick(@car.drive, old @car.load)
+  claim if old @car.gate > 0 or @car.gate > 0 { @car.machine.height == old @car.machine.height }
+
   // Nobody ever crosses a step that's beyond their tolerance, through a gate that isn't open, or at
   // the wrong floor.
   claim @guests.size == old @guests.size
   claim every i, guest in @guests {
     if has_crossed((old @guests)[i].place, guest.place) {
-      @car.is_gate_open()
+      @car.gate == gate_travel_ms
         and @car.step_mm().abs() <= guest.kind.tolerance_mm
         and @car.floor() == if guest.place == :aboard { guest.from } else { guest.to }
     }
