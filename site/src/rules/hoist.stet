@@ -41,6 +41,8 @@ pub type Heat = Int where 0 <= it <= hottest
 // `height` is where the car would be if its cable didn't stretch.
 pub type Hoist { pub readonly height: Int, pub readonly speed: Int = 0, pub readonly heat: Heat }
   claim lowest <= @height <= highest
+  // No load and no handling of the lever can make the hoist run away, past 3 m/s.
+  claim @speed.abs() <= 3_000_000
 
 pub fn Hoist.new(floor: shaft.Floor, heat: Heat = 0) -> Hoist {
   Hoist { height: shaft.landing_mm(floor) * 1000, heat }

@@ -56,6 +56,7 @@ pub type Logbook {
   since_sample_ms: Int = 0,
 }
   claim if @stayed_at is some(floor) { @approaches.last()?.floor == floor }
+  claim if @was_gate_open { @approaches.size > 0 }
   // Only `note` enters a crossing, and nothing loses one or moves it to another approach.
   claim every method except [note] { @crossings() == (old self).crossings() }
   claim every method { keeps_entries(old @approaches, @approaches) }
@@ -114,6 +115,7 @@ pub fn Logbook.watch(edit self, car: Car) {
 
 // Enters a crossing under the latest approach. There is one, since the gate is open.
 pub fn Logbook.note(edit self, take crossing: Crossing) {
+  proved require @approaches.size > 0
   claim @crossings() == (old self).crossings() + [crossing]
   claim @takings() == (old self).takings() + crossing.paid()
   claim @approaches.size == old @approaches.size

@@ -297,6 +297,7 @@ fn Shift.first_willing(self, place: Place) -> Size? {
 
 fn Shift.cross(edit self, index: Size) {
   proved require index < @guests.size and should_cross(@guests[index], @car)
+  proved require @book.approaches.size > 0
   claim every i, guest in old @guests { i == index or @guests[i] == guest }
   claim has_crossed((old @guests)[index].place, @guests[index].place)
   claim @book.crossings()

@@ -59,8 +59,17 @@ fn for_care(guest: Guest) -> Int {
   }
 }
 
-// A better stop never earns less, whether the car is high or low.
-pub proof fn closer_pays_no_less(kind: Kind, near_mm: i32, far_mm: i32) {
+// A better stop never earns less, whether the car is high or low, and the guest getting in or out.
+pub proof fn closer_pays_no_less(guest: Guest, near_mm: i32, far_mm: i32, since_call_ms: Size) {
   require Int(near_mm).abs() <= Int(far_mm).abs()
-  claim for_step(kind, near_mm) >= for_step(kind, far_mm)
+  claim for_boarding(guest, near_mm).cents() >= for_boarding(guest, far_mm).cents()
+  claim for_leaving(guest, near_mm, since_call_ms).cents()
+    >= for_leaving(guest, far_mm, since_call_ms).cents()
+}
+
+// Nor does a quicker ride, so it never pays to keep a guest waiting.
+pub proof fn sooner_pays_no_less(guest: Guest, step_mm: i32, sooner_ms: Size, later_ms: Size) {
+  require sooner_ms <= later_ms
+  claim for_leaving(guest, step_mm, sooner_ms).cents()
+    >= for_leaving(guest, step_mm, later_ms).cents()
 }

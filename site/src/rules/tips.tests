@@ -6,6 +6,16 @@ test "the tip for the step falls from all of a guest's generosity to a fifth" {
   expect cents == [30, 30, 26, 16, 6]
 }
 
+test "the step counts the same getting out as getting in, and high as low" (
+  kind: Kind,
+  step_mm: i8,
+) {
+  guest = rider(kind)
+  level = for_boarding(guest, step_mm).level
+  expect for_leaving(guest, step_mm, 0).level == level
+    and for_boarding(guest, -Int(step_mm)).level == level
+}
+
 test "someone in a hurry pays in full for 22 seconds, and nothing after 45" {
   guest = rider(:hurried)
   cents = [0, 22_500, 36_000, 45_000, 999_000].map(ms => for_leaving(guest, 0, ms).promptness)
