@@ -22,6 +22,14 @@ test "the advice follows a guest from their call to their floor" {
   expect on_shift(shift, 0) == "Shut the gate. Take Wren to the lobby. Stop dead level."
 }
 
+test "the advice gives each kind of guest's real tolerance" {
+  kind = each(guests.Kind.all)
+  var shift = Shift([waiting("Ada", kind, 9, 1)])
+  park(edit shift, 9, step_mm: 100)
+  expect on_shift(shift, 0)
+    == "Too high for Ada, who takes {kind.tolerance_mm} mm. Nudge the car down."
+}
+
 test "the advice doesn't send the car for someone who wouldn't fit" {
   var shift = Shift([waiting("Sal", :piano, 9, 1), waiting("Otto", :porter, 8, 1)])
   park(edit shift, 9)
