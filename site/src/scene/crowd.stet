@@ -90,16 +90,31 @@ pub view Badges(shift: Shift) {
   }
 }
 
+const badge_width = 98
+const badge_height = 26
+
+// Where a badge is, from its guest's head. Each guest in a line has a row of their own, and the
+// badges lean away from the sill, so that none covers another's tolerance.
+fn badge_offset(guest: Guest, everyone: [Guest]) -> (Int, Int) {
+  (if guest.place == :aboard { -22 } else { 22 }, -18 - 29 * spot_of(guest, everyone).turn)
+}
+
 view Badge(guest: Guest, shift: Shift) {
   live is_asked = guest.next_stop() == shift.car.floor() and shift.car.gate_refusal() is none
   live mood = if @is_asked { shift.verdict_of(guest).name } else { "idle" }
-  live y = -18 - 29 * (spot_of(guest, shift.guests).turn % 3)
+  live offset = badge_offset(guest, shift.guests)
 
   <g transform="translate(0 -180)">
     <g class="tag" data-mood={@mood}>
-      <g transform="translate(0 {@y})">
-        <path d="M -6 12 l 6 8 l 6 -8 Z"/>
-        <rect x="-49" y="-13" width="98" height="26" rx="13"/>
+      <g transform="translate({@offset.0} {@offset.1})">
+        <path d="M {-6 - @offset.0} 12 l 6 8 l 6 -8 Z"/>
+        <rect
+          x={-badge_width / 2}
+          y={-badge_height / 2}
+          width={badge_width}
+          height={badge_height}
+          rx="13"
+        />
         <circle cx="36" r="11"/>
         <text class="tolerance" x="-11" y="5">"±{guest.kind.tolerance_mm} mm"</text>
         <text class="bound-for" x="36" y="5">{shaft.sign(guest.to)}</text>

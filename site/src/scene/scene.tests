@@ -55,3 +55,32 @@ test "each kind of guest is shown with their real tolerance and weight, wherever
   end_shift(tab)
   expect tab.count(css(".chart .tolerance[d*='M 0 {-guest.report} V {guest.report} ']")) == 1
 }
+
+// Expects the first four guests of Checkout to have their own badges, with none covering another.
+fn expect_clear_badges(tab: BrowserTab) {
+  for i, mm in [35, 30, 30, 60] {
+    spot = tab.attribute(css(".crowd > :nth-child({i + 1}) > .placed"), "style") else "nowhere"
+    place = tab.attribute(css(".crowd > :nth-child({i + 1}) > .placed"), "class") else "nowhere"
+    expect tab.texts(css("[class='{place}'][style='{spot}'] .tolerance")) == ["±{mm} mm"]
+  }
+
+  boxes = tab.bounding_boxes(css(".tag rect"))
+  for i, box in boxes { expect not boxes[..i].any(other => box.overlaps(other)) }
+}
+
+test "on a phone each badge is over its own guest and in the clear, across the sill or in a crowd" {
+  set_time_limit(5m)
+  tab = start(title: "Checkout")
+  tab.resize(390, 800)
+  tab.set_frame_rate(10)
+  drive_to(tab, 5, within_mm: 10)
+  let_cross(tab, guests: 2)
+  drive_to(tab, 8, within_mm: 10)
+  expect tab.count(css(".aboard .tag")) == 2
+  expect_clear_badges(tab)
+
+  let_cross(tab, guests: 2)
+  wait(2s)
+  expect tab.count(css(".aboard .tag")) == 4
+  expect_clear_badges(tab)
+}
