@@ -1,4 +1,4 @@
-import test_tabs { css, wait }
+import test_tabs { BrowserTab, css, wait }
 import ./helpers { drawn_height_mm, drive_to, end_shift, hold, let_cross, start }
 
 with test_tabs
@@ -26,6 +26,34 @@ test "the motor doesn't drive the car while the gate is open" {
   tab.press("space")
   hold(tab, "up", 2s)
   expect drawn_height_mm(tab) > 500
+}
+
+// How much of the car's 261 cm the gate is drawn across.
+fn drawn_gate_cm(tab: BrowserTab) -> Int {
+  path = tab.attribute(css(".gate-post"), "d") else panic("the gate has no post")
+  (path.split(' ').list()[1].to_float() else panic("{path}")).round().to_int_clamped()
+}
+
+test "with the lever held, the car isn't drawn moving until the gate is drawn fully shut" {
+  tab = start()
+  expect drawn_gate_cm(tab) == 261
+  tab.press("space")
+  tab.key_down("up")
+  wait(1s)
+  expect drawn_gate_cm(tab) == 12
+
+  tab.press("space")
+  var frames = 0
+  while drawn_gate_cm(tab) < 261 {
+    expect drawn_height_mm(tab) == -14 and tab.texts(css(".motor")) == ["Cut out"]
+    frames += 1
+    wait(20ms)
+  }
+
+  // The gate takes 360 ms.
+  expect frames is 18 | 19
+  wait(500ms)
+  expect drawn_height_mm(tab) > 50
 }
 
 test "a waiting guest shows their tolerance and their floor" {

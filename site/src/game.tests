@@ -68,3 +68,21 @@ test "a tea cart is drawn where it is, and its spill shows in the list and in th
   end_shift(tab)
   expect tab.texts(css(".receipt span")).last() == "{30 * left / 100}¢ for {left}% of the tea"
 }
+
+test "a sleepwalker's clunks are counted down in the list, and waking them costs their tip" {
+  set_time_limit(2m)
+  tab = start(title: "Small hours")
+  tab.set_frame_rate(10)
+  drive_to(tab, 4, within_mm: 10)
+  let_cross(tab)
+  for left in ["wakes in 3 clunks", "wakes in 2 clunks", "wakes in 1 clunk", "awake"] {
+    expect tab.texts(css(".manifest small"))[1] == "To floor 9 · ±40 mm · {left}"
+    hold(tab, "up", 200ms)
+    wait(1s)
+  }
+
+  drive_to(tab, 9, within_mm: 10)
+  let_cross(tab)
+  end_shift(tab)
+  expect tab.texts(css(".receipt span")).last() == "0¢ for being woken"
+}
