@@ -30,41 +30,69 @@ asleep, and wakes at the third clunk of the brake. Hitting a buffer hard is bad 
 The brief left these open, and they were decided here:
 
 - The load includes you, at 64 kg. The car takes 550 kg, and a guest who wouldn't fit waits.
-- Guests cross one at a time, and those getting out go first. They judge the step as it is at that
-  instant, bounce and all, to the nearest millimeter.
-- The gate opens only when the hoist has stopped, with the car within 250 mm of a landing.
+- Guests cross one at a time, and those getting out go first. A rider who refuses the step doesn't hold
+  up a guest who accepts it. They judge the step as it is at that instant, bounce and all, to the
+  nearest millimeter.
+- The gate unlocks only when the hoist has stopped, with the car within 250 mm of a landing.
 - An approach is the last 3 m to a floor where the gate opened. Leveling again there is another try at
-  the same approach. Its drawing leaves out long waits, and all but the last 30 seconds before each try.
+  the same approach, unless the car has been nearer to another floor in between. Its drawing leaves out
+  long waits, and all but the last 30 seconds before each try.
 - A shift has the same guests every time. The browser keeps your best takings in each, even from a
   shift that you ended early. A reload loses the shift that's under way.
 
 ## What's proved
 
-These hold for every input to the code in site/src/rules, which the page can't go around.
+These hold for any list of guests and any handling of the lever and the gate. The page can start a new
+shift, but can change one only through its methods, and the claims cover any method that's added later.
+The files are in site/src/rules.
 
 - **Each guest decides from the step and their own tolerance.** Nobody gets in or out unless the gate
-  is fully open, the car is at their floor, and the step is within their tolerance. If someone who
-  fits accepts the step, the doorway doesn't stay empty. (shift.stet, guests.stet)
-- **The load is exactly the sum** of the operator, each guest aboard and their things, and it's never
-  more than 550 kg. (shift.stet)
+  is fully open, the car is at their floor, and the step is within their tolerance. If the gate is open
+  and someone who fits accepts the step, the doorway doesn't stay empty. (shift.stet, guests.stet)
+  The step is measured from the cable's end to the nearest landing. Where that end is, and that a badge
+  shows the tolerance, are only tested.
+- **The load is exactly the sum** of the operator, each guest aboard and their things. A guest who would
+  take it over 550 kg waits. The hoist works against that whole load. (shift.stet) That the cable does
+  too is only tested.
 - **The motor never drives the car while the gate is open,** even by a crack. The hoist stays where it
-  is, though the cable may still stretch. With the gate shut, the motor gets the lever's setting.
-  (car.stet)
-- The gate stays fully open while someone is in the doorway. (shift.stet)
+  is, though the cable may still stretch. With the gate shut, the hoist gets the lever's setting, and
+  from rest it starts that way unless a buffer is there. (shift.stet, car.stet, hoist.stet) Turning keys
+  and pointers into that setting is only tested.
+- **A guest only goes forward,** from expected to waiting to aboard to delivered, and can't skip the
+  ride. They ring when the shift's clock reaches their time. They keep their name, tolerance, weight and
+  journey, and never get back spilled tea or lost sleep. A shift counts as over only once all are
+  delivered. (shift.stet)
+- **Guests cross one at a time.** Each has the doorway for 1.1 seconds, and the gate stays fully open for
+  all of it. Nobody gets in while a rider is ready to get out. (shift.stet)
+- **Every crossing is entered in the logbook exactly once,** with its own guest, step and tip. Nothing
+  else adds an entry, loses one or moves it to another approach. The takings are the sum of those tips.
+  They never fall, and never exceed one perfect ride's tips from each guest. (shift.stet, logbook.stet)
+  The amounts of the tips, and of a perfect ride's, are only tested.
+- When the gate opens, the logbook has an approach to that floor, and a crossing goes under the latest
+  approach. (logbook.stet) That the car is still at that floor when the guest crosses is only tested,
+  since it depends on the cable.
+- A request to open the gate succeeds just when the hoist has stopped and the step is within 250 mm, and
+  nothing else opens it. The car may bounce further after that. (shift.stet, car.stet)
 - At any load and temperature the brake slows the hoist, and holds it once it has stopped. The hoist
-  never passes a buffer. (hoist.stet)
-- A smaller step never earns a smaller tip for leveling. Entering a crossing in the logbook adds just
-  its tip to the total. (tips.stet, logbook.stet)
+  never passes a buffer, or 3 m/s. (hoist.stet)
+- With all else the same, a smaller step or a quicker ride never earns a smaller tip. (tips.stet)
+
+A proof says nothing about a tick that panics. These are checked at run time: that the gate never opens
+more than 3 m from a landing, which depends on the cable, and that the clock, the counts and the sums of
+tips don't overflow. No test has failed either check.
 
 ## What's only tested
 
 - How the car moves: that the load and the brake's heat change its stopping distance, and how the cable
   stretches and bounces. The step that guests judge comes from that cable.
-- The amounts of the tips, the tea and the sleep, and that each crossing is entered under the right
-  approach.
+- The amounts of the tips, the tea and the sleep, and each kind of guest's tolerance and luggage.
+- That each tip is under the stop at which it was paid, on generated runs of stops.
 - That a careful operator can finish each shift with three stars.
-- All that the page shows, including that a badge has the guest's real tolerance. Page tests play a whole
-  shift by the keys, and read back the gauge, the dials, the lists and the report's drawings.
+- All that the page shows, since no claim can say what a view draws. For a guest of every kind, a page
+  test reads their tolerance back from the badge, waiting and aboard, and from the gauge, the list and
+  the report, and adds up the list against the load's dial. Another test tries every set of riders in
+  each shift, and finds no badge covering another once they've stopped walking. Others play a whole
+  shift by the keys, and watch the gate shut with the lever held.
 - The keys, the pointer, touch, pausing, the saved records, and fitting a phone.
 
 The sound is tested only to play without an error. Nobody has listened to it, and the difficulty was set
