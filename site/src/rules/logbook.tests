@@ -37,6 +37,17 @@ test "an approach is the last three meters to a floor where the gate opened" {
   expect approach.path.last() == Sample { height_mm: 9600 + approach.step_mm, is_gate_open: true }
 }
 
+test "a car that has been at the floor before is still drawn for only its last three meters" {
+  var rig = Rig { car: Car(each(1, 3), 64) }
+  rig.drive_to(5)
+  rig.drive_to(3)
+  rig.open_and_shut()
+
+  // It has passed floor 3 or started there, and now comes down to it from 6.4 m above.
+  heights = rig.book.approaches[0].path.map(sample => sample.height_mm - 6400)
+  expect 2950 <= heights[0] <= 3000 and heights.max() == heights[0]
+}
+
 test "leveling again is another try, but leaving and coming back is another approach" {
   var rig = Rig { car: Car(3, 64) }
   rig.open_and_shut()
