@@ -125,7 +125,27 @@ pub fn Logbook.note(edit self, take crossing: Crossing) {
   approach.marks.push(Mark { sample: approach.path.size - 1, crossing })
 }
 
+spec fn is_in_reach(sample: Sample, floor: Floor) -> Bool {
+  (sample.height_mm - (floor - 1) * shaft.story_mm).abs() <= 3000
+}
+
+// Whether `path` is all of the trail since the car was last over 3 m from the floor.
+spec fn is_last_stretch(path: [Sample], trail: [Sample], floor: Floor) -> Bool {
+  start = trail.size - path.size
+  start >= 0
+    and path == trail[start..]
+    and (every sample in path { is_in_reach(sample, floor) })
+    and (start == 0 or not is_in_reach(trail[start - 1], floor))
+}
+
 fn Logbook.arrive(edit self, car: Car) {
+  // A new approach is drawn for its last 3 m, and then where the gate opened.
+  claim if old @stayed_at != car.floor() {
+    @approaches.last() is some(approach)
+      and approach.path.size > 0
+      and is_last_stretch(approach.path[..approach.path.size - 1], old @trail, car.floor())
+  }
+
   floor = car.floor()
   var trail = replace(edit @trail, [])
   trail.push(Sample { height_mm: car.height_mm(), is_gate_open: true })
