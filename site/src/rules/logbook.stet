@@ -7,7 +7,7 @@ import ./tips { Tip }
 
 pub const sample_ms = 40
 
-// An approach is drawn from the moment that the car comes this close.
+// An approach is drawn from the moment that the car last came this close.
 pub const approach_mm = 3000
 
 // A longer wait than this is left out of the path, so a pause for thought doesn't squash it.
@@ -147,19 +147,19 @@ fn Logbook.arrive(edit self, car: Car) {
   }
 
   floor = car.floor()
-  var trail = replace(edit @trail, [])
-  trail.push(Sample { height_mm: car.height_mm(), is_gate_open: true })
+  trail = replace(edit @trail, [])
+  opening = Sample { height_mm: car.height_mm(), is_gate_open: true }
 
   if @stayed_at == floor {
     edit approach = @approaches[@approaches.size - 1]
     approach.tries += 1
-    approach.path.append(trail)
+    approach.path.append(trail + [opening])
     return
   }
 
   landing = shaft.landing_mm(floor)
-  start = trail.find_where(sample => (sample.height_mm - landing).abs() <= approach_mm)
-    else panic("the gate opened far from any landing")
+  last_far = trail.find_last_where(sample => (sample.height_mm - landing).abs() > approach_mm)
+  start = if last_far is some(index) { index + 1 } else { 0 }
 
   @stayed_at = floor
   @approaches.push(Approach {
@@ -167,7 +167,7 @@ fn Logbook.arrive(edit self, car: Car) {
     step_mm: car.step_mm(),
     load_kg: car.load,
     brake_celsius: car.machine.brake_celsius(),
-    path: trail[start..],
+    path: trail[start..] + [opening],
   })
 }
 
