@@ -22,6 +22,12 @@ test "the advice follows a guest from their call to their floor" {
   expect on_shift(shift, 0) == "Shut the gate. Take Wren to the lobby. Stop dead level."
 }
 
+test "the advice names the piano mover who gets in first, and not the guest behind him" {
+  var shift = Shift([waiting("Sal", :piano, 1, 10), waiting("Maestro", :hurried, 1, 10)])
+  _ = shift.tick(0)
+  expect on_shift(shift, 0) == "That will do for Sal. Open the gate."
+}
+
 test "the advice gives each kind of guest's real tolerance" {
   kind = each(guests.Kind.all)
   var shift = Shift([waiting("Ada", kind, 9, 1)])
