@@ -28,6 +28,35 @@ test "the advice names the piano mover who gets in first, and not the guest behi
   expect on_shift(shift, 0) == "That will do for Sal. Open the gate."
 }
 
+data Caller { kind: guests.Kind, is_getting_out: Bool }
+type Callers = List<Caller> where 1 <= it.size <= 5
+type Miss = Int where -70 <= it <= 70
+
+test "a stop is said to do for just the guest who then crosses first, if anyone does" (
+  callers: Callers,
+  step_mm: Miss,
+) {
+  var list = List<Guest>()
+  for i, caller in callers {
+    (from, to) = if caller.is_getting_out { (9, 10) } else { (10, 9) }
+    list.push(waiting("Guest {i}", caller.kind, from, to))
+  }
+
+  var shift = Shift(list)
+  park(edit shift, 9)
+  serve(edit shift)
+  park(edit shift, 10, step_mm: step_mm)
+  for _ in 0..1000 { _ = shift.tick(0) }
+  said = on_shift(shift, 0)
+
+  serve(edit shift)
+  if shift.book.approaches[1].marks.first() is some(mark) {
+    expect said == "That will do for {mark.crossing.guest.name}. Open the gate."
+  } else {
+    expect not said.starts_with("That will do")
+  }
+}
+
 test "the advice gives each kind of guest's real tolerance" {
   kind = each(guests.Kind.all)
   var shift = Shift([waiting("Ada", kind, 9, 1)])
