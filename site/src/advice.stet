@@ -29,12 +29,13 @@ fn on_crossing(crossing: Crossing) -> Text {
   "{crossing.guest.name} gets {way}, and tips {words.money(crossing.tip.cents())}."
 }
 
-// Speaks for whoever will cross here, or else for whoever is the easiest to please. It goes by
+// Speaks for whoever will cross first, or else for whoever is the easiest to please. It goes by
 // where the car will settle, or it would say "too high" and "too low" by turns as the car bounced.
 fn at_landing(shift: Shift) -> Text? {
   here = shift.guests_for(shift.car.floor())
   step = shift.car.resting_mm() - shaft.landing_mm(shift.car.floor())
-  guest = try here.min_by(other => (Int(shift.verdict_at(other, step)), -other.kind.tolerance_mm))
+  easiest = try here.min_by(other => (Int(shift.verdict_at(other, step)), -other.kind.tolerance_mm))
+  guest = if shift.first_to_cross(step) is some(index) { shift.guests[index] } else { easiest }
   is_open = shift.car.is_gate_wanted
   nudge = if is_open { "Shut the gate and nudge" } else { "Nudge" }
   limit = "{guest.name}, who takes {guest.kind.tolerance_mm} mm"

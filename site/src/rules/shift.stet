@@ -276,7 +276,7 @@ fn pass_time(edit guests: List<Guest>, clock_ms: Int, jolt: Jolt?) -> Bool {
   has_rung
 }
 
-// The guest whose turn it is to cross, if there is one. Those who are getting out go first.
+// The guest whose turn it is to cross, if there is one.
 fn Shift.next_to_cross(self) -> Size? {
   claim (result is none)
     == (@doorway_ms > 0 or not any guest in @guests { should_cross(guest, @car) })
@@ -286,12 +286,19 @@ fn Shift.next_to_cross(self) -> Size? {
   }
 
   if @doorway_ms > 0 or not @car.is_gate_open() { return none }
-  @first_willing(:aboard) else @first_willing(:waiting)
+  @first_to_cross(@car.step_mm())
 }
 
-fn Shift.first_willing(self, place: Place) -> Size? {
+// Who would cross first at this floor, given this step. Those who are getting out go first.
+pub fn Shift.first_to_cross(self, step: Int) -> Size? {
+  @first_willing(:aboard, step) else @first_willing(:waiting, step)
+}
+
+fn Shift.first_willing(self, place: Place, step: Int) -> Size? {
   @guests.find_where(guest => {
-    guest.place == place and guest.next_stop() == @car.floor() and @verdict_of(guest) == :willing
+    guest.place == place
+      and guest.next_stop() == @car.floor()
+      and @verdict_at(guest, step) == :willing
   })
 }
 
