@@ -17,6 +17,15 @@ test "a pause freezes the car, and carrying on finds the lever let go" {
   expect drawn_height_mm(tab) > paused_at and tab.attribute("Lever", "aria-valuenow") == "0"
 }
 
+test "Escape pauses a car that's crawling up to a floor" {
+  tab = start()
+  tab.key_down("up")
+  tab.key_down("shift")
+  wait(1s)
+  tab.press("escape")
+  expect tab.count(role(:dialog)) == 1
+}
+
 test "leaving the window pauses the shift" {
   tab = start()
   tab.hide()
