@@ -56,6 +56,29 @@ test "with the lever held, the car isn't drawn moving until the gate is drawn fu
   expect drawn_height_mm(tab) > 50
 }
 
+// What shows on the page once a shortcut has been used.
+table effect_of(shortcut: Shortcut) -> Str {
+  :gate  => ".motor.cut"
+  :pause => "dialog"
+  :mute  => "[aria-label='Sound'][aria-pressed='true']"
+}
+
+table key_for(shortcut: Shortcut) -> Str {
+  :gate  => "space"
+  :pause => "escape"
+  :mute  => "m"
+}
+
+test "each shortcut works whichever of the lever's keys are down" {
+  shortcut = each(Shortcut.all)
+  tab = start()
+  if each(false, true) { tab.key_down("shift") }
+  if each(false, true) { tab.key_down("up") }
+  expect tab.count(css(effect_of(shortcut))) == 0
+  tab.press(key_for(shortcut))
+  expect tab.count(css(effect_of(shortcut))) == 1
+}
+
 test "a waiting guest shows their tolerance and their floor" {
   tab = start()
   wait(1s)
