@@ -11,10 +11,8 @@ import ./workplace { Workplace }
 
 type Shortcut = gate | pause | mute
 
-// Shift may still be down from a slow approach when the player reaches for the gate.
 const commands: List<Command<Shortcut>> = [
   Command { id: :gate, label: "Open or shut the gate", keys: "space" },
-  Command { id: :gate, label: "Open or shut the gate", keys: "shift+space" },
   Command { id: :pause, label: "Pause", keys: "escape" },
   Command { id: :mute, label: "Turn the sound on or off", keys: "m" },
 ]
@@ -24,7 +22,9 @@ var listener = shortcuts.Listener()
 fn press_key(event: KeyEvent) {
   if game.phase != :working { return }
   hands.press_key(event)
-  shortcut = @listener.press(event, commands) else return
+
+  // Shift belongs to the lever, and may be down whenever the player reaches for another key.
+  shortcut = @listener.press(KeyEvent { ..event, shift: false }, commands) else return
   if event.repeat { return }
   match shortcut {
     :gate => game.toggle_gate()
