@@ -26,6 +26,17 @@ test "Escape pauses a car that's crawling up to a floor" {
   expect tab.count(role(:dialog)) == 1
 }
 
+test "holding Escape down leaves the game paused, and pressing it again carries on" {
+  tab = start()
+  tab.key_down("escape")
+  wait(500ms)
+  tab.key_repeat("escape")
+  tab.key_up("escape")
+  expect tab.count(role(:dialog)) == 1
+  tab.press("escape")
+  expect tab.count(role(:dialog)) == 0
+}
+
 test "leaving the window pauses the shift" {
   tab = start()
   tab.hide()
