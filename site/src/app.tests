@@ -79,6 +79,20 @@ test "each shortcut works whichever of the lever's keys are down" {
   expect tab.count(css(effect_of(shortcut))) == 1
 }
 
+test "each shortcut acts once, however long its key is held" {
+  shortcut = each(Shortcut.all)
+  tab = start()
+  tab.key_down(key_for(shortcut))
+  for _ in 0..4 {
+    wait(500ms)
+    expect tab.count(css(effect_of(shortcut))) == 1
+    tab.key_repeat(key_for(shortcut))
+  }
+
+  tab.key_up(key_for(shortcut))
+  expect tab.count(css(effect_of(shortcut))) == 1
+}
+
 test "a waiting guest shows their tolerance and their floor" {
   tab = start()
   wait(1s)
