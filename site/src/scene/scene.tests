@@ -84,3 +84,18 @@ test "on a phone each badge is over its own guest and in the clear, across the s
   expect tab.count(css(".aboard .tag")) == 4
   expect_clear_badges(tab)
 }
+
+// A badge is 26 units tall, with 14 for its figures. At this many pixels they're as on a small
+// phone.
+const least_badge_px = 14.0
+
+fn smallest_badge_px(tab: BrowserTab) -> F64 {
+  tab.bounding_boxes(css(".tag rect")).map(box => box.height).min() else panic("there's no badge")
+}
+
+test "a tolerance can be read on an upright tablet" {
+  tab = start(title: "The gala")
+  tab.resize(768, 1024)
+  wait(100ms)
+  expect smallest_badge_px(tab) >= least_badge_px
+}
