@@ -1,7 +1,7 @@
 // A guest decides by their own tolerance and adds their own weight, so each place that shows those
 // has to show the real ones. No claim can say what a view draws, so these read it back.
 import test_tabs { BrowserTab, css, wait }
-import ../helpers { drive_to, end_shift, let_cross, start }
+import ../helpers { drive_to, end_shift, hold, let_cross, start }
 import ../rules/guests { Kind }
 
 with test_tabs
@@ -98,4 +98,32 @@ test "a tolerance can be read on an upright tablet" {
   tab.resize(768, 1024)
   wait(100ms)
   expect smallest_badge_px(tab) >= least_badge_px
+}
+
+// The sizes on each side of every breakpoint are here, since that's where a layout is tightest.
+const widths = [360, 480, 640, 700, 760, 761, 800, 856, 857, 900, 901, 952, 953, 1024, 1280, 1920]
+const heights = [360, 500, 501, 560, 586, 587, 640, 760, 1024, 1400]
+
+test "in any window as large as a small phone's, the tolerances and the step can be read" {
+  set_time_limit(3m)
+  tab = start(title: "The gala")
+  tab.set_frame_rate(10)
+
+  // A step of three figures is the gauge's longest reading.
+  hold(tab, "up", 600ms)
+  wait(5s)
+  expect tab.texts(css(".step"))[0].size == "100 mm high".size
+
+  var too_small = List<(Int, Int)>()
+  for width in widths {
+    for height in heights {
+      if max(width, height) < 640 { continue }
+      tab.resize(width, height)
+      if smallest_badge_px(tab) < least_badge_px or tab.overflows_horizontally(css(".gauge")) {
+        too_small.push((width, height))
+      }
+    }
+  }
+
+  expect too_small == []
 }
