@@ -9,7 +9,7 @@
     / minmax(0, 1fr) minmax(0, 600px);
   min-height: 100dvh;
 }
-.poster { grid-area: poster; border-right: 3px double var(--brass); contain: size }
+.poster { grid-area: poster; border-right: 3px double var(--brass); container-type: size }
 
 hgroup { grid-area: title; padding: 0 32px }
 h1 { margin: 0; color: var(--brass); font-size: clamp(1.9rem, 4vw, 3.1rem); letter-spacing: 0.07em; line-height: 1.1; text-transform: uppercase }

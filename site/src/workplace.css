@@ -29,7 +29,7 @@ header b { font-size: 1.15rem; font-variant-numeric: tabular-nums }
 .buttons { display: flex }
 .tips { color: #ffe08a }
 
-.stage { grid-area: stage; position: relative; min-height: 0; contain: size }
+.stage { grid-area: stage; position: relative; min-height: 0; container-type: size }
 
 .keys { grid-area: keys; margin: 0; padding: 8px 14px 12px; color: var(--faded); font-size: 0.85rem }
 .keys kbd { border-color: var(--seam); background: var(--ink); color: var(--cream) }
@@ -45,6 +45,10 @@ header b { font-size: 1.15rem; font-variant-numeric: tabular-nums }
   border-radius: 20px;
   background: #0e1a1ae6;
   text-align: center;
+}
+
+@media (max-width: 900px) {
+  .workplace { --lever-height: clamp(200px, 42dvh, 280px); grid-template-columns: 96px minmax(0, 1fr) 280px }
 }
 
 @media (max-width: 760px) and (orientation: portrait) {

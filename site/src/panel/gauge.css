@@ -2,6 +2,7 @@
   display: grid;
   grid-template-rows: auto minmax(0, 1fr);
   min-width: 0;
+  container-type: inline-size;
   overflow: hidden;
   border: 1px solid var(--seam);
   border-radius: 10px;
@@ -12,7 +13,7 @@
 
 p { display: grid; margin: 0; padding: 6px 4px 4px; text-align: center; line-height: 1.2 }
 small { color: var(--faded); letter-spacing: 0.12em; text-transform: uppercase }
-.step { color: var(--edge); font-size: clamp(1rem, 4.6vw, 1.35rem); font-variant-numeric: tabular-nums; white-space: nowrap }
+.step { color: var(--edge); font-size: min(12cqw, 1.35rem); font-variant-numeric: tabular-nums; white-space: nowrap }
 
 svg { width: 100%; height: 100% }
 text { fill: var(--faded); font-size: 13px; text-anchor: end }

@@ -23,7 +23,7 @@ dd { margin: 0; font-weight: 700; font-variant-numeric: tabular-nums; white-spac
 @media (max-width: 760px) and (orientation: portrait) {
   .controls { grid-template: var(--lever-height) / minmax(0, 1fr) minmax(0, 1.15fr) auto; gap: 8px; padding: 8px }
   .switches { grid-area: 1 / 1; grid-template-rows: 1fr auto; gap: 6px }
-  .gate-button { order: 1; min-height: 60px; padding: 0 6px; font-size: 0.95rem }
+  .gate-button { order: 1; min-height: 60px; padding: 0 6px; font-size: 0.95rem; white-space: normal }
   .dials { grid-template-columns: 1fr; gap: 0; align-content: space-between; line-height: 1.3 }
 }
 

@@ -28,6 +28,10 @@ b { padding: 1px 6px; border-radius: 9px; color: var(--ink); font-size: 0.78rem;
   background: #d8ae5a33;
 }
 
+@media (max-width: 900px), (max-height: 500px) {
+  .tower { --well: 26px; margin-left: 6px }
+}
+
 @media (max-width: 760px) and (orientation: portrait) {
   .tower { --well: 22px; margin: 2px 2px 2px 4px }
   li { gap: 2px }

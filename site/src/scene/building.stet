@@ -50,7 +50,7 @@ pub view Building() {
       <stop offset="1" stop-color="#ffe2a0" stop-opacity="0"/>
     </radialGradient>
   </defs>
-  <rect class="earth" x="-1500" y="0" width="3000" height="900"/>
+  <rect class="earth" x="-1500" y="0" width="3000" height="1500"/>
   <rect class="stone" x="-1500" y="0" width="1180" height="14"/>
   <Shaft/>
   for floor in 1..=shaft.top_floor { <Landing floor={floor}/> }

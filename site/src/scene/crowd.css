@@ -18,7 +18,7 @@
 .bound-for { fill: var(--cream); letter-spacing: -1px }
 
 /* A tolerance has to stay readable when the scene is small. */
-@media (max-width: 760px), (max-height: 500px) {
+@container (max-width: 480px) or (max-height: 540px) {
   .tag { scale: 1.45 }
 }
 

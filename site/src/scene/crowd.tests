@@ -1,7 +1,7 @@
 import ../rules/guests { Place }
 import ../rules/rota { Duty }
 
-// crowd.css draws the badges this much larger on a phone.
+// crowd.css draws the badges this much larger in a small scene, as on a phone.
 const phone_scale = 1.45
 
 // The middle of a badge on a phone, from head height at the sill.

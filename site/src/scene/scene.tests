@@ -104,13 +104,14 @@ test "a tolerance can be read on an upright tablet" {
 const widths = [360, 480, 640, 700, 760, 761, 800, 856, 857, 900, 901, 952, 953, 1024, 1280, 1920]
 const heights = [360, 500, 501, 560, 586, 587, 640, 760, 1024, 1400]
 
-test "in any window as large as a small phone's, the tolerances and the step can be read" {
+test "in any window as large as a small phone's, the badges and the instruments can be read" {
   set_time_limit(3m)
   tab = start(title: "The gala")
   tab.set_frame_rate(10)
 
-  // A step of three figures is the gauge's longest reading.
-  hold(tab, "up", 600ms)
+  // A rider and a step of three figures give the tower and the gauge their longest readings.
+  let_cross(tab)
+  hold(tab, "up", 700ms)
   wait(5s)
   expect tab.texts(css(".step"))[0].size == "100 mm high".size
 
@@ -119,9 +120,8 @@ test "in any window as large as a small phone's, the tolerances and the step can
     for height in heights {
       if max(width, height) < 640 { continue }
       tab.resize(width, height)
-      if smallest_badge_px(tab) < least_badge_px or tab.overflows_horizontally(css(".gauge")) {
-        too_small.push((width, height))
-      }
+      is_cut_off = tab.overflows_horizontally(css(".gauge, .tower, .switches"))
+      if is_cut_off or smallest_badge_px(tab) < least_badge_px { too_small.push((width, height)) }
     }
   }
 
