@@ -98,3 +98,12 @@ test "the car ends up within a few millimeters of where it said it would" (lever
   _ = run(edit car, 0, 12_000)
   expect (car.height_mm() - foretold).abs() <= 4
 }
+
+test "the chalk mark allows for the cable that a loaded car pays out as it slides" {
+  // These are the first four guests of Breakfast, on their way down.
+  var car = Car(6, 322)
+  _ = run(edit car, -100, 3000)
+  foretold = car.resting_mm()
+  _ = run(edit car, 0, 12_000)
+  expect car.height_mm() == foretold
+}
