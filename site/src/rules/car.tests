@@ -91,12 +91,20 @@ test "driving into a buffer is felt once, however long the lever is held" {
   expect run(edit car, -100, 8000) == [:bump]
 }
 
-test "the car ends up within a few millimeters of where it said it would" (lever: Drive) {
-  var car = Car(5, 300)
-  _ = run(edit car, lever, 1000)
+test "the car ends up where it said it would" (
+  floor: Floor,
+  load: Load,
+  heat: Heat,
+  lever: Drive,
+  length: u8,
+) {
+  var car = Car(floor, load, heat: heat)
+  _ = run(edit car, lever, Int(length) * 16)
   foretold = car.resting_mm()
-  _ = run(edit car, 0, 12_000)
-  expect (car.height_mm() - foretold).abs() <= 4
+  _ = run(edit car, 0, 15_000)
+
+  // The last trace of a bounce can still tip the rounding.
+  expect (car.height_mm() - foretold).abs() <= 1
 }
 
 test "the chalk mark allows for the cable that a loaded car pays out as it slides" {
