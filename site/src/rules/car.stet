@@ -83,8 +83,7 @@ pub fn Car.is_bouncing(self) -> Bool { @rope.swing(@machine, @load) > 5.0 }
 
 // Where the car would hang if the lever were let go now.
 pub fn Car.resting_mm(self) -> Int {
-  slide = (@machine.resting_height(@load) - @machine.height) / 1000
-  cable.hanging_height(@machine, @load).round().to_int_clamped() + slide
+  cable.hanging_height(@machine.at_rest(@load), @load).round().to_int_clamped()
 }
 
 pub fn Car.set_load(edit self, load: Load) { @load = load }

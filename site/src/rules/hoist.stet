@@ -105,11 +105,11 @@ fn braking(is_rising: Bool, load: Load, heat: Heat) -> Int {
   if is_rising { grip - pull(load) } else { grip + pull(load) }
 }
 
-// Where the hoist would come to rest if the brake went on now.
-pub fn Hoist.resting_height(self, load: Load) -> Int {
+// The hoist as it would come to rest if the brake went on now.
+pub fn Hoist.at_rest(self, load: Load) -> Hoist {
   var trial = copy self
   while trial.speed != 0 { _ = trial.tick(0, load) }
-  trial.height
+  trial
 }
 
 pub fn Hoist.brake_celsius(self) -> Int { 20 + 160 * @heat / hottest }

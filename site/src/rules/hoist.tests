@@ -53,7 +53,7 @@ test "the car goes the way that it's driven, at any power and load" (drive: Driv
 test "the resting height is where the brake really stops the car" (drive: Drive, load: Load) {
   var machine = Hoist(5)
   run(edit machine, drive, load, 2000)
-  foretold = machine.resting_height(load)
+  foretold = machine.at_rest(load).height
   run(edit machine, 0, load, 6000)
   expect machine.speed == 0 and machine.height == foretold
 }
