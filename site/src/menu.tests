@@ -34,6 +34,13 @@ test "the best takings outlast a worse shift and a reload" {
   expect tab.texts(css(".next b")) == ["Checkout"]
 }
 
+test "the best takings outlast a reload in the middle of the shift" {
+  tab = start(title: "The gala")
+  let_cross(tab)
+  tab.reload()
+  expect tab.texts(css(".best")) == ["Best 17¢"]
+}
+
 test "a saved record shows its stars, and a damaged one is ignored" {
   tab = open_tab("/")
   tab.store(:local, "mind-the-step", `{"best_cents":{"breakfast":150}}`)
