@@ -41,6 +41,25 @@ test "the best takings outlast a reload in the middle of the shift" {
   expect tab.texts(css(".best")) == ["Best 17¢"]
 }
 
+type Exit = ending | reloading | closing | hiding
+
+test "however the player leaves a shift, paused or not, their next visit has its takings" {
+  tab = start(title: "The gala")
+  let_cross(tab)
+  is_paused = each(false, true)
+  if is_paused { tab.click("Pause") }
+  match each(Exit.all) {
+    :ending => if is_paused { tab.click("End the shift") } else { end_shift(tab) }
+    :reloading => tab.reload()
+    :closing => tab.close()
+
+    // A phone may drop a hidden tab, and tell it nothing more.
+    :hiding => tab.hide()
+  }
+
+  expect open_tab("/").texts(css(".best")) == ["Best 17¢"]
+}
+
 test "a saved record shows its stars, and a damaged one is ignored" {
   tab = open_tab("/")
   tab.store(:local, "mind-the-step", `{"best_cents":{"breakfast":150}}`)
