@@ -45,9 +45,11 @@ pub fn begin(chosen: Duty) {
   resume()
 }
 
+// Leaving the page pauses the shift too, so this may be the last chance to keep its takings.
 pub fn pause() {
   if @phase != :working { return }
   sound.hush()
+  records.enter(@duty, @shift.book.cents())
   @phase = :paused
 }
 
