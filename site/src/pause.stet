@@ -8,7 +8,11 @@ fn ignore_held_escape(event: KeyEvent) {
 }
 
 pub view Pause() {
-  <dialog.Dialog aria-label="Paused" on.keydown={ignore_held_escape(event)} on.close={game.resume()}>
+  <dialog.Dialog
+    aria-label="Paused"
+    on.keydown={ignore_held_escape(event)}
+    on.close={game.resume()}
+  >
     <div class="stack">
       <h2>"Paused"</h2>
       <p>{game.duty.lesson}</p>

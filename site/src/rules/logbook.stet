@@ -68,6 +68,8 @@ pub spec fn Logbook.crossings(self) -> [Crossing] {
 
 pub spec fn Logbook.takings(self) -> Int { @crossings().sum(crossing => crossing.paid()) }
 
+pub spec fn Logbook.has_gate_open(self) -> Bool { @was_gate_open }
+
 // Each approach keeps its floor, and the marks that it had.
 pub spec fn keeps_entries(before: [Approach], after: [Approach]) -> Bool {
   after.size >= before.size and every i, approach in before {

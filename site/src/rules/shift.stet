@@ -32,6 +32,8 @@ pub type Shift {
   claim @car.load == operator_kg + @guests.sum(weight_aboard)
   // The gate never closes on anyone, so the motor is never on while someone is in the doorway.
   claim @doorway_ms <= 0 or @car.gate == gate_travel_ms
+  // The logbook never misses the gate's opening or shutting.
+  claim @book.has_gate_open() == (@car.gate > 0)
   // The logbook has one entry for each guest who has got in, and another for each who has got out.
   claim @book.crossings().size == @guests.sum(crossings_made)
   // So nobody tips twice: the takings are at most what one perfect ride each would have earned.
@@ -81,7 +83,7 @@ spec fn should_cross(guest: Guest, car: Car) -> Bool {
   is_leaving = guest.place == :aboard and guest.to == car.floor()
   is_boarding = guest.place == :waiting
     and guest.from == car.floor()
-    and car.load + guest.body_kg + guest.kind.luggage_kg <= rated_kg
+    and car.load + guest.body_kg + guest.kind.luggage_kg <= 550
 
   car.gate == gate_travel_ms
     and (is_leaving or is_boarding)
@@ -196,11 +198,11 @@ pub fn Shift.tick(edit self, lever: Drive) -> List<Cue> {
   // Nor is anyone who accepts the step left standing at an empty doorway.
   claim @doorway_ms > 0 or not any guest in @guests { should_cross(guest, @car) }
 
-  // Guests cross one at a time. Each has the doorway for all of `crossing_ms`, and nothing else
+  // Guests cross one at a time. Each has the doorway for all of 1.1 seconds, and nothing else
   // holds it.
   claim every i, guest in @guests {
     if has_crossed((old @guests)[i].place, guest.place) {
-      old @doorway_ms <= tick_ms and @doorway_ms == crossing_ms and every j, other in @guests {
+      old @doorway_ms <= tick_ms and @doorway_ms == 1100 and every j, other in @guests {
         j == i or not has_crossed((old @guests)[j].place, other.place)
       }
     }
@@ -224,6 +226,24 @@ pub fn Shift.tick(edit self, lever: Drive) -> List<Cue> {
   claim if nobody_crossed(old @guests, @guests) { @book.crossings() == (old @book).crossings() }
   claim @book.takings() >= (old @book).takings()
   claim logbook.keeps_entries(old @book.approaches, @book.approaches)
+
+  // When the gate opens, the latest approach is one to this floor. Nothing else adds an approach.
+  claim if old @car.gate == 0 and @car.gate > 0 {
+    @book.approaches.last()?.floor == @car.floor()
+  } else {
+    @book.approaches.size == old @book.approaches.size
+  }
+
+  // The gate does as it's asked, once the doorway is clear.
+  claim if @car.is_gate_wanted { @car.gate > old @car.gate or @car.gate == gate_travel_ms }
+  claim if not @car.is_gate_wanted and old @doorway_ms <= tick_ms {
+    @car.gate < old @car.gate or @car.gate == 0
+  }
+
+  // The clock never hurries while a guest's tip for speed is running down.
+  claim if any guest in old @guests { guest.place is :waiting | :aboard } {
+    @clock_ms == old @clock_ms + tick_ms
+  }
 
   // The clock never stands still, and each guest rings as soon as it reaches their time.
   claim @clock_ms >= old @clock_ms + tick_ms
