@@ -115,3 +115,37 @@ test "the chalk mark allows for the cable that a loaded car pays out as it slide
   _ = run(edit car, 0, 12_000)
   expect car.height_mm() == foretold
 }
+
+// The gate unlocks within 250 mm of a landing, and a whole load moves the car by 124 mm. So with a
+// swing of this much to each side, it's still less than half a story from that landing.
+const safe_swing_mm = 600.0
+
+// The lever is thrown one way and then the other, up to eight times.
+data Shake { lever: Drive, ticks: u8, times: Int where 1 <= it <= 8 }
+
+test "no shaking or crash bounces the car far enough to carry an open gate to another floor" (
+  floor: Floor,
+  load: Load,
+  shakes: List<Shake>,
+  last_lever: Drive,
+) {
+  var car = Car(floor, load), throws = List<(Drive, Int)>()
+  for shake in shakes {
+    for _ in 0..shake.times {
+      throws.extend([(shake.lever, Int(shake.ticks)), (-shake.lever, Int(shake.ticks))])
+    }
+  }
+
+  for (lever, ticks) in throws + [(last_lever, 4000), (0, 1500)] {
+    for _ in 0..ticks {
+      _ = car.tick(lever, false)
+      expect car.machine.speed != 0 or car.rope.swing(car.machine, load) <= safe_swing_mm
+    }
+  }
+}
+
+test "the worst bounce, a full car's from the bottom buffer, is about half a meter" {
+  var car = Car(10, hoist.rated_kg)
+  while car.tick(-100, false) != :bump {}
+  expect 450.0 < car.rope.swing(car.machine, car.load) < 550.0
+}
