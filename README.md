@@ -13,6 +13,19 @@ tried only in Chromium.
     stet prove          # proves the claims
     stet release        # writes the site to site/dist
 
+## Open questions
+
+The brief doesn't settle these. Each says what the game does today, and then the alternative.
+
+- A reload or a closed tab keeps a shift's takings if they're a record, but loses the shift itself and
+  its report. Should a shift be saved, so that it can be carried on?
+- A rider who refuses the step doesn't hold up a guest who accepts it. That guest's weight then moves
+  the car. Should nobody get in until the rider is out?
+- A guest crosses at the first instant that a bouncing car is within their tolerance, which is often at
+  its edge, where they tip least. Should they wait for the car to settle?
+- The report draws only a stop where the gate opened, and only its last 3 m. So a run past a floor by
+  more than that shows just as the way back. Should it draw misses too?
+
 ## Playing
 
 | | |
@@ -30,21 +43,21 @@ asleep, and wakes at the third clunk of the brake. Hitting a buffer hard is bad 
 The brief left these open, and they were decided here:
 
 - The load includes you, at 64 kg. The car takes 550 kg, and a guest who wouldn't fit waits.
-- Guests cross one at a time, and those getting out go first. A rider who refuses the step doesn't hold
-  up a guest who accepts it. They judge the step as it is at that instant, bounce and all, to the
-  nearest millimeter.
+- Guests cross one at a time, and those getting out go first. They judge the step as it is at that
+  instant, bounce and all, to the nearest millimeter.
 - The gate unlocks only when the hoist has stopped, with the car within 250 mm of a landing.
 - An approach is the last 3 m to a floor where the gate opened. Leveling again there is another try at
   the same approach, unless the car has been nearer to another floor in between. Its drawing leaves out
   long waits, and all but the last 30 seconds before each try.
 - A shift has the same guests every time. The browser keeps your best takings in each, even from a
-  shift that you ended early. A reload loses the shift that's under way.
+  shift that you ended early or left.
 
 ## What's proved
 
 These hold for any list of guests and any handling of the lever and the gate. The page can start a new
 shift, but can change one only through its methods, and the claims cover any method that's added later.
-The files are in site/src/rules.
+A plain function that's added beside those methods could go around the rules about what may change. The
+files are in site/src/rules.
 
 - **Each guest decides from the step and their own tolerance.** Nobody gets in or out unless the gate
   is fully open, the car is at their floor, and the step is within their tolerance. If the gate is open
@@ -61,7 +74,7 @@ The files are in site/src/rules.
 - **A guest only goes forward,** from expected to waiting to aboard to delivered, and can't skip the
   ride. They ring when the shift's clock reaches their time. They keep their name, tolerance, weight and
   journey, and never get back spilled tea or lost sleep. A shift counts as over only once all are
-  delivered. (shift.stet)
+  delivered. The clock never hurries while a guest is waiting or aboard. (shift.stet)
 - **Guests cross one at a time.** Each has the doorway for 1.1 seconds, and the gate stays fully open for
   all of it. Nobody gets in while a rider is ready to get out. (shift.stet)
 - **Every crossing is entered in the logbook exactly once,** with its own guest, step and tip. Nothing
@@ -69,31 +82,36 @@ The files are in site/src/rules.
   They never fall, and never exceed one perfect ride's tips from each guest. (shift.stet, logbook.stet)
   The amounts of the tips, and of a perfect ride's, are only tested.
 - When the gate opens, the logbook has an approach to that floor, and a crossing goes under the latest
-  approach. (logbook.stet) That the car is still at that floor when the guest crosses is only tested,
-  since it depends on the cable.
+  approach. (shift.stet, logbook.stet) That the car is still at that floor when the guest crosses is
+  only tested, since it depends on the cable.
+- A new approach's drawing begins with just the heights that were noted since the car was last over 3 m
+  away. (logbook.stet) Noting them is only tested.
 - A request to open the gate succeeds just when the hoist has stopped and the step is within 250 mm, and
-  nothing else opens it. The car may bounce further after that. (shift.stet, car.stet)
+  nothing else opens it. The car may bounce further after that. The gate then moves as it was asked,
+  and waits only for someone in the doorway. (shift.stet, car.stet)
 - At any load and temperature the brake slows the hoist, and holds it once it has stopped. The hoist
   never passes a buffer, or 3 m/s. (hoist.stet)
 - With all else the same, a smaller step or a quicker ride never earns a smaller tip. (tips.stet)
 
-A proof says nothing about a tick that panics. These are checked at run time: that the gate never opens
-more than 3 m from a landing, which depends on the cable, and that the clock, the counts and the sums of
-tips don't overflow. No test has failed either check.
+A proof says nothing about a tick that panics. That the clock, the counts and the sums of tips don't
+overflow is checked at run time, as are a few indexes and ranges. No test has failed those checks.
 
 ## What's only tested
 
 - How the car moves: that the load and the brake's heat change its stopping distance, and how the cable
-  stretches and bounces. The step that guests judge comes from that cable.
+  stretches and bounces. The step that guests judge comes from that cable. On generated runs, no shaking
+  or crash bounces an open gate to another floor, and the chalk mark is right to a millimeter.
 - The amounts of the tips, the tea and the sleep, and each kind of guest's tolerance and luggage.
 - That each tip is under the stop at which it was paid, on generated runs of stops.
+- That the advice names the guest who will cross first, once the car has settled.
 - That a careful operator can finish each shift with three stars.
 - All that the page shows, since no claim can say what a view draws. For a guest of every kind, a page
   test reads their tolerance back from the badge, waiting and aboard, and from the gauge, the list and
   the report, and adds up the list against the load's dial. Another test tries every set of riders in
   each shift, and finds no badge covering another once they've stopped walking. Others play a whole
   shift by the keys, and watch the gate shut with the lever held.
-- The keys, the pointer, touch, pausing, the saved records, and fitting a phone.
+- The keys, the pointer, touch, pausing, the saved records, and fitting windows from a small phone's,
+  360 by 640 either way up, to a desktop's.
 
 The sound is tested only to play without an error. Nobody has listened to it, and the difficulty was set
 by scripted operators and not by people.
