@@ -70,6 +70,7 @@ table key_for(shortcut: Shortcut) -> Str {
 }
 
 test "each shortcut works whichever of the lever's keys are down" {
+  set_time_limit(2m)
   shortcut = each(Shortcut.all)
   tab = start()
   if each(false, true) { tab.key_down("shift") }

@@ -44,6 +44,7 @@ test "the best takings outlast a reload in the middle of the shift" {
 type Exit = ending | reloading | closing | hiding
 
 test "however the player leaves a shift, paused or not, their next visit has its takings" {
+  set_time_limit(2m)
   tab = start(title: "The gala")
   let_cross(tab)
   is_paused = each(false, true)

@@ -330,6 +330,7 @@ fn Shift.cross(edit self, index: Size) {
   claim @book.crossings()
     == (old @book).crossings() + [entry_for(@guests[index], @car.step_mm(), @clock_ms)]
   claim @book.takings() > (old @book).takings()
+  claim @doorway_ms == crossing_ms
   claim @car.step_mm() == (old @car).step_mm() and @car.floor() == (old @car).floor()
 
   step_mm = @car.step_mm()

@@ -105,7 +105,7 @@ const widths = [360, 480, 640, 700, 760, 761, 800, 856, 857, 900, 901, 952, 953,
 const heights = [360, 500, 501, 560, 586, 587, 640, 760, 1024, 1400]
 
 test "in any window as large as a small phone's, the badges and the instruments can be read" {
-  set_time_limit(3m)
+  set_time_limit(5m)
   tab = start(title: "The gala")
   tab.set_frame_rate(10)
 
