@@ -3,7 +3,8 @@
 A game about an old hotel elevator that has a hand lever and no automatic leveling. Fetch each guest,
 stop exactly level, and open the gate. A full car overruns going down, an empty one rushes upward, the
 brake fades as it warms, and the long cable bounces, and lifts the car as each guest steps off. There
-are five shifts of a few minutes each. Each ends in a report that draws every approach beside its tip.
+are five shifts of a few minutes each, and Full house, which goes on until you can't keep up. Each ends
+in a report that draws every approach beside its tip.
 
 It's a page of HTML and SVG, written in Stet. Stet's pages are experimental, and this one has been
 tried only in Chromium.
@@ -12,19 +13,6 @@ tried only in Chromium.
     stet test           # runs the tests, some of them in Chromium
     stet prove          # proves the claims
     stet release        # writes the site to site/dist
-
-## Open questions
-
-The brief doesn't settle these. Each says what the game does today, and then the alternative.
-
-- A reload or a closed tab keeps a shift's takings if they're a record, but loses the shift itself and
-  its report. Should a shift be saved, so that it can be carried on?
-- A rider who refuses the step doesn't hold up a guest who accepts it. That guest's weight then moves
-  the car. Should nobody get in until the rider is out?
-- A guest crosses at the first instant that a bouncing car is within their tolerance, which is often at
-  its edge, where they tip least. Should they wait for the car to settle?
-- The report draws only a stop where the gate opened, and only its last 3 m. So a run past a floor by
-  more than that shows just as the way back. Should it draw misses too?
 
 ## Playing
 
@@ -40,17 +28,36 @@ a small step each time that they cross, and for speed when they get out. A tea c
 tea that's left, which spills if you brake from more than 0.8 m/s. A sleepwalker pays for staying
 asleep, and wakes at the third clunk of the brake. Hitting a buffer hard is bad for both.
 
+Every waiting or riding guest shows how much patience they have left, which is the time until their tip
+for speed is gone. The report says what each tip lost to the step, to delay, and to spilled tea or
+waking, and those add up with the tip to a perfect crossing's. It totals each kind of loss, and gives
+the best takings from before the shift began.
+
 The brief left these open, and they were decided here:
 
 - The load includes you, at 64 kg. The car takes 550 kg, and a guest who wouldn't fit waits.
 - Guests cross one at a time, and those getting out go first. They judge the step as it is at that
-  instant, bounce and all, to the nearest millimeter.
+  instant, bounce and all, to the nearest millimeter, and don't wait for it to settle. A rider who
+  refuses the step holds nobody up.
 - The gate unlocks only when the hoist has stopped, with the car within 250 mm of a landing.
 - An approach is the last 3 m to a floor where the gate opened. Leveling again there is another try at
   the same approach, unless the car has been nearer to another floor in between. Its drawing leaves out
-  long waits, and all but the last 30 seconds before each try.
+  long waits, and all but the last 30 seconds before each try. Misses aren't drawn.
 - A shift has the same guests every time. The browser keeps your best takings in each, even from a
-  shift that you ended early or left.
+  shift that you ended early or left. A reload loses the shift itself.
+
+### Full house
+
+- Its guests are drawn from a number from 1 to 99999999. The menu offers today's date on your device, as
+  in 20270109. The same number gives the same guests and calls, however it's played, until the calls stop.
+- The first guest rings at once. The gaps between calls average 30 seconds at first, shrink evenly to 5
+  seconds at ten minutes, and stay there.
+- A guest who is still waiting when their patience ends takes the stairs, pays nothing and never
+  returns. One who can get in at that very instant does. Riders never give up.
+- After the third takes the stairs nobody else rings, and the shift ends when nobody is waiting or aboard.
+- The brake also gains 12 °C each time that it brings the hoist to rest, up to its usual 180 °C.
+- The column of floors marks any floor where someone will leave within 15 seconds.
+- The browser keeps the best takings for each number. Stars come at $4, $8 and $12.
 
 ## What's proved
 
