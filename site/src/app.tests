@@ -137,6 +137,14 @@ test "a whole shift ends in a report that has every approach beside its tip" {
   }
 
   expect tab.texts(css(".total")).map(cents) == [tips.sum()]
+
+  // What was lost makes the takings up to Breakfast's $2.10, and each total is its lines' sum.
+  totals = tab.texts(css(".losses dd")).map(cents)
+  expect tips.sum() + totals.sum() == 210
+  for i, cause in ["the step", "delay", "spilled tea"] {
+    expect tab.texts(css(".lost", showing: cause)).sum(line => cents(line.cut(' ').0)) == totals[i]
+  }
+
   tab.click("Next shift: Checkout")
   expect tab.texts(css(".served, .tips")) == ["0 of 8", "0¢"]
 }

@@ -33,6 +33,8 @@ test "the report draws a crossing at its step, inside the guest's tolerance" {
   // He misses 11 of the 17 mm that matter to him, which costs 18¢ of his 35¢.
   expect tab.texts(css(".receipt span")) == ["17¢ for 14 mm low"]
     and tab.texts(css(".tip")) == ["17¢"]
+  expect tab.texts(css(".lost")) == ["18¢ lost to the step"]
+    and tab.texts(css(".losses dd")) == ["18¢", "0¢", "0¢"]
 
   // 76 × asinh(mm / 8) / asinh(3000 / 8) is 15.2 for 14 mm, and 18.9 for 20 mm.
   expect attributes(tab, ".chart circle", ["cy"]) == ["15.2"]
@@ -67,6 +69,7 @@ test "a tea cart is drawn where it is, and its spill shows in the list and in th
   expect drawn_mm(tab, mabel) == 19_200
   end_shift(tab)
   expect tab.texts(css(".receipt span")).last() == "{30 * left / 100}¢ for {left}% of the tea"
+  expect tab.texts(css(".losses dd"))[2] == "{30 - 30 * left / 100}¢"
 }
 
 test "a sleepwalker's clunks are counted down in the list, and waking them costs their tip" {

@@ -14,6 +14,12 @@ h1 { margin: 0; color: var(--brass); font-size: clamp(1.7rem, 5vw, 2.5rem); outl
 .takings { display: grid; grid-template-columns: auto 1fr; align-items: center; align-content: start; gap: 0 16px; font-size: 1.9rem }
 .total { color: #ffe08a; font: 700 3.4rem/1.1 var(--font-heading) }
 .remark { grid-column: 1 / -1; max-width: 19rem; margin: 0; color: var(--faded); font-size: 0.95rem }
+
+.losses { display: flex; flex-wrap: wrap; gap: 4px 28px; margin: 16px 0 }
+.losses div { display: flex; align-items: baseline; gap: 8px }
+dt { color: var(--faded); font-size: 0.9rem }
+dd { margin: 0; color: var(--bad); font: 700 1.3rem var(--font-heading) }
+
 .legend { margin: 16px 0; color: var(--faded); font-size: 0.9rem }
 
 ol {
@@ -42,6 +48,7 @@ h2 { margin: 0; font-size: 1.2rem }
 .earnings { display: grid; align-content: start; gap: 6px; padding-left: 10px; border-left: 1px dashed #a89970 }
 .tip { color: #1c6641; font: 700 2rem/1 var(--font-heading) }
 .earnings p { display: grid; margin: 0; font-size: 0.78rem; line-height: 1.3 }
+.lost { color: #8f3423 }
 .receipt { display: flex; align-items: start; gap: 7px }
 .receipt svg { flex: none; width: 44px; border-radius: 4px; background: #6f9a90 }
 

@@ -2,6 +2,7 @@
 import ../rules/logbook { Approach, Crossing }
 import ../rules/rota { Duty }
 import ../rules/shift { Shift }
+import ../rules/tips { Loss }
 import ../scene/figures { Figure }
 import ../stars { Stars }
 import ../words { money }
@@ -35,6 +36,7 @@ pub view Report(duty: Duty, shift: Shift, children: view()) {
         </p>
       </div>
     </header>
+    <Losses loss={shift.book.loss()}/>
     if shift.book.approaches.is_empty() {
       <p class="legend">"The gate never opened, so there's nothing to draw."</p>
     } else {
@@ -52,6 +54,14 @@ pub view Report(duty: Duty, shift: Shift, children: view()) {
 fn summary(shift: Shift) -> Text {
   stops = shift.book.approaches.size.with_noun("approach", "approaches")
   "{shift.count_at(:delivered)} of {shift.guests.size} guests delivered, in {stops}."
+}
+
+view Losses(loss: Loss) {
+  <dl class="losses">
+    <div><dt>"Lost to the step"</dt><dd>{money(loss.step)}</dd></div>
+    <div><dt>"Lost to delay"</dt><dd>{money(loss.delay)}</dd></div>
+    <div><dt>"Lost to spilled tea or waking"</dt><dd>{money(loss.care)}</dd></div>
+  </dl>
 }
 
 view Card(number: Int, approach: Approach) {
@@ -89,6 +99,7 @@ view Receipt(crossing: Crossing) {
     <p>
       <b>"{@guest.name} {if @guest.place == :aboard { "in" } else { "out" }}"</b>
       for item in items(crossing) { <span>{item}</span> }
+      for line in losses(crossing) { <em class="lost">{line}</em> }
     </p>
   </div>
 }
@@ -108,4 +119,15 @@ fn items(crossing: Crossing) -> List<Text> {
   }
 
   lines
+}
+
+// What kept a tip from being a perfect crossing's.
+fn losses(crossing: Crossing) -> List<Text> {
+  loss = crossing.loss()
+  if loss.cents() == 0 { return ["Nothing lost"] }
+
+  harm = if crossing.guest.kind == :tea_cart { "spilled tea" } else { "waking" }
+  [(loss.step, "the step"), (loss.delay, "delay"), (loss.care, harm)]
+    .filter(((cents, _)) => cents > 0)
+    .map(((cents, cause)) => "{money(cents)} lost to {cause}")
 }

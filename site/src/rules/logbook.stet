@@ -3,7 +3,7 @@ import ./car { Car }
 import ./guests { Guest }
 import ./hoist { tick_ms }
 import ./shaft { Floor }
-import ./tips { Tip }
+import ./tips { Loss, Tip }
 
 pub const sample_ms = 40
 
@@ -37,6 +37,8 @@ pub data Approach {
 }
 
 pub spec fn Crossing.paid(self) -> Int { @tip.level + @tip.promptness + @tip.care }
+
+pub fn Crossing.loss(self) -> Loss { tips.lost_from(@guest, @tip) }
 
 spec fn Approach.crossings(self) -> [Crossing] { @marks.map(mark => mark.crossing) }
 
@@ -85,6 +87,16 @@ pub fn Logbook.cents(self) -> Int {
   claim result == @takings()
 
   @approaches.sum(approach => approach.cents())
+}
+
+// The total of each kind of loss.
+pub fn Logbook.loss(self) -> Loss {
+  losses = @approaches.flat_map(approach => approach.marks.map(mark => mark.crossing.loss()))
+  Loss {
+    step: losses.sum(loss => loss.step),
+    delay: losses.sum(loss => loss.delay),
+    care: losses.sum(loss => loss.care),
+  }
 }
 
 // Call this once a tick.

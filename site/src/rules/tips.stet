@@ -32,6 +32,21 @@ pub fn most_from(kind: Kind) -> Int {
   kind.generosity * if kind is :tea_cart | :sleepwalker { 5 } else { 3 }
 }
 
+// How far each part of a tip fell short of a perfect crossing's. `care` is spilled tea or lost
+// sleep.
+pub data Loss { step: Int = 0, delay: Int = 0, care: Int = 0 }
+
+pub fn Loss.cents(self) -> Int { @step + @delay + @care }
+
+// `guest` is as they were just after crossing.
+pub fn lost_from(guest: Guest, tip: Tip) -> Loss {
+  whole = guest.kind.generosity
+  if guest.place == :aboard { return Loss { step: whole - tip.level } }
+
+  whole_care = if guest.kind is :tea_cart | :sleepwalker { 2 * whole } else { 0 }
+  Loss { step: whole - tip.level, delay: whole - tip.promptness, care: whole_care - tip.care }
+}
+
 // The guest's whole generosity at dead level, falling evenly to a fifth of it at their tolerance.
 fn for_step(kind: Kind, step_mm: Int) -> Int {
   claim 0 < result <= kind.generosity
@@ -72,4 +87,29 @@ pub proof fn sooner_pays_no_less(guest: Guest, step_mm: i32, sooner_ms: Size, la
   require sooner_ms <= later_ms
   claim for_leaving(guest, step_mm, sooner_ms).cents()
     >= for_leaving(guest, step_mm, later_ms).cents()
+}
+
+// What a guest pays to get in, and what's lost, add up to what they'd pay at dead level.
+pub proof fn boarding_adds_up(guest: Guest, step_mm: i32) {
+  require guest.place == :aboard
+
+  spec tip = for_boarding(guest, step_mm)
+  spec loss = lost_from(guest, tip)
+  claim tip.cents() + loss.cents() == for_boarding(guest, 0).cents()
+  claim loss.step >= 0 and loss.delay == 0 and loss.care == 0
+}
+
+// The same goes for getting out, where a perfect ride also takes no time, and does no harm. Each
+// loss is just what its own cause took away, and none is negative.
+pub proof fn leaving_adds_up(guest: Guest, step_mm: i32, since_call_ms: Size) {
+  require guest.place == :delivered
+
+  spec unharmed = Guest { ..guest, tea: guests.full_pot, sleep: guests.clunks_to_wake }
+  spec tip = for_leaving(guest, step_mm, since_call_ms)
+  spec loss = lost_from(guest, tip)
+  claim tip.cents() + loss.cents() == for_leaving(unharmed, 0, 0).cents()
+  claim loss.step == for_leaving(guest, 0, since_call_ms).cents() - tip.cents()
+  claim loss.delay == for_leaving(guest, step_mm, 0).cents() - tip.cents()
+  claim loss.care == for_leaving(unharmed, step_mm, since_call_ms).cents() - tip.cents()
+  claim loss.step >= 0 and loss.delay >= 0 and loss.care >= 0
 }

@@ -33,3 +33,15 @@ test "a perfect ride earns exactly the most that a guest can give" (kind: Kind) 
   guest = rider(kind)
   expect for_boarding(guest, 0).cents() + for_leaving(guest, 0, 0).cents() == most_from(kind)
 }
+
+test "each part of a tip that's missing is lost to its own cause" {
+  cart = Guest { ..rider(:tea_cart), tea: 600 }
+  expect lost_from(cart, for_boarding(cart, 18)) == Loss { step: 12 }
+
+  // Her patience is 120 seconds, so 100 leave a third of her 15¢ for speed.
+  out = Guest { ..cart, place: :delivered }
+  expect lost_from(out, for_leaving(out, 8, 100_000)) == Loss { step: 4, delay: 10, care: 12 }
+
+  woken = Guest { ..rider(:sleepwalker), place: :delivered, sleep: 0 }
+  expect lost_from(woken, for_leaving(woken, 0, 0)) == Loss { care: 30 }
+}
