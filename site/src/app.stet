@@ -42,7 +42,7 @@ view Page() {
     match game.phase {
       :choosing => <Menu/>
       :working | :paused => <Workplace/>
-      :reporting => <Report duty={game.duty} shift={game.shift}><WhatNext/></Report>
+      :reporting => <Report duty={game.duty} shift={game.shift} earlier_best_cents={game.earlier_best_cents}><WhatNext/></Report>
     }
     if game.phase == :paused { <Pause/> }
     <Tooltips/>

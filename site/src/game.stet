@@ -18,6 +18,9 @@ pub var duty = Duty.breakfast
 pub var shift = Duty.breakfast.begin()
 pub var handle = Lever()
 
+// The record when this shift began. The saved one won't do, since each pause may raise it.
+pub var earlier_best_cents = 0
+
 // Why the gate has just refused to open.
 var refusal: GateRefusal? = none
 
@@ -39,6 +42,7 @@ pub live chalk_mm: Int? = if @duty.has_chalk_mark() and @shift.car.machine.speed
 pub fn begin(chosen: Duty) {
   @duty = chosen
   @shift = chosen.begin()
+  @earlier_best_cents = records.best_cents(chosen)
   @handle = Lever()
   @refusal = none
   sound.wake()

@@ -34,6 +34,23 @@ test "the best takings outlast a worse shift and a reload" {
   expect tab.texts(css(".next b")) == ["Checkout"]
 }
 
+test "the report gives the best from before the shift, though a pause has saved a better one" {
+  tab = start(title: "The gala")
+  let_cross(tab)
+  end_shift(tab)
+  expect tab.texts(css(".total")) == ["17¢"] and tab.count(css(".earlier")) == 0
+
+  tab.store(:local, "mind-the-step", `{"best_cents":{"gala":5}}`)
+  tab.click("Work it again")
+  let_cross(tab)
+  end_shift(tab)
+  expect tab.texts(css(".earlier")) == ["Best before this shift: 5¢"]
+
+  tab.click("Work it again")
+  end_shift(tab)
+  expect tab.texts(css(".earlier")) == ["Best before this shift: 17¢"]
+}
+
 test "the best takings outlast a reload in the middle of the shift" {
   tab = start(title: "The gala")
   let_cross(tab)

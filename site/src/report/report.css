@@ -13,7 +13,8 @@ h1 { margin: 0; color: var(--brass); font-size: clamp(1.7rem, 5vw, 2.5rem); outl
 
 .takings { display: grid; grid-template-columns: auto 1fr; align-items: center; align-content: start; gap: 0 16px; font-size: 1.9rem }
 .total { color: #ffe08a; font: 700 3.4rem/1.1 var(--font-heading) }
-.remark { grid-column: 1 / -1; max-width: 19rem; margin: 0; color: var(--faded); font-size: 0.95rem }
+.remark, .earlier { grid-column: 1 / -1; max-width: 19rem; margin: 0; color: var(--faded); font-size: 0.95rem }
+.earlier { color: var(--cream) }
 
 .losses { display: flex; flex-wrap: wrap; gap: 4px 28px; margin: 16px 0 }
 .losses div { display: flex; align-items: baseline; gap: 8px }

@@ -16,7 +16,7 @@ const remarks = [
 ]
 
 // The children are the buttons.
-pub view Report(duty: Duty, shift: Shift, children: view()) {
+pub view Report(duty: Duty, shift: Shift, earlier_best_cents: Int, children: view()) {
   live cents = shift.book.cents()
   live stars = duty.stars_for(@cents)
 
@@ -34,6 +34,9 @@ pub view Report(duty: Duty, shift: Shift, children: view()) {
           {remarks[@stars]}
           if duty.star_cents().get(@stars) is some(next) { " The next star is at {money(next)}." }
         </p>
+        if earlier_best_cents > 0 {
+          <p class="earlier">"Best before this shift: {money(earlier_best_cents)}"</p>
+        }
       </div>
     </header>
     <Losses loss={shift.book.loss()}/>
