@@ -54,8 +54,8 @@ pub spec fn power_for(car: Car, lever: Drive) -> Drive {
   if car.gate == 0 and not car.is_gate_wanted { lever } else { 0 }
 }
 
-pub fn Car.new(floor: Floor, load: Load, heat: Heat = 0) -> Car {
-  machine = Hoist(floor, heat: heat)
+pub fn Car.new(floor: Floor, load: Load, heat: Heat = 0, stop_heat: Heat = 0) -> Car {
+  machine = Hoist(floor, heat: heat, stop_heat: stop_heat)
   Car { machine, rope: Cable(machine, load), load }
 }
 

@@ -29,6 +29,9 @@ const cold_grip = 2300
 const hot_grip = 1400
 const cooling_ms = 70_000
 
+// The brake is at 20 °C when it's cold, and 180 °C at its hottest.
+pub const heat_per_degree = hottest / 160
+
 const lowest = -shaft.overrun_mm * 1000
 const highest = (shaft.top_landing_mm + shaft.overrun_mm) * 1000
 
@@ -38,14 +41,20 @@ pub type Load = Int where 0 <= it <= rated_kg
 pub type Drive = Int where -100 <= it <= 100
 pub type Heat = Int where 0 <= it <= hottest
 
-// `height` is where the car would be if its cable didn't stretch.
-pub type Hoist { pub readonly height: Int, pub readonly speed: Int = 0, pub readonly heat: Heat }
+// `height` is where the car would be if its cable didn't stretch. The brake gains `stop_heat` each
+// time that it brings the hoist to rest.
+pub type Hoist {
+  pub readonly height: Int,
+  pub readonly speed: Int = 0,
+  pub readonly heat: Heat,
+  pub readonly stop_heat: Heat,
+}
   claim lowest <= @height <= highest
   // No load and no handling of the lever can make the hoist run away, past 3 m/s.
   claim @speed.abs() <= 3_000_000
 
-pub fn Hoist.new(floor: shaft.Floor, heat: Heat = 0) -> Hoist {
-  Hoist { height: shaft.landing_mm(floor) * 1000, heat }
+pub fn Hoist.new(floor: shaft.Floor, heat: Heat = 0, stop_heat: Heat = 0) -> Hoist {
+  Hoist { height: shaft.landing_mm(floor) * 1000, heat, stop_heat }
 }
 
 // Moves on by one tick, and returns true if the car ran into a buffer.
@@ -57,6 +66,14 @@ pub fn Hoist.tick(edit self, drive: Drive, load: Load) -> Bool {
   // Whatever the load, the motor starts the car the way that it's driven, unless a buffer is there.
   claim if drive > 0 and old @speed == 0 and old @height < highest { @height > old @height }
   claim if drive < 0 and old @speed == 0 and old @height > lowest { @height < old @height }
+
+  // A stop by the brake adds its heat, up to the limit. Standing still and driving add none.
+  spec cooled = old @heat - (old @heat * tick_ms).ceil_div(cooling_ms)
+  claim if drive == 0 and old @speed != 0 and @speed == 0 and not result {
+    @heat == min(cooled + @stop_heat, hottest)
+  }
+
+  claim if drive != 0 or old @speed == 0 { @heat == cooled }
 
   @heat -= (@heat * tick_ms).ceil_div(cooling_ms)
   if drive == 0 { @brake(load) } else { @run_motor(drive, load) }
@@ -81,11 +98,13 @@ fn Hoist.run_motor(edit self, drive: Drive, load: Load) {
 }
 
 fn Hoist.brake(edit self, load: Load) {
+  if @speed == 0 { return }
   loss = braking(@speed > 0, load, @heat) * tick_ms
   @speed = if @speed > 0 { max(@speed - loss, 0) } else { min(@speed + loss, 0) }
 
   // The shoes warm with the distance that they rub, and faster under a heavy car.
-  @heat = min(@heat + @speed.abs() * tick_ms * (1000 + load) / 80_000, hottest)
+  gain = if @speed == 0 { @stop_heat } else { @speed.abs() * tick_ms * (1000 + load) / 80_000 }
+  @heat = min(@heat + gain, hottest)
 }
 
 // How hard the counterweight pulls the car upward. It's negative if the car is the heavier.
@@ -112,4 +131,4 @@ pub fn Hoist.at_rest(self, load: Load) -> Hoist {
   trial
 }
 
-pub fn Hoist.brake_celsius(self) -> Int { 20 + 160 * @heat / hottest }
+pub fn Hoist.brake_celsius(self) -> Int { 20 + @heat / heat_per_degree }

@@ -65,3 +65,34 @@ test "the buffers stop the car 600 mm past each end" {
   run(edit machine, 100, empty, 20_000)
   expect machine.height == 29_400_000 and machine.speed == 0
 }
+
+const twelve_degrees = 12 * heat_per_degree
+
+test "fidgeting with a brake that warms at each stop takes it to 180 °C, and no further" {
+  var machine = Hoist(5, stop_heat: twelve_degrees), readings = List<Int>()
+  for _ in 0..30 {
+    run(edit machine, 10, empty, 40)
+    while machine.speed != 0 { _ = machine.tick(0, empty) }
+    readings.push(machine.brake_celsius())
+  }
+
+  // The first 12 °C have cooled a little by the second stop, and the dial rounds down.
+  expect readings[..2] == [32, 43] and readings.max() == 180 and readings.last() == 180
+}
+
+test "a stop by a buffer, or a turn under power, isn't the brake's" {
+  var machine = Hoist(1, stop_heat: twelve_degrees)
+  run(edit machine, 30, empty, 1000)
+  run(edit machine, -30, empty, 9000)
+  run(edit machine, 0, empty, 100)
+  expect machine.height == -600_000 and machine.heat == 0
+
+  // Here the brake is on, but too late.
+  var late = Hoist(1, stop_heat: twelve_degrees), plain = Hoist(1)
+  for (drive, ms) in [(-100, 600), (0, 1000)] {
+    run(edit late, drive, rated_kg, ms)
+    run(edit plain, drive, rated_kg, ms)
+  }
+
+  expect late.height == -600_000 and late.heat == plain.heat and late.heat > 0
+}
