@@ -66,6 +66,10 @@ pub fn play(cue: Cue) {
       strike(1976.0, 0.06, 0.15)
       strike(2637.0, 0.06, 0.4, delay: 0.07)
     }
+    :took_stairs(_) => {
+      strike(330.0, 0.12, 0.25)
+      strike(247.0, 0.12, 0.5, delay: 0.2)
+    }
     :felt(:clunk) => strike(110.0, 0.35, 0.12)
     :felt(:bump) => strike(62.0, 0.6, 0.7)
     :felt(:skid) => {}

@@ -27,7 +27,7 @@ pub const clunks_to_wake = 3
 pub type BodyKg = Int where 20 <= it <= 130
 pub type Tea = Int where 0 <= it <= full_pot
 pub type Sleep = Int where 0 <= it <= clunks_to_wake
-pub type Place = expected | waiting | aboard | delivered
+pub type Place = expected | waiting | aboard | delivered | took_stairs
 
 // `tea` matters only to a tea cart, and `sleep` only to a sleepwalker.
 pub data Guest {
@@ -55,12 +55,15 @@ pub fn Guest.accepts(self, step_mm: Int) -> Bool {
   -@kind.tolerance_mm <= step_mm <= @kind.tolerance_mm
 }
 
+// The time on the shift's clock at which their tip for speed has run out.
+pub fn Guest.patience_ends_ms(self) -> Int { @calls_at_ms + @kind.patience * 1000 }
+
 // The floor at which this guest wants to cross the sill next.
 pub fn Guest.next_stop(self) -> Floor? {
   match @place {
     :waiting => @from
     :aboard => @to
-    :expected | :delivered => none
+    :expected | :delivered | :took_stairs => none
   }
 }
 

@@ -1,4 +1,4 @@
-import ./shift { park, serve }
+import ./shift { park, serve, wait_until }
 
 // A careful operator, who always goes to the nearest floor where someone can get in or out.
 fn work(edit work_shift: Shift) {
@@ -36,4 +36,10 @@ test "breakfast can earn $2.10, and its stars come at 50%, 70% and 88% of that" 
   expect Duty.breakfast.most_cents() == 3 * (10 + 10 + 5 + 20 + 25)
   stars = [0, 104, 105, 146, 147, 184, 185].map(cents => Duty.breakfast.stars_for(cents))
   expect stars == [0, 0, 1, 1, 2, 2, 3]
+}
+
+test "in Breakfast, Mr. Dash is still waiting ten minutes after he rang" {
+  var breakfast = Duty.breakfast.begin()
+  wait_until(edit breakfast, 675_000)
+  expect breakfast.guests[3].name == "Mr. Dash" and breakfast.count_at(:waiting) == 5
 }

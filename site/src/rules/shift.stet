@@ -15,13 +15,20 @@ pub const crossing_ms = 1100
 // While nobody needs the car, the clock hurries on to the next call.
 const idle_speedup = 20
 
+// In Full house, nobody else rings once this many have taken the stairs.
+pub const stairs_to_stop_calls = 3
+
+// In Full house, the brake gains this much each time that it stops the hoist.
+const full_house_stop_heat = 12 * hoist.heat_per_degree
+
 // Something that can be heard.
-pub type Cue = bell | coin | felt(Jolt)
+pub type Cue = bell | coin | felt(Jolt) | took_stairs(Guest)
 
 // What a guest who wants to cross at this floor makes of the car.
 pub type Verdict = willing | too_high | too_low | no_room
 
 pub type Shift {
+  pub readonly is_full_house: Bool,
   pub readonly car: Car,
   pub readonly guests: List<Guest>,
   pub readonly book: Logbook = Logbook(),
@@ -38,6 +45,20 @@ pub type Shift {
   claim @book.crossings().size == @guests.sum(crossings_made)
   // So nobody tips twice: the takings are at most what one perfect ride each would have earned.
   claim 0 <= @book.takings() <= @guests.sum(most_so_far)
+  // Nobody takes the stairs but in Full house, once their patience has ended. Nobody there is left
+  // waiting after that.
+  claim every guest in @guests {
+    if guest.place == :took_stairs { @is_full_house and is_out_of_patience(guest, @clock_ms) }
+  }
+  claim every guest in @guests {
+    if guest.place == :waiting and @is_full_house { not is_out_of_patience(guest, @clock_ms) }
+  }
+  // No call is ever overdue, until the calls stop.
+  claim stairs_taken(@guests) >= 3 or every guest in @guests {
+    if guest.place == :expected { @clock_ms <= guest.calls_at_ms }
+  }
+  claim @car.machine.stop_heat == if @is_full_house { 12 * hoist.heat_per_degree } else { 0 }
+  claim every method { @is_full_house == old @is_full_house }
   // The guests stay who they are, and only go forward.
   claim every method { all_go_forward(old @guests, @guests) }
   // Only a tick moves anyone or enters anything, so a method that's added later can't go around
@@ -53,7 +74,7 @@ spec fn weight_aboard(guest: Guest) -> Int {
 
 spec fn crossings_made(guest: Guest) -> Int {
   match guest.place {
-    :expected | :waiting => 0
+    :expected | :waiting | :took_stairs => 0
     :aboard => 1
     :delivered => 2
   }
@@ -61,11 +82,17 @@ spec fn crossings_made(guest: Guest) -> Int {
 
 spec fn most_so_far(guest: Guest) -> Int {
   match guest.place {
-    :expected | :waiting => 0
+    :expected | :waiting | :took_stairs => 0
     :aboard => guest.kind.generosity
     :delivered => tips.most_from(guest.kind)
   }
 }
+
+spec fn is_out_of_patience(guest: Guest, clock_ms: Int) -> Bool {
+  clock_ms - guest.calls_at_ms >= guest.kind.patience * 1000
+}
+
+spec fn stairs_taken(guests: [Guest]) -> Int { guests.count(guest => guest.place == :took_stairs) }
 
 // What the logbook should say of a guest who has just crossed.
 spec fn entry_for(guest: Guest, step_mm: Int, clock_ms: Size) -> Crossing {
@@ -96,6 +123,7 @@ spec fn is_rider_ready(guests: [Guest], car: Car) -> Bool {
 
 // A guest keeps their name, tolerance, weight and journey, and nothing gives back their tea or
 // their sleep. They go from expected to waiting to aboard to delivered, and can't skip the ride.
+// Only one who is waiting can take the stairs, and they never return.
 spec fn goes_forward(before: Guest, after: Guest) -> Bool {
   is_same_person = after
     == Guest { ..before, place: after.place, tea: after.tea, sleep: after.sleep }
@@ -103,9 +131,9 @@ spec fn goes_forward(before: Guest, after: Guest) -> Bool {
   is_onward = match before.place {
     // They may ring and walk through an open gate in the same tick.
     :expected => after.place is :expected | :waiting | :aboard
-    :waiting => after.place is :waiting | :aboard
+    :waiting => after.place is :waiting | :aboard | :took_stairs
     :aboard => after.place is :aboard | :delivered
-    :delivered => after.place is :delivered
+    :delivered | :took_stairs => after.place == before.place
   }
 
   is_same_person and is_onward and after.tea <= before.tea and after.sleep <= before.sleep
@@ -126,22 +154,36 @@ spec fn nobody_crossed(before: [Guest], after: [Guest]) -> Bool {
 }
 
 // Everyone on the list is still to call, and the car stands empty in the lobby.
-pub fn Shift.new(list: [Guest], heat: Heat = 0) -> Shift {
+pub fn Shift.new(list: [Guest], heat: Heat = 0, is_full_house: Bool = false) -> Shift {
   claim result.guests == list.map(guest => Guest { ..guest, place: :expected })
 
+  stop_heat = if is_full_house { full_house_stop_heat } else { 0 }
   Shift {
-    car: Car(1, operator_kg, heat: heat),
+    is_full_house,
+    car: Car(1, operator_kg, heat: heat, stop_heat: stop_heat),
     guests: list.map(guest => Guest { ..guest, place: :expected }),
   }
 }
 
 pub fn Shift.count_at(self, place: Place) -> Size { @guests.count(guest => guest.place == place) }
 
-pub fn Shift.is_over(self) -> Bool {
-  // A shift doesn't end by itself with anyone left behind.
-  claim result == (@doorway_ms <= 0 and every guest in @guests { guest.place == :delivered })
+pub fn Shift.have_calls_stopped(self) -> Bool { @count_at(:took_stairs) >= stairs_to_stop_calls }
 
-  @doorway_ms <= 0 and @guests.all(guest => guest.place == :delivered)
+fn Shift.is_idle(self) -> Bool { @guests.all(guest => guest.next_stop() is none) }
+
+pub fn Shift.is_over(self) -> Bool {
+  // A shift doesn't end by itself with anyone left behind, or still to ring.
+  claim result
+    == (@doorway_ms <= 0 and every guest in @guests {
+      guest.place is :delivered | :took_stairs
+        or (guest.place == :expected and stairs_taken(@guests) >= 3)
+    })
+
+  claim if result and not @is_full_house {
+    every guest in @guests { guest.place == :delivered }
+  }
+
+  @doorway_ms <= 0 and @is_idle() and (@have_calls_stopped() or @count_at(:expected) == 0)
 }
 
 // Those who want to get in or out at this floor.
@@ -245,22 +287,31 @@ pub fn Shift.tick(edit self, lever: Drive) -> List<Cue> {
     @clock_ms == old @clock_ms + tick_ms
   }
 
-  // The clock never stands still, and each guest rings as soon as it reaches their time.
+  // The clock never stands still, and each guest rings as soon as it reaches their time, unless
+  // three have taken the stairs.
   claim @clock_ms >= old @clock_ms + tick_ms
   claim every i, guest in old @guests {
     if guest.place == :expected {
-      (@guests[i].place == :expected) == (@clock_ms < guest.calls_at_ms)
+      (@guests[i].place == :expected)
+        == (@clock_ms < guest.calls_at_ms or stairs_taken(old @guests) >= 3)
+    }
+  }
+
+  // Nobody takes the stairs who could have got in at that instant.
+  claim every i, guest in old @guests {
+    if guest.place == :waiting and @guests[i].place == :took_stairs {
+      @doorway_ms > 0 or not should_cross(guest, @car)
     }
   }
 
   var cues = List<Cue>()
-  is_idle = @guests.all(guest => guest.next_stop() is none)
-  @clock_ms += if is_idle { idle_speedup * tick_ms } else { tick_ms }
+  may_ring = not @have_calls_stopped()
+  @clock_ms += if may_ring and @is_idle() { idle_speedup * tick_ms } else { tick_ms }
   @doorway_ms = max(@doorway_ms - tick_ms, 0)
 
   jolt = @car.tick(lever, @doorway_ms > 0)
   if jolt is some(felt) { cues.push(:felt(felt)) }
-  if pass_time(edit @guests, @clock_ms, jolt) { cues.push(:bell) }
+  if pass_time(edit @guests, @clock_ms, jolt, may_ring) { cues.push(:bell) }
 
   @book.watch(@car)
   if @next_to_cross() is some(index) {
@@ -268,11 +319,16 @@ pub fn Shift.tick(edit self, lever: Drive) -> List<Cue> {
     cues.push(:coin)
   }
 
+  // This comes after the crossing, so that one who can get in at their last instant does.
+  if @is_full_house {
+    for guest in give_up(edit @guests, @clock_ms) { cues.push(:took_stairs(guest)) }
+  }
+
   cues
 }
 
 // Those aboard feel the jolt, and those whose time has come ring. Returns true if anyone rang.
-fn pass_time(edit guests: List<Guest>, clock_ms: Int, jolt: Jolt?) -> Bool {
+fn pass_time(edit guests: List<Guest>, clock_ms: Int, jolt: Jolt?, may_ring: Bool) -> Bool {
   claim all_go_forward(old guests, guests)
   claim guests.sum(weight_aboard) == (old guests).sum(weight_aboard)
   claim guests.sum(crossings_made) == (old guests).sum(crossings_made)
@@ -280,20 +336,33 @@ fn pass_time(edit guests: List<Guest>, clock_ms: Int, jolt: Jolt?) -> Bool {
   claim nobody_crossed(old guests, guests)
   claim every i, guest in old guests {
     if guest.place == :expected {
-      (guests[i].place == :expected) == (clock_ms < guest.calls_at_ms)
+      (guests[i].place == :expected) == (clock_ms < guest.calls_at_ms or not may_ring)
     }
   }
 
   var has_rung = false
   for edit guest in guests {
     if jolt is some(felt) { guest.feel(felt) }
-    if guest.place == :expected and guest.calls_at_ms <= clock_ms {
+    if may_ring and guest.place == :expected and guest.calls_at_ms <= clock_ms {
       guest.place = :waiting
       has_rung = true
     }
   }
 
   has_rung
+}
+
+// Those who are still waiting when their patience ends take the stairs. Returns them.
+fn give_up(edit guests: List<Guest>, clock_ms: Int) -> List<Guest> {
+  var gone = List<Guest>()
+  for edit guest in guests {
+    if guest.place == :waiting and guest.patience_ends_ms() <= clock_ms {
+      guest.place = :took_stairs
+      gone.push(guest)
+    }
+  }
+
+  gone
 }
 
 // The guest whose turn it is to cross, if there is one.

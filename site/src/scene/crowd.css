@@ -1,10 +1,11 @@
 .placed { transition: translate 1s cubic-bezier(0.2, 0.7, 0.4, 1), opacity 0.5s }
-.placed.expected, .placed.delivered { opacity: 0 }
-.placed.delivered { transition: translate 3s cubic-bezier(0.2, 0.5, 0.6, 0.9), opacity 0.8s 2.2s }
+.placed.expected, .placed.delivered, .placed.took_stairs { opacity: 0 }
+.placed.delivered, .placed.took_stairs { transition: translate 3s cubic-bezier(0.2, 0.5, 0.6, 0.9), opacity 0.8s 2.2s }
 .placed.walking { --stride: stride }
 
 /* A guest walks in, and only then turns to face the gate. */
 .facing { transition: scale 0.2s 0.8s }
+.took_stairs .facing { transition-delay: 0s }
 .expected .facing, .waiting .facing { scale: -1 1; --facing: -1 }
 
 .tag { --tag: var(--cream) }

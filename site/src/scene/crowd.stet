@@ -27,7 +27,7 @@ fn spot_of(guest: Guest, everyone: [Guest]) -> Spot {
       spot = spot_in_line(guest, queue, queue_room)
       Spot { ..spot, x: queue_front + spot.x }
     }
-    :expected | :delivered => Spot { x: down_the_hall, turn: 0 }
+    :expected | :delivered | :took_stairs => Spot { x: down_the_hall, turn: 0 }
   }
 }
 
@@ -43,7 +43,7 @@ fn spot_in_line(guest: Guest, line: [Guest], room: F64) -> Spot {
 
 fn standing_mm(guest: Guest, shift: Shift) -> Int {
   match guest.place {
-    :expected | :waiting => shaft.landing_mm(guest.from)
+    :expected | :waiting | :took_stairs => shaft.landing_mm(guest.from)
     :aboard => shift.car.height_mm()
     :delivered => shaft.landing_mm(guest.to)
   }
