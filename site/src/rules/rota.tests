@@ -1,8 +1,10 @@
+import ./bookings
 import ./shift { park, serve, wait_until }
 
-// A careful operator, who always goes to the nearest floor where someone can get in or out.
-fn work(edit work_shift: Shift) {
-  for _ in 0..60 {
+// A careful operator, who always goes to the nearest floor where someone can get in or out. They
+// take `thinking_ms` over each stop before they open the gate.
+fn work(edit work_shift: Shift, thinking_ms: Int = 0) {
+  for _ in 0..600 {
     while work_shift.guests.all(guest => guest.next_stop() is none) {
       if work_shift.is_over() { return }
       _ = work_shift.tick(0)
@@ -14,6 +16,7 @@ fn work(edit work_shift: Shift) {
 
     here = work_shift.car.floor()
     park(edit work_shift, floors.min_by(floor => (floor - here).abs()) else panic("nobody fits"))
+    wait_until(edit work_shift, work_shift.clock_ms + thinking_ms)
     serve(edit work_shift)
   }
 }
@@ -42,4 +45,43 @@ test "in Breakfast, Mr. Dash is still waiting ten minutes after he rang" {
   var breakfast = Duty.breakfast.begin()
   wait_until(edit breakfast, 675_000)
   expect breakfast.guests[3].name == "Mr. Dash" and breakfast.count_at(:waiting) == 5
+}
+
+test "a careful operator usually lasts 8 to 15 minutes of Full house, and takes $12" {
+  set_time_limit(3m)
+
+  // One who also dawdles for four seconds at every stop should still manage it on most days.
+  (thinking_ms, least_days) = each((0, 20), (4000, 11))
+  var good_days = 0
+  for number in 20270101..=20270120 {
+    var worked = Shift.full_house(number)
+    work(edit worked, thinking_ms: thinking_ms)
+    expect worked.is_over() and worked.car.load == 64
+    if 480_000 <= worked.clock_ms <= 900_000 and worked.book.cents() >= 1200 { good_days += 1 }
+  }
+
+  expect good_days >= least_days
+}
+
+// Those who have rung, as they were when they did.
+fn callers(worked: Shift) -> List<Guest> {
+  worked.guests
+    .filter(guest => guest.place != :expected)
+    .map(guest => Guest { ..guest, place: :waiting, tea: 0, sleep: 0 })
+}
+
+fn left_alone(number: bookings.ShiftNumber) -> Shift {
+  var idle = Shift.full_house(number)
+  while not idle.is_over() { _ = idle.tick(0) }
+  idle
+}
+
+test "left alone, number 42 ends with nothing, and has the first guests of a careful run" {
+  idle = left_alone(42)
+  var careful = Shift.full_house(42)
+  work(edit careful)
+  expect idle.book.cents() == 0 and idle.count_at(:took_stairs) == callers(idle).size
+  expect 3 <= callers(idle).size < callers(careful).size
+  expect callers(idle) == callers(careful)[..callers(idle).size]
+  expect not callers(left_alone(43)).any(guest => callers(idle).has(guest))
 }

@@ -1,4 +1,5 @@
 // One shift at the lever: the car, the guests who ring for it, and their crossings of the sill.
+import ./bookings { ShiftNumber }
 import ./car { Car, Jolt, gate_travel_ms, may_unlock, power_for, stands_still }
 import ./guests { Guest, Place }
 import ./hoist { Drive, Heat, rated_kg, tick_ms }
@@ -27,8 +28,10 @@ pub type Cue = bell | coin | felt(Jolt) | took_stairs(Guest)
 // What a guest who wants to cross at this floor makes of the car.
 pub type Verdict = willing | too_high | too_low | no_room
 
+// A shift with a `number` draws its guests as it goes, and the last on its list has yet to ring.
 pub type Shift {
   pub readonly is_full_house: Bool,
+  pub readonly number: ShiftNumber? = none,
   pub readonly car: Car,
   pub readonly guests: List<Guest>,
   pub readonly book: Logbook = Logbook(),
@@ -58,7 +61,13 @@ pub type Shift {
     if guest.place == :expected { @clock_ms <= guest.calls_at_ms }
   }
   claim @car.machine.stop_heat == if @is_full_house { 12 * hoist.heat_per_degree } else { 0 }
-  claim every method { @is_full_house == old @is_full_house }
+  // The number alone settles who each guest is and when they call, and the calls never run out.
+  claim if @number is some(number) {
+    @is_full_house and are_drawn_from(number, @guests) and @guests.last()?.place == :expected
+  }
+  claim every method {
+    @is_full_house == old @is_full_house and @number == old @number
+  }
   // The guests stay who they are, and only go forward.
   claim every method { all_go_forward(old @guests, @guests) }
   // Only a tick moves anyone or enters anything, so a method that's added later can't go around
@@ -121,13 +130,21 @@ spec fn is_rider_ready(guests: [Guest], car: Car) -> Bool {
   any guest in guests { guest.place == :aboard and should_cross(guest, car) }
 }
 
+spec fn is_same_person(before: Guest, after: Guest) -> Bool {
+  after == Guest { ..before, place: after.place, tea: after.tea, sleep: after.sleep }
+}
+
+spec fn are_drawn_from(number: ShiftNumber, guests: [Guest]) -> Bool {
+  every i, guest in guests {
+    last_call_ms = if i == 0 { 0 } else { guests[i - 1].calls_at_ms }
+    is_same_person(bookings.draw(number, i, last_call_ms), guest)
+  }
+}
+
 // A guest keeps their name, tolerance, weight and journey, and nothing gives back their tea or
 // their sleep. They go from expected to waiting to aboard to delivered, and can't skip the ride.
 // Only one who is waiting can take the stairs, and they never return.
 spec fn goes_forward(before: Guest, after: Guest) -> Bool {
-  is_same_person = after
-    == Guest { ..before, place: after.place, tea: after.tea, sleep: after.sleep }
-
   is_onward = match before.place {
     // They may ring and walk through an open gate in the same tick.
     :expected => after.place is :expected | :waiting | :aboard
@@ -136,11 +153,14 @@ spec fn goes_forward(before: Guest, after: Guest) -> Bool {
     :delivered | :took_stairs => after.place == before.place
   }
 
-  is_same_person and is_onward and after.tea <= before.tea and after.sleep <= before.sleep
+  is_same_person(before, after)
+    and is_onward
+    and after.tea <= before.tea
+    and after.sleep <= before.sleep
 }
 
 spec fn all_go_forward(before: [Guest], after: [Guest]) -> Bool {
-  after.size == before.size and every i, guest in before { goes_forward(guest, after[i]) }
+  after.size >= before.size and every i, guest in before { goes_forward(guest, after[i]) }
 }
 
 // A guest crosses the sill by getting in or by getting out.
@@ -149,8 +169,8 @@ spec fn has_crossed(before: Place, after: Place) -> Bool {
 }
 
 spec fn nobody_crossed(before: [Guest], after: [Guest]) -> Bool {
-  after.size == before.size
-    and every i, guest in after { not has_crossed(before[i].place, guest.place) }
+  after.size >= before.size
+    and every i, guest in before { not has_crossed(guest.place, after[i].place) }
 }
 
 // Everyone on the list is still to call, and the car stands empty in the lobby.
@@ -163,6 +183,12 @@ pub fn Shift.new(list: [Guest], heat: Heat = 0, is_full_house: Bool = false) -> 
     car: Car(1, operator_kg, heat: heat, stop_heat: stop_heat),
     guests: list.map(guest => Guest { ..guest, place: :expected }),
   }
+}
+
+pub fn Shift.full_house(number: ShiftNumber) -> Shift {
+  claim result.number == number
+
+  Shift { ..Shift([bookings.draw(number, 0, 0)], is_full_house: true), number }
 }
 
 pub fn Shift.count_at(self, place: Place) -> Size { @guests.count(guest => guest.place == place) }
@@ -226,11 +252,16 @@ pub fn Shift.tick(edit self, lever: Drive) -> List<Cue> {
   claim @car.machine == (old @car.machine).after_tick(@car.drive, old @car.load)
   claim if old @car.gate > 0 or @car.gate > 0 { @car.machine.height == old @car.machine.height }
 
+  // Only a shift with a number gains guests, and they have yet to ring.
+  claim @guests.size == old @guests.size
+    or (@number is not none and @guests.size > old @guests.size)
+  claim every i in old @guests.size..@guests.size { @guests[i].place == :expected }
+
   // Nobody ever crosses a step that's beyond their tolerance, through a gate that isn't open, or at
   // the wrong floor.
-  claim @guests.size == old @guests.size
-  claim every i, guest in @guests {
-    if has_crossed((old @guests)[i].place, guest.place) {
+  claim every i, before in old @guests {
+    guest = @guests[i]
+    if has_crossed(before.place, guest.place) {
       @car.gate == gate_travel_ms
         and @car.step_mm().abs() <= guest.kind.tolerance_mm
         and @car.floor() == if guest.place == :aboard { guest.from } else { guest.to }
@@ -242,10 +273,11 @@ pub fn Shift.tick(edit self, lever: Drive) -> List<Cue> {
 
   // Guests cross one at a time. Each has the doorway for all of 1.1 seconds, and nothing else
   // holds it.
-  claim every i, guest in @guests {
-    if has_crossed((old @guests)[i].place, guest.place) {
-      old @doorway_ms <= tick_ms and @doorway_ms == 1100 and every j, other in @guests {
-        j == i or not has_crossed((old @guests)[j].place, other.place)
+  claim every i, before in old @guests {
+    guest = @guests[i]
+    if has_crossed(before.place, guest.place) {
+      old @doorway_ms <= tick_ms and @doorway_ms == 1100 and every j, other in old @guests {
+        j == i or not has_crossed(other.place, @guests[j].place)
       }
     }
   }
@@ -259,8 +291,9 @@ pub fn Shift.tick(edit self, lever: Drive) -> List<Cue> {
 
   // Each crossing is entered once, with its own guest, step and tip. Nothing else changes the
   // entries, so the takings never fall.
-  claim every i, guest in @guests {
-    if has_crossed((old @guests)[i].place, guest.place) {
+  claim every i, before in old @guests {
+    guest = @guests[i]
+    if has_crossed(before.place, guest.place) {
       @book.crossings() == (old @book).crossings() + [entry_for(guest, @car.step_mm(), @clock_ms)]
     }
   }
@@ -324,12 +357,16 @@ pub fn Shift.tick(edit self, lever: Drive) -> List<Cue> {
     for guest in give_up(edit @guests, @clock_ms) { cues.push(:took_stairs(guest)) }
   }
 
+  if @number is some(number) and @guests.last() is some(last) and last.place != :expected {
+    @guests.push(bookings.draw(number, @guests.size, last.calls_at_ms))
+  }
+
   cues
 }
 
 // Those aboard feel the jolt, and those whose time has come ring. Returns true if anyone rang.
 fn pass_time(edit guests: List<Guest>, clock_ms: Int, jolt: Jolt?, may_ring: Bool) -> Bool {
-  claim all_go_forward(old guests, guests)
+  claim guests.size == old guests.size and all_go_forward(old guests, guests)
   claim guests.sum(weight_aboard) == (old guests).sum(weight_aboard)
   claim guests.sum(crossings_made) == (old guests).sum(crossings_made)
   claim guests.sum(most_so_far) == (old guests).sum(most_so_far)
