@@ -6,6 +6,7 @@ import ./hands
 import ./menu { Menu }
 import ./pause { Pause }
 import ./report/report { Report }
+import ./rules/rota { Duty }
 import ./sound
 import ./workplace { Workplace }
 
@@ -34,15 +35,18 @@ fn press_key(event: KeyEvent) {
 }
 
 view Page() {
+  // Full house borrows the sky of teatime.
+  live sky = if game.job is :duty(duty) { duty } else { Duty.tea }
+
   <main
-    class="dark hotel {game.duty.name}"
+    class="dark hotel {@sky.name}"
     on.keydown={press_key(event)}
     on.keyup={hands.release_key(event)}
   >
     match game.phase {
       :choosing => <Menu/>
       :working | :paused => <Workplace/>
-      :reporting => <Report duty={game.duty} shift={game.shift} earlier_best_cents={game.earlier_best_cents}><WhatNext/></Report>
+      :reporting => <Report job={game.job} shift={game.shift} earlier_best_cents={game.earlier_best_cents}><WhatNext/></Report>
     }
     if game.phase == :paused { <Pause/> }
     <Tooltips/>
@@ -50,9 +54,9 @@ view Page() {
 }
 
 view WhatNext() {
-  if game.duty.next() is some(next) {
-    <button class="primary" on.click={game.begin(next)}>"Next shift: {next.title}"</button>
+  if game.job.next() is some(next) {
+    <button class="primary" on.click={game.begin(:duty(next))}>"Next shift: {next.title}"</button>
   }
-  <button on.click={game.begin(game.duty)}>"Work it again"</button>
+  <button on.click={game.begin(game.job)}>"Work it again"</button>
   <button on.click={game.show_menu()}>"All shifts"</button>
 }

@@ -5,7 +5,7 @@ import ./records
 import ./rules/car { GateRefusal }
 import ./rules/hoist { tick_ms }
 import ./rules/lever { Lever }
-import ./rules/rota { Duty }
+import ./rules/rota { Duty, Job }
 import ./sound
 
 // A longer gap between frames counts as this long, so the car doesn't leap after a stall.
@@ -14,7 +14,7 @@ const longest_frame_ms = 100.0
 pub type Phase = choosing | working | paused | reporting
 
 pub var phase = Phase.choosing
-pub var duty = Duty.breakfast
+pub var job = Job.duty(:breakfast)
 pub var shift = Duty.breakfast.begin()
 pub var handle = Lever()
 
@@ -26,21 +26,21 @@ var refusal: GateRefusal? = none
 
 pub live advice_line: Text = if @refusal is some(why) {
   advice.on_refusal(why)
-} else if @duty == :breakfast and advice.is_first_trip(@shift) {
+} else if @job == :duty(:breakfast) and advice.is_first_trip(@shift) {
   advice.first_lesson
 } else {
   advice.on_shift(@shift, @handle.setting())
 }
 
 // Where the car would stop, in a shift that shows it.
-pub live chalk_mm: Int? = if @duty.has_chalk_mark() and @shift.car.machine.speed != 0 {
+pub live chalk_mm: Int? = if @job.has_chalk_mark() and @shift.car.machine.speed != 0 {
   @shift.car.resting_mm()
 } else {
   none
 }
 
-pub fn begin(chosen: Duty) {
-  @duty = chosen
+pub fn begin(chosen: Job) {
+  @job = chosen
   @shift = chosen.begin()
   @earlier_best_cents = records.best_cents(chosen)
   @handle = Lever()
@@ -53,7 +53,7 @@ pub fn begin(chosen: Duty) {
 pub fn pause() {
   if @phase != :working { return }
   sound.hush()
-  records.enter(@duty, @shift.book.cents())
+  records.enter(@job, @shift.book.cents())
   @phase = :paused
 }
 
@@ -65,7 +65,7 @@ pub fn resume() {
 
 pub fn finish() {
   sound.hush()
-  records.enter(@duty, @shift.book.cents())
+  records.enter(@job, @shift.book.cents())
   @phase = :reporting
 }
 

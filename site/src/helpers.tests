@@ -8,6 +8,14 @@ pub fn start(title: Str = "Breakfast") -> BrowserTab {
   tab
 }
 
+pub fn start_full_house(number: Int) -> BrowserTab {
+  tab = open_tab("/")
+  tab.store(:local, "mind-the-step-sound", "false")
+  tab.type("Number", "{number}")
+  tab.click("Work the shift: Full house")
+  tab
+}
+
 pub fn end_shift(tab: BrowserTab) {
   tab.click("Pause")
   tab.click("End the shift")

@@ -19,7 +19,7 @@ ol { grid-area: shifts; display: grid; gap: 8px; margin: 0; padding: 20px 32px; 
 li { margin: 0 }
 footer { grid-area: help; padding: 0 32px }
 
-.choice {
+.choice, .endless {
   display: grid;
   grid-template-columns: auto 1fr auto;
   align-items: center;
@@ -50,9 +50,16 @@ small { display: block; color: var(--faded); font-size: 0.8rem; line-height: 1.3
 .record { display: grid; justify-items: end; white-space: nowrap }
 .start { padding: 7px 16px; border-radius: 6px; background: var(--brass); color: var(--ink); font-weight: 700 }
 
+.endless { row-gap: 6px; max-width: none }
+.entry { grid-column: 2 / -1; display: flex; flex-wrap: wrap; align-items: center; gap: 4px 8px }
+.entry label { display: flex; align-items: center; gap: 8px; color: var(--faded); font-size: 0.8rem }
+.entry input { width: 6.8rem; font-variant-numeric: tabular-nums }
+.entry p { flex-basis: 100%; margin: 0; color: var(--bad); font-size: 0.85rem }
+
 @media (max-width: 900px) {
   .front { grid-template: "title" auto "poster" 300px "shifts" auto "help" 1fr / minmax(0, 1fr) }
   .poster { border: solid var(--brass); border-width: 1px 0 }
   hgroup, ol, footer { padding: 14px }
   hgroup p { font-size: 1.05rem }
+  .entry { grid-column: 1 / -1 }
 }

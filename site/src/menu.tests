@@ -1,5 +1,6 @@
-import test_tabs { css, open_tab, role, wait }
-import ./helpers { drawn_height_mm, drive_to, end_shift, let_cross, start }
+import clock { FakeClock }
+import test_tabs { css, open_blank_tab, open_tab, role, wait }
+import ./helpers { drawn_height_mm, drive_to, end_shift, let_cross, start, start_full_house }
 
 with test_tabs
 
@@ -94,4 +95,51 @@ test "the keys do nothing on the first screen" {
   tab.click("Work the shift: Breakfast")
   wait(1s)
   expect drawn_height_mm(tab) == -14 and tab.count(role(:dialog)) == 0
+}
+
+// This is a minute before midnight on 9 January 2027, in UTC.
+const late_on_the_ninth = 1_799_539_140_000
+
+test "the menu offers the date where the player is"
+    with Clock = FakeClock { ms: late_on_the_ninth } {
+  (zone, number) = each(("America/New_York", "20270109"), ("Asia/Tokyo", "20270110"))
+  tab = open_blank_tab()
+  tab.set_time_zone(zone)
+  tab.visit("/")
+  tab.store(:local, "mind-the-step-sound", "false")
+  expect tab.value("Number") == number
+  tab.click("Work the shift: Full house")
+  expect tab.texts(css(".shift-number, .served, .stairs")) == ["No. {number}", "0", "0"]
+}
+
+test "at midnight the offer moves on, unless the player has typed a number"
+    with Clock = FakeClock { ms: late_on_the_ninth } {
+  (untouched, typed_in) = (open_tab("/"), open_tab("/"))
+  typed_in.type("Number", "42")
+  expect untouched.value("Number") == "20270109"
+  wait(70s)
+  expect untouched.value("Number") == "20270110" and typed_in.value("Number") == "42"
+}
+
+test "anything but a whole number from 1 to 99999999 is refused with a message" {
+  tab = open_tab("/")
+  tab.store(:local, "mind-the-step-sound", "false")
+  expect tab.count(role(:alert)) == 0
+  tab.type("Number", each("0", "4.5", "abc", "100000000", ""))
+  tab.click("Work the shift: Full house")
+  expect tab.texts(role(:alert)) == ["Type a whole number from 1 to 99999999."]
+  expect tab.count(css(".workplace")) == 0
+
+  tab.type("Number", "99999999")
+  expect tab.count(role(:alert)) == 0
+  tab.press_in("Number", "enter")
+  expect tab.texts(css(".shift-number")) == ["No. 99999999"]
+}
+
+test "working Full house again keeps the number, and its guests" {
+  tab = start_full_house(42)
+  end_shift(tab)
+  tab.click("Work it again")
+  wait(100ms)
+  expect tab.texts(css(".shift-number, .advice")) == ["No. 42", "Ada Webb is ringing from floor 7."]
 }

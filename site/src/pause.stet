@@ -15,7 +15,7 @@ pub view Pause() {
   >
     <div class="stack">
       <h2>"Paused"</h2>
-      <p>{game.duty.lesson}</p>
+      <p>{game.job.lesson()}</p>
       <Help/>
       <div class="row">
         <button class="primary" autofocus on.click={game.resume()}>"Carry on"</button>

@@ -1,18 +1,25 @@
 // The most that the player has earned in each shift, which the browser keeps.
 import json { Json }
 import storage
-import ./rules/rota { Duty }
+import ./rules/rota { Job }
 
-// The key is a Duty's name.
 data Records { best_cents: Map<Text, Int> = Map() }
 Records is Json
 
 live saved = storage.slot("mind-the-step", Records {})
 
-pub fn best_cents(duty: Duty) -> Int { @saved.value.best_cents.get(duty.name) else 0 }
+fn key_of(job: Job) -> Text {
+  match job {
+    :duty(duty) => duty.name
+    :full_house(number) => "full_house {number}"
+  }
+}
 
-pub fn enter(duty: Duty, cents: Int) {
+pub fn best_cents(job: Job) -> Int { @saved.value.best_cents.get(key_of(job)) else 0 }
+
+pub fn enter(job: Job, cents: Int) {
+  key = key_of(job)
   @saved.change(records => {
-    records.best_cents[duty.name] = max(cents, records.best_cents.get(duty.name) else 0)
+    records.best_cents[key] = max(cents, records.best_cents.get(key) else 0)
   })
 }

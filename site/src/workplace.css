@@ -26,6 +26,7 @@ h1 em { font-weight: 400 }
 header p { display: flex; align-items: baseline; gap: 8px; margin: 0; white-space: nowrap }
 header small { color: var(--faded); font-size: 0.72rem; letter-spacing: 0.12em; text-transform: uppercase }
 header b { font-size: 1.15rem; font-variant-numeric: tabular-nums }
+header .shift-number { margin-left: 12px; font-family: var(--font-sans); font-weight: 400; white-space: nowrap }
 .buttons { display: flex }
 .tips { color: #ffe08a }
 
@@ -73,4 +74,15 @@ header b { font-size: 1.15rem; font-variant-numeric: tabular-nums }
 
 @media (max-height: 500px) {
   .workplace { --lever-height: calc(100dvh - 170px); grid-template-columns: 96px minmax(0, 1fr) 280px }
+}
+
+/* Full house has more to say in the same room. */
+@media (max-width: 900px) {
+  header:has(.shift-number) h1 span { display: none }
+}
+
+@media (max-width: 760px) {
+  header:has(.shift-number) { gap: 9px }
+  header:has(.shift-number) small { font-size: 0.62rem; letter-spacing: 0 }
+  header .shift-number { display: block; margin: 0 }
 }

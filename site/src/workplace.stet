@@ -24,11 +24,20 @@ pub view Workplace() {
 
 view Masthead() {
   <header>
-    <h1><span class="wide-only">"Mind the Step"</span><em>{game.duty.title}</em></h1>
-    <p>
-      <small>"Guests"</small>
-      <b class="served">"{game.shift.count_at(:delivered)} of {game.shift.guests.size}"</b>
-    </p>
+    <h1>
+      <span class="wide-only">"Mind the Step"</span>
+      <em>{game.job.title()}</em>
+      if game.job is :full_house(number) { <small class="shift-number">"No. {number}"</small> }
+    </h1>
+    if game.shift.is_full_house {
+      <p><small>"Delivered"</small><b class="served">"{game.shift.count_at(:delivered)}"</b></p>
+      <p><small>"Stairs"</small><b class="stairs">"{game.shift.count_at(:took_stairs)}"</b></p>
+    } else {
+      <p>
+        <small>"Guests"</small>
+        <b class="served">"{game.shift.count_at(:delivered)} of {game.shift.guests.size}"</b>
+      </p>
+    }
     <p><small>"Tips"</small><b class="tips">{words.money(game.shift.book.cents())}</b></p>
     <div class="buttons">
       <button

@@ -1,6 +1,6 @@
 // The shift report, which draws every approach beside the tip that it earned.
 import ../rules/logbook { Approach, Crossing }
-import ../rules/rota { Duty }
+import ../rules/rota { Job }
 import ../rules/shift { Shift }
 import ../rules/tips { Loss }
 import ../scene/figures { Figure }
@@ -16,14 +16,14 @@ const remarks = [
 ]
 
 // The children are the buttons.
-pub view Report(duty: Duty, shift: Shift, earlier_best_cents: Int, children: view()) {
+pub view Report(job: Job, shift: Shift, earlier_best_cents: Int, children: view()) {
   live cents = shift.book.cents()
-  live stars = duty.stars_for(@cents)
+  live stars = job.stars_for(@cents)
 
   <div class="report">
     <header>
       <hgroup>
-        <h1 tabindex="-1" autofocus>"Shift report: {duty.title}"</h1>
+        <h1 tabindex="-1" autofocus>"Shift report: {job.title()}"</h1>
         <p class="summary">{summary(shift)}</p>
         <div class="row">children()</div>
       </hgroup>
@@ -32,7 +32,7 @@ pub view Report(duty: Duty, shift: Shift, earlier_best_cents: Int, children: vie
         <Stars count={@stars}/>
         <p class="remark">
           {remarks[@stars]}
-          if duty.star_cents().get(@stars) is some(next) { " The next star is at {money(next)}." }
+          if job.star_cents().get(@stars) is some(next) { " The next star is at {money(next)}." }
         </p>
         if earlier_best_cents > 0 {
           <p class="earlier">"Best before this shift: {money(earlier_best_cents)}"</p>

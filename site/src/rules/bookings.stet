@@ -7,6 +7,8 @@ import ./shaft { Floor }
 
 pub type ShiftNumber = Int where 1 <= it <= 99_999_999
 
+pub fn read_number(typed: Str) -> ShiftNumber? { ShiftNumber.of(try typed.trim().parse_digits(10)) }
+
 // The gaps between calls shrink evenly from the first of these to the second, over ten minutes.
 const first_gap_ms = 30_000
 const last_gap_ms = 5000

@@ -37,3 +37,17 @@ test "the gaps average 30 seconds at first, shrink evenly to 5 at ten minutes, a
 
   expect (F64(total_ms) / 2000.0 / 1000.0).is_near(seconds, seconds * 0.02)
 }
+
+test read_number {
+  "1"                    => 1
+  " 042 "                => 42
+  "99999999"             => 99_999_999
+  "100000000"            => none
+  "18446744073709551658" => none
+  "0"                    => none
+  "-42"                  => none
+  "4.5"                  => none
+  "4 2"                  => none
+  "1e3"                  => none
+  ""                     => none
+}

@@ -1,4 +1,6 @@
-// The five shifts of the hotel's day. Each has the same guests every time, so it can be learned.
+// The five shifts of the hotel's day, and Full house. Each has the same guests every time, or for
+// the same number, so it can be learned.
+import ./bookings { ShiftNumber }
 import ./guests { BodyKg, Guest, Kind }
 import ./hoist { Heat }
 import ./shaft { Floor }
@@ -17,20 +19,46 @@ pub fn Duty.begin(self) -> Shift {
   Shift(@guests(), heat: if self == :gala { hoist.hottest / 2 } else { 0 })
 }
 
-pub fn Duty.has_chalk_mark(self) -> Bool { self == :breakfast }
-
-pub fn Duty.next(self) -> Duty? { Duty.all.get(Int(self) + 1) }
-
 pub fn Duty.most_cents(self) -> Int { @guests().sum(guest => tips.most_from(guest.kind)) }
 
 // Each star takes this percentage of the most that the shift could earn.
 const star_percents = [50, 70, 88]
 
-pub fn Duty.star_cents(self) -> List<Int> {
-  star_percents.map(percent => (@most_cents() * percent).ceil_div(100))
+// A shift that the player can choose. Each has a record of its own.
+pub type Job = duty(Duty) | full_house(ShiftNumber)
+
+pub const full_house_title = "Full house"
+
+pub const full_house_lesson =
+  "The calls keep coming until three guests take the stairs, and every stop warms the brake."
+
+pub fn Job.title(self) -> Str {
+  if self is :duty(duty) { duty.title } else { full_house_title }
 }
 
-pub fn Duty.stars_for(self, cents: Int) -> Size { @star_cents().count(needed => cents >= needed) }
+pub fn Job.lesson(self) -> Str {
+  if self is :duty(duty) { duty.lesson } else { full_house_lesson }
+}
+
+pub fn Job.begin(self) -> Shift {
+  match self {
+    :duty(duty) => duty.begin()
+    :full_house(number) => Shift.full_house(number)
+  }
+}
+
+pub fn Job.has_chalk_mark(self) -> Bool { self == :duty(:breakfast) }
+
+pub fn Job.next(self) -> Duty? {
+  if self is :duty(duty) { Duty.all.get(Int(duty) + 1) } else { none }
+}
+
+pub fn Job.star_cents(self) -> List<Int> {
+  :duty(duty) = self else return [400, 800, 1200]
+  star_percents.map(percent => (duty.most_cents() * percent).ceil_div(100))
+}
+
+pub fn Job.stars_for(self, cents: Int) -> Size { @star_cents().count(needed => cents >= needed) }
 
 // A moment for the first screen. The tea cart has sunk the car, and the next guests won't follow.
 pub fn poster() -> Shift {

@@ -1,4 +1,3 @@
-import ./bookings
 import ./shift { park, serve, wait_until }
 
 // A careful operator, who always goes to the nearest floor where someone can get in or out. They
@@ -26,7 +25,7 @@ test "a careful operator can finish each shift with three stars" {
   var worked = duty.begin()
   work(edit worked)
   expect worked.is_over() and worked.car.load == 64
-  expect duty.stars_for(worked.book.cents()) == 3
+  expect Job.duty(duty).stars_for(worked.book.cents()) == 3
 }
 
 test "every guest has a name of their own, somewhere to go, and fits in the car" (duty: Duty) {
@@ -37,7 +36,7 @@ test "every guest has a name of their own, somewhere to go, and fits in the car"
 
 test "breakfast can earn $2.10, and its stars come at 50%, 70% and 88% of that" {
   expect Duty.breakfast.most_cents() == 3 * (10 + 10 + 5 + 20 + 25)
-  stars = [0, 104, 105, 146, 147, 184, 185].map(cents => Duty.breakfast.stars_for(cents))
+  stars = [0, 104, 105, 146, 147, 184, 185].map(cents => Job.duty(:breakfast).stars_for(cents))
   expect stars == [0, 0, 1, 1, 2, 2, 3]
 }
 
@@ -47,7 +46,7 @@ test "in Breakfast, Mr. Dash is still waiting ten minutes after he rang" {
   expect breakfast.guests[3].name == "Mr. Dash" and breakfast.count_at(:waiting) == 5
 }
 
-test "a careful operator usually lasts 8 to 15 minutes of Full house, and takes $12" {
+test "a careful operator usually lasts 8 to 15 minutes of Full house, and earns three stars" {
   set_time_limit(3m)
 
   // One who also dawdles for four seconds at every stop should still manage it on most days.
@@ -57,7 +56,8 @@ test "a careful operator usually lasts 8 to 15 minutes of Full house, and takes 
     var worked = Shift.full_house(number)
     work(edit worked, thinking_ms: thinking_ms)
     expect worked.is_over() and worked.car.load == 64
-    if 480_000 <= worked.clock_ms <= 900_000 and worked.book.cents() >= 1200 { good_days += 1 }
+    stars = Job.full_house(number).stars_for(worked.book.cents())
+    if 480_000 <= worked.clock_ms <= 900_000 and stars == 3 { good_days += 1 }
   }
 
   expect good_days >= least_days
@@ -70,7 +70,7 @@ fn callers(worked: Shift) -> List<Guest> {
     .map(guest => Guest { ..guest, place: :waiting, tea: 0, sleep: 0 })
 }
 
-fn left_alone(number: bookings.ShiftNumber) -> Shift {
+fn left_alone(number: ShiftNumber) -> Shift {
   var idle = Shift.full_house(number)
   while not idle.is_over() { _ = idle.tick(0) }
   idle
@@ -84,4 +84,9 @@ test "left alone, number 42 ends with nothing, and has the first guests of a car
   expect 3 <= callers(idle).size < callers(careful).size
   expect callers(idle) == callers(careful)[..callers(idle).size]
   expect not callers(left_alone(43)).any(guest => callers(idle).has(guest))
+}
+
+test "the stars of Full house come at $4, $8 and $12" {
+  stars = [399, 400, 799, 800, 1199, 1200].map(cents => Job.full_house(42).stars_for(cents))
+  expect stars == [0, 1, 1, 2, 2, 3]
 }
