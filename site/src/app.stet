@@ -1,7 +1,7 @@
 // The page: which screen is showing, and what the keys do.
 import widgets/shortcuts { Command }
 import widgets/tooltips { Tooltips }
-import ./game
+import ./game { GuestList }
 import ./hands
 import ./menu { Menu }
 import ./pause { Pause }
@@ -9,6 +9,8 @@ import ./report/report { Report }
 import ./rules/rota { Duty }
 import ./sound
 import ./workplace { Workplace }
+
+with GuestList = game.AsBooked {}
 
 type Shortcut = gate | pause | mute
 

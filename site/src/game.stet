@@ -3,13 +3,26 @@ import ./advice
 import ./hands
 import ./records
 import ./rules/car { GateRefusal }
+import ./rules/guests { Guest }
 import ./rules/hoist { tick_ms }
 import ./rules/lever { Lever }
 import ./rules/rota { Duty, Job }
+import ./rules/shift { Shift }
 import ./sound
 
 // A longer gap between frames counts as this long, so the car doesn't leap after a stall.
 const longest_frame_ms = 100.0
+
+// A test of the page provides this to choose a shift's guests, such as a crowd that's rare in play.
+pub port GuestList {
+  chosen() pure -> List<Guest>?
+}
+
+pub data AsBooked {}
+
+pub AsBooked is GuestList {
+  fn chosen(self) -> List<Guest>? { none }
+}
 
 pub type Phase = choosing | working | paused | reporting
 
@@ -41,7 +54,11 @@ pub live chalk_mm: Int? = if @job.has_chalk_mark() and @shift.car.machine.speed 
 
 pub fn begin(chosen: Job) {
   @job = chosen
-  @shift = chosen.begin()
+  @shift = match GuestList.chosen() {
+    some(list) => Shift(list, is_full_house: chosen is :full_house(_))
+    none => chosen.begin()
+  }
+
   @earlier_best_cents = records.best_cents(chosen)
   @handle = Lever()
   @refusal = none

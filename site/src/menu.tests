@@ -143,3 +143,33 @@ test "working Full house again keeps the number, and its guests" {
   wait(100ms)
   expect tab.texts(css(".shift-number, .advice")) == ["No. 42", "Ada Webb is ringing from floor 7."]
 }
+
+test "each number has its own record, beside those from before there were numbers" {
+  set_time_limit(3m)
+  tab = open_tab("/")
+  tab.store(:local, "mind-the-step-sound", "false")
+  tab.store(:local, "mind-the-step", `{"best_cents":{"breakfast":150}}`)
+  tab.set_frame_rate(10)
+  tab.type("Number", "42")
+  tab.click("Work the shift: Full house")
+  drive_to(tab, 7)
+  let_cross(tab)
+  end_shift(tab)
+  expect tab.stored(:local, "mind-the-step")
+    == `{"best_cents":{"breakfast":150,"full_house 42":10}}`
+
+  tab.store(:local, "mind-the-step", `{"best_cents":{"breakfast":150,"full_house 42":410}}`)
+  tab.click("Work it again")
+  drive_to(tab, 7)
+  let_cross(tab)
+  end_shift(tab)
+  expect tab.texts(css(".total, .earlier")) == ["10¢", "Best before this shift: $4.10"]
+  expect tab.count(css(".earned")) == 0
+
+  tab.reload()
+  tab.type("Number", "42")
+  expect tab.texts(css(".best")) == ["Best $1.50", "Best $4.10"]
+  expect tab.count(css(".endless .earned")) == 1
+  tab.type("Number", "43")
+  expect tab.texts(css(".best")) == ["Best $1.50"] and tab.count(css(".endless .earned")) == 0
+}

@@ -16,6 +16,10 @@ pub fn step(mm: Int) -> Text {
 
 expect [0, 999, -12, -1260].map(step) == ["level", "999 mm high", "12 mm low", "1.3 m low"]
 
+pub fn minutes(seconds: Int) -> Text { "{seconds / 60}:{(seconds % 60).zero_pad(2)}" }
+
+expect [0, 59, 60, 3725].map(minutes) == ["0:00", "0:59", "1:00", "62:05"]
+
 pub fn floor_title(floor: Int) -> Text {
   if floor == 1 { "Lobby" } else { "Floor {floor}" }
 }

@@ -21,6 +21,9 @@ h1 { margin: 0; color: var(--brass); font-size: clamp(1.7rem, 5vw, 2.5rem); outl
 dt { color: var(--faded); font-size: 0.9rem }
 dd { margin: 0; color: var(--bad); font: 700 1.3rem var(--font-heading) }
 
+.stair-takers ul { display: grid; grid-template-columns: repeat(auto-fill, minmax(min(100%, 18rem), 1fr)); margin: 4px 0 0; padding: 0; list-style: none }
+.stair-takers li { margin: 0; font-size: 0.9rem }
+
 .legend { margin: 16px 0; color: var(--faded); font-size: 0.9rem }
 
 ol {

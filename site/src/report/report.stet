@@ -1,6 +1,8 @@
 // The shift report, which draws every approach beside the tip that it earned.
+import ../rules/guests { Guest }
 import ../rules/logbook { Approach, Crossing }
 import ../rules/rota { Job }
+import ../rules/shaft
 import ../rules/shift { Shift }
 import ../rules/tips { Loss }
 import ../scene/figures { Figure }
@@ -24,7 +26,7 @@ pub view Report(job: Job, shift: Shift, earlier_best_cents: Int, children: view(
     <header>
       <hgroup>
         <h1 tabindex="-1" autofocus>"Shift report: {job.title()}"</h1>
-        <p class="summary">{summary(shift)}</p>
+        <p class="summary">{summary(job, shift)}</p>
         <div class="row">children()</div>
       </hgroup>
       <div class="takings">
@@ -40,6 +42,7 @@ pub view Report(job: Job, shift: Shift, earlier_best_cents: Int, children: view(
       </div>
     </header>
     <Losses loss={shift.book.loss()}/>
+    if shift.is_full_house { <Stairs takers={shift.stair_takers()}/> }
     if shift.book.approaches.is_empty() {
       <p class="legend">"The gate never opened, so there's nothing to draw."</p>
     } else {
@@ -54,9 +57,26 @@ pub view Report(job: Job, shift: Shift, earlier_best_cents: Int, children: view(
   </div>
 }
 
-fn summary(shift: Shift) -> Text {
+fn summary(job: Job, shift: Shift) -> Text {
   stops = shift.book.approaches.size.with_noun("approach", "approaches")
-  "{shift.count_at(:delivered)} of {shift.guests.size} guests delivered, in {stops}."
+  delivered = shift.count_at(:delivered)
+  :full_house(number) = job
+    else return "{delivered} of {shift.guests.size} guests delivered, in {stops}."
+
+  lasted = words.minutes(shift.clock_ms / 1000)
+  "Number {number} lasted {lasted}. {delivered.with_noun("guest", "guests")} delivered, in {stops}."
+}
+
+view Stairs(takers: List<Guest>) {
+  <div class="stair-takers">
+    <h2>if takers.is_empty() { "Nobody" } else { "{takers.size}" } " took the stairs"</h2>
+    <ul>
+      for guest in takers {
+        left_at = words.minutes(guest.patience_ends_ms() / 1000)
+        <li>"{guest.name}, from {shaft.floor_name(guest.from)} at {left_at}"</li>
+      }
+    </ul>
+  </div>
 }
 
 view Losses(loss: Loss) {

@@ -195,6 +195,13 @@ pub fn Shift.count_at(self, place: Place) -> Size { @guests.count(guest => guest
 
 pub fn Shift.have_calls_stopped(self) -> Bool { @count_at(:took_stairs) >= stairs_to_stop_calls }
 
+// Those who have taken the stairs, in the order that they went.
+pub fn Shift.stair_takers(self) -> List<Guest> {
+  claim is_permutation(result, @guests.filter(guest => guest.place == :took_stairs))
+
+  @guests.filter(guest => guest.place == :took_stairs).sorted_by(guest => guest.patience_ends_ms())
+}
+
 fn Shift.is_idle(self) -> Bool { @guests.all(guest => guest.next_stop() is none) }
 
 pub fn Shift.is_over(self) -> Bool {
