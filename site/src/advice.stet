@@ -12,6 +12,20 @@ pub table on_refusal(refusal: GateRefusal) -> Str {
   :between_floors => "The gate is locked between floors."
 }
 
+// What goes before the advice in Full house: who has just left, and whether the calls have stopped.
+pub fn news(shift: Shift, just_left: [Guest]) -> Text {
+  var said = ""
+  if just_left is [guest] {
+    said.add("{guest.name} took the stairs from {floor_name(guest.from)}. ")
+  } else if just_left is [.., last] {
+    others = just_left[..just_left.size - 1].map(guest => guest.name).join(", ")
+    said.add("{others} and {last.name} took the stairs. ")
+  }
+
+  if shift.have_calls_stopped() { said.add("The calls have stopped. ") }
+  said
+}
+
 pub fn on_shift(shift: Shift, lever: Drive) -> Text {
   if lever != 0 and shift.car.is_gate_wanted {
     return "The motor is cut out while the gate is open. Shut the gate first."

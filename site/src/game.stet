@@ -37,7 +37,12 @@ pub var earlier_best_cents = 0
 // Why the gate has just refused to open.
 var refusal: GateRefusal? = none
 
-pub live advice_line: Text = if @refusal is some(why) {
+// Those who have taken the stairs in the last few seconds.
+var just_left: List<Guest> = []
+
+pub live advice_line: Text = advice.news(@shift, @just_left) + @guidance
+
+live guidance: Text = if @refusal is some(why) {
   advice.on_refusal(why)
 } else if @job == :duty(:breakfast) and advice.is_first_trip(@shift) {
   advice.first_lesson
@@ -62,6 +67,8 @@ pub fn begin(chosen: Job) {
   @earlier_best_cents = records.best_cents(chosen)
   @handle = Lever()
   @refusal = none
+  announce.stop()
+  @just_left = []
   sound.wake()
   resume()
 }
@@ -113,6 +120,15 @@ action explain(why: GateRefusal) {
   @refusal = none
 }
 
+// This goes by the wall's clock, since the shift's hurries on once the last guest has gone.
+action announce(guest: Guest) {
+  overlap if running
+
+  @just_left.push(guest)
+  await sleep(5s)
+  @just_left.retain(other => other.name != guest.name)
+}
+
 task run_shift {
   run while @phase == :working
 
@@ -134,5 +150,8 @@ task run_shift {
 
 fn tick() {
   @handle.tick(hands.hand)
-  for cue in @shift.tick(@handle.setting()) { sound.play(cue) }
+  for cue in @shift.tick(@handle.setting()) {
+    sound.play(cue)
+    if cue is :took_stairs(guest) { announce(guest) }
+  }
 }

@@ -19,6 +19,8 @@ const idle_speedup = 20
 // In Full house, nobody else rings once this many have taken the stairs.
 pub const stairs_to_stop_calls = 3
 
+const warning_seconds = 15
+
 // In Full house, the brake gains this much each time that it stops the hoist.
 const full_house_stop_heat = 12 * hoist.heat_per_degree
 
@@ -222,6 +224,19 @@ pub fn Shift.is_over(self) -> Bool {
 // Those who want to get in or out at this floor.
 pub fn Shift.guests_for(self, floor: Floor) -> List<Guest> {
   @guests.filter(guest => guest.next_stop() == floor)
+}
+
+// How much of a guest's patience is left, in seconds that are rounded up.
+pub fn Shift.seconds_left(self, guest: Guest) -> Int {
+  max(guest.patience_ends_ms() - @clock_ms, 0).ceil_div(1000)
+}
+
+// Whether this guest will take the stairs within 15 seconds, unless they get in.
+pub fn Shift.is_about_to_leave(self, guest: Guest) -> Bool {
+  claim result
+    == (@is_full_house and guest.place == :waiting and is_out_of_patience(guest, @clock_ms + 15_000))
+
+  @is_full_house and guest.place == :waiting and @seconds_left(guest) <= warning_seconds
 }
 
 // The crossing that's under way, if someone is in the doorway.
