@@ -48,7 +48,13 @@ view Page() {
     match game.phase {
       :choosing => <Menu/>
       :working | :paused => <Workplace/>
-      :reporting => <Report job={game.job} shift={game.shift} earlier_best_cents={game.earlier_best_cents}><WhatNext/></Report>
+      :reporting => <Report
+        job={game.job}
+        shift={game.shift}
+        earlier_best_cents={game.earlier_best_cents}
+      >
+        <WhatNext/>
+      </Report>
     }
     if game.phase == :paused { <Pause/> }
     <Tooltips/>

@@ -94,10 +94,10 @@ test "each shortcut acts once, however long its key is held" {
   expect tab.count(css(effect_of(shortcut))) == 1
 }
 
-test "a waiting guest shows their tolerance and their floor" {
+test "a waiting guest shows their tolerance, their floor and their patience" {
   tab = start()
-  wait(1s)
-  expect tab.texts(css(".tag text")) == ["±30 mm", "L"]
+  wait(1500ms)
+  expect tab.texts(css(".tag text")) == ["±30 mm", "L", "1:29"]
 }
 
 fn cents(text: Str) -> Int {

@@ -49,7 +49,7 @@ test "a tea cart is drawn where it is, and its spill shows in the list and in th
   set_time_limit(2m)
   tab = start(title: "Afternoon tea")
   tab.set_frame_rate(10)
-  mabel = ".crowd > :first-child"
+  mabel = ".crowd > [data-guest='Mabel']"
   wait(200ms)
   expect drawn_mm(tab, mabel) == 3200
 

@@ -10,5 +10,7 @@ pub view Help() {
     <dd>"Open or shut the gate, once the bouncing has died down."</dd>
     <dt><span class="sample">"±30 mm"</span></dt>
     <dd>"The biggest step that a guest will cross. Closer earns more."</dd>
+    <dt><span class="sample patience">"1:30"</span></dt>
+    <dd>"The patience that a guest has left. The discs by each floor show it too."</dd>
   </dl>
 }

@@ -5,9 +5,19 @@ import ./rules/shaft { Floor }
 
 // These guests take the place of any shift's own.
 pub data Chosen { list: List<Guest> }
-pub Chosen is GuestList { fn chosen(self) -> List<Guest>? { @list } }
 
-pub fn caller(second: Int, name: Str, kind: Kind, body_kg: BodyKg, from: Floor, to: Floor) -> Guest {
+pub Chosen is GuestList {
+  fn chosen(self) -> List<Guest>? { @list }
+}
+
+pub fn caller(
+  second: Int,
+  name: Str,
+  kind: Kind,
+  body_kg: BodyKg,
+  from: Floor,
+  to: Floor,
+) -> Guest {
   Guest { name, kind, body_kg, from, to, calls_at_ms: second * 1000 }
 }
 

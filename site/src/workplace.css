@@ -59,7 +59,7 @@ header .shift-number { margin-left: 12px; font-family: var(--font-sans); font-we
       "top top" auto
       "tower stage" minmax(0, 1fr)
       "controls controls" auto
-      / 66px minmax(0, 1fr);
+      / 74px minmax(0, 1fr);
   }
   h1 { font-size: 1.05rem }
   header p { display: grid; gap: 0; line-height: 1.15 }

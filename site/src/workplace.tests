@@ -19,7 +19,7 @@ test "a guest is fetched and delivered, and each figure on the page follows" {
   expect advice_line(tab).starts_with("Hold ↑ or drag the lever up.")
     and calls(tab) == ["3", "1 in"]
   drive_to(tab, 3)
-  expect tab.attribute(css(".tag", text: "±30 mmL"), "data-mood") == "willing"
+  expect tab.attribute(css("[data-guest='Mr. Finch'] .tag"), "data-mood") == "willing"
   tab.press("space")
   wait(500ms)
   expect advice_line(tab) == "Mr. Finch gets in, and tips 10¢."
@@ -54,7 +54,7 @@ test "a guest refuses a step beyond their badge, and the page says which way to 
   wait(3s)
   expect advice_line(tab)
     == "Too high for Mr. Finch, who takes 30 mm. Shut the gate and nudge the car down."
-  expect tab.attribute(css(".tag", text: "±30 mmL"), "data-mood") == "too_high"
+  expect tab.attribute(css("[data-guest='Mr. Finch'] .tag"), "data-mood") == "too_high"
   expect tab.count(css(".gauge .tolerance")) == 1 and tab.count(css(".gauge .accepted")) == 0
   expect tab.texts(css(".tips")) == ["0¢"] and tab.texts(css(".dials dd"))[0] == "64 kg"
 }

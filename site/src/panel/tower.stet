@@ -17,7 +17,7 @@ pub view Tower(shift: Shift) {
 }
 
 view Story(floor: Floor, shift: Shift) {
-  live queue = shift.guests.filter(guest => guest.place == :waiting and guest.from == floor)
+  live queue = shift.queue_at(floor)
   live is_urgent = @queue.any(guest => shift.is_about_to_leave(guest))
   live leaving = shift.guests.count(guest => guest.place == :aboard and guest.to == floor)
 
@@ -35,7 +35,9 @@ view Story(floor: Floor, shift: Shift) {
           }
         </b>
         <span class="clocks">
-          for guest in @queue { <PatienceClock guest={guest} seconds={shift.seconds_left(guest)}/> }
+          for guest in @queue {
+            <PatienceClock guest={guest} seconds={shift.seconds_left(guest)}/>
+          }
         </span>
       }
     </span>

@@ -60,8 +60,8 @@ pub view Report(job: Job, shift: Shift, earlier_best_cents: Int, children: view(
 fn summary(job: Job, shift: Shift) -> Text {
   stops = shift.book.approaches.size.with_noun("approach", "approaches")
   delivered = shift.count_at(:delivered)
-  :full_house(number) = job
-    else return "{delivered} of {shift.guests.size} guests delivered, in {stops}."
+  :full_house(number) =
+    job else return "{delivered} of {shift.guests.size} guests delivered, in {stops}."
 
   lasted = words.minutes(shift.clock_ms / 1000)
   "Number {number} lasted {lasted}. {delivered.with_noun("guest", "guests")} delivered, in {stops}."
@@ -69,7 +69,9 @@ fn summary(job: Job, shift: Shift) -> Text {
 
 view Stairs(takers: List<Guest>) {
   <div class="stair-takers">
-    <h2>if takers.is_empty() { "Nobody" } else { "{takers.size}" } " took the stairs"</h2>
+    <h2>
+      if takers.is_empty() { "Nobody" } else { "{takers.size}" } " took the stairs"
+    </h2>
     <ul>
       for guest in takers {
         left_at = words.minutes(guest.patience_ends_ms() / 1000)

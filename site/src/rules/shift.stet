@@ -221,6 +221,12 @@ pub fn Shift.is_over(self) -> Bool {
   @doorway_ms <= 0 and @is_idle() and (@have_calls_stopped() or @count_at(:expected) == 0)
 }
 
+pub fn Shift.riders(self) -> List<Guest> { @guests.filter(guest => guest.place == :aboard) }
+
+pub fn Shift.queue_at(self, floor: Floor) -> List<Guest> {
+  @guests.filter(guest => guest.place == :waiting and guest.from == floor)
+}
+
 // Those who want to get in or out at this floor.
 pub fn Shift.guests_for(self, floor: Floor) -> List<Guest> {
   @guests.filter(guest => guest.next_stop() == floor)
@@ -234,7 +240,9 @@ pub fn Shift.seconds_left(self, guest: Guest) -> Int {
 // Whether this guest will take the stairs within 15 seconds, unless they get in.
 pub fn Shift.is_about_to_leave(self, guest: Guest) -> Bool {
   claim result
-    == (@is_full_house and guest.place == :waiting and is_out_of_patience(guest, @clock_ms + 15_000))
+    == (@is_full_house
+      and guest.place == :waiting
+      and is_out_of_patience(guest, @clock_ms + 15_000))
 
   @is_full_house and guest.place == :waiting and @seconds_left(guest) <= warning_seconds
 }

@@ -1,7 +1,9 @@
 .placed { transition: translate 1s cubic-bezier(0.2, 0.7, 0.4, 1), opacity 0.5s }
-.placed.expected, .placed.delivered, .placed.took_stairs { opacity: 0 }
+.placed.unseen { opacity: 0 }
 .placed.delivered, .placed.took_stairs { transition: translate 3s cubic-bezier(0.2, 0.5, 0.6, 0.9), opacity 0.8s 2.2s }
 .placed.walking { --stride: stride }
+
+.sized { transition: scale 1s }
 
 /* A guest walks in, and only then turns to face the gate. */
 .facing { transition: scale 0.2s 0.8s }
@@ -12,16 +14,15 @@
 .tag[data-mood="willing"] { --tag: var(--good) }
 .tag[data-mood^="too"] { --tag: var(--bad) }
 .tag[data-mood="no_room"] { --tag: var(--faded) }
-.tag rect, .tag path { fill: var(--tag); stroke: var(--ink); stroke-width: 1.5 }
-.tag circle { fill: var(--ink) }
-.tag text { font-size: 14px; font-weight: 700; text-anchor: middle }
-.tolerance { fill: var(--ink); letter-spacing: -0.5px }
-.bound-for { fill: var(--cream); letter-spacing: -1px }
-
-/* A tolerance has to stay readable when the scene is small. */
-@container (max-width: 480px) or (max-height: 540px) {
-  .tag { scale: 1.45 }
-}
+.tag rect, .tag circle { fill: var(--ink) }
+.tag .card, .tag .knot { fill: var(--tag); stroke: var(--ink); stroke-width: 1.5 }
+.tag .patience { fill: #3d7fb8 }
+.string { fill: none; stroke: var(--tag); stroke-width: 3.5; stroke-linejoin: round }
+.string.shadow { stroke: var(--ink); stroke-width: 8 }
+.tag text { fill: var(--cream); font-size: 15px; font-weight: 700; text-anchor: middle }
+.tag .tolerance { fill: var(--ink); font-size: 22px; letter-spacing: -0.5px }
+.tolerance tspan { font-size: 12px }
+.bound-for { letter-spacing: -1.5px }
 
 .coin {
   fill: #ffe08a;

@@ -1,44 +1,28 @@
-// Where each guest stands, and the badge over their head. A CSS transition does the walking.
+// The guests, and the badge over each one's head. A CSS transition does the walking.
 import ../rules/guests { Guest }
 import ../rules/shaft
 import ../rules/shift { Shift }
 import ../words
-import ./figures { Figure, footprint }
+import ./figures { Figure }
+import ./lineup { Spot, badge_height, badge_width, line_up }
 import ./scene { y_of }
 
-// Riders stand between the operator and the gate, and squeeze up if they have to.
-const car_front = -8.0
-const car_room = 204.0
-const queue_front = 22.0
-const queue_room = 330.0
 const down_the_hall = 520.0
+const middle_of_car = 110.0
 
-// `turn` counts from the sill.
-data Spot { x: F64, turn: Int }
-
-fn spot_of(guest: Guest, everyone: [Guest]) -> Spot {
-  match guest.place {
-    :aboard => {
-      spot = spot_in_line(guest, everyone.filter(other => other.place == :aboard), car_room)
-      Spot { ..spot, x: car_front - spot.x }
-    }
-    :waiting => {
-      queue = everyone.filter(other => other.place == :waiting and other.from == guest.from)
-      spot = spot_in_line(guest, queue, queue_room)
-      Spot { ..spot, x: queue_front + spot.x }
-    }
-    :expected | :delivered | :took_stairs => Spot { x: down_the_hall, turn: 0 }
+// The riders' spots, and those on each landing, by the guest's name.
+pub fn spots_of(shift: Shift) -> Map<Text, Spot> {
+  var spots = line_up(shift.riders(), lineup.car_room)
+  for floor in 1..=shaft.top_floor {
+    spots.append(line_up(shift.queue_at(floor), lineup.landing_room))
   }
+
+  Map.of(spots, spot => (spot.stand.guest.name, spot))
 }
 
-// A line that's too long for its room overlaps, but nobody sticks out of either end.
-fn spot_in_line(guest: Guest, line: [Guest], room: F64) -> Spot {
-  turn = line.find(guest) else panic("a guest is missing from their own line")
-  own = footprint(guest.kind)
-  ahead = line[..turn].sum(other => footprint(other.kind))
-  length = line.sum(other => footprint(other.kind))
-  squeeze = if length > room { (room - own) / (length - own) } else { 1.0 }
-  Spot { x: ahead * squeeze + own / 2.0, turn }
+// Where something at this distance from the sill is drawn. The car is to the left.
+fn x_of(distance: F64, guest: Guest) -> F64 {
+  (if guest.place == :aboard { -distance } else { distance }).round_to(1)
 }
 
 fn standing_mm(guest: Guest, shift: Shift) -> Int {
@@ -49,76 +33,106 @@ fn standing_mm(guest: Guest, shift: Shift) -> Int {
   }
 }
 
-// Puts its children where a guest is standing.
-view Placed(guest: Guest, shift: Shift, children: view()) {
-  <g transform="translate(0 {y_of(standing_mm(guest, shift))})">
+// Puts its children where a guest is standing. A guest with no spot fades out of sight.
+view Placed(guest: Guest, spot: Spot?, shift: Shift, children: view()) {
+  live middle = spot?.stand.middle
+    else if guest.place == :aboard { middle_of_car } else { down_the_hall }
+
+  <g data-guest={guest.name} transform="translate(0 {y_of(standing_mm(guest, shift))})">
     <g
       class="placed {guest.place.name}"
+      class.unseen={spot is none}
       class.walking={shift.crossing()?.guest.name == guest.name}
-      style.translate="{spot_of(guest, shift.guests).x}px"
+      style.translate="{x_of(@middle, guest)}px"
     >
       children()
     </g>
   </g>
 }
 
-pub view Crowd(shift: Shift) {
-  for guest in shift.guests {
-    <Placed guest={guest} shift={shift}>
-      <g class="facing">
-        <Figure
-          kind={guest.kind}
-          name={guest.name}
-          tea_percent={guest.tea_percent()}
-          sleep={guest.sleep}
-        />
+// A guest who has been delivered is drawn until the next stop, which gives them time to walk off.
+// The bulkiest are drawn first, so that nobody is hidden by another's things.
+fn back_to_front(shift: Shift) -> List<Guest> {
+  marks = shift.book.approaches.last()?.marks else []
+  shift.guests
+    .filter(guest => {
+      guest.place != :delivered or marks.any(mark => mark.crossing.guest.name == guest.name)
+    })
+    .sorted_by(guest => lineup.reach(guest.kind))
+    .reversed()
+}
+
+pub view Crowd(shift: Shift, spots: Map<Text, Spot>) {
+  for guest in back_to_front(shift) {
+    spot = spots.get(guest.name)
+    <Placed guest={guest} spot={spot} shift={shift}>
+      <g class="sized" style.scale={spot?.stand.size else 1.0}>
+        <g class="facing">
+          <Figure
+            kind={guest.kind}
+            name={guest.name}
+            tea_percent={guest.tea_percent()}
+            sleep={guest.sleep}
+          />
+        </g>
       </g>
     </Placed>
   }
 }
 
 // These are drawn apart from the figures, so that neither the gate nor a neighbor hides one.
-pub view Badges(shift: Shift) {
-  for guest in shift.guests {
-    if guest.next_stop() is none { continue }
-    <Placed guest={guest} shift={shift}><Badge guest={guest} shift={shift}/></Placed>
-  }
+pub view Badges(shift: Shift, spots: Map<Text, Spot>) {
   if shift.crossing() is some(crossing) {
-    <g key={crossing.guest.name} transform="translate(20 {y_of(shift.car.height_mm()) - 130.0})">
+    <g key={crossing.guest.name} transform="translate(20 {y_of(shift.car.height_mm()) - 70.0})">
       <text class="coin">"+{words.money(crossing.tip.cents())}"</text>
     </g>
   }
+  for guest in shift.guests {
+    spot = spots.get(guest.name) else continue
+    <Placed guest={guest} spot={spot} shift={shift}>
+      <Badge spot={spot} mood={mood_of(guest, shift)} seconds={shift.seconds_left(guest)}/>
+    </Placed>
+  }
 }
 
-const badge_width = 98
-const badge_height = 26
-
-// Where a badge is, from its guest's head. Each guest in a line has a row of their own, and the
-// badges lean away from the sill, so that none covers another's tolerance.
-fn badge_offset(guest: Guest, everyone: [Guest]) -> (Int, Int) {
-  (if guest.place == :aboard { -22 } else { 22 }, -18 - 29 * spot_of(guest, everyone).turn)
+pub fn mood_of(guest: Guest, shift: Shift) -> Text {
+  is_asked = guest.next_stop() == shift.car.floor() and shift.car.gate_refusal() is none
+  if is_asked { shift.verdict_of(guest).name } else { "idle" }
 }
 
-view Badge(guest: Guest, shift: Shift) {
-  live is_asked = guest.next_stop() == shift.car.floor() and shift.car.gate_refusal() is none
-  live mood = if @is_asked { shift.verdict_of(guest).name } else { "idle" }
-  live offset = badge_offset(guest, shift.guests)
+const patience_width = badge_width - 4.0
 
-  <g transform="translate(0 -180)">
-    <g class="tag" data-mood={@mood}>
-      <g transform="translate({@offset.0} {@offset.1})">
-        <path d="M {-6 - @offset.0} 12 l 6 8 l 6 -8 Z"/>
-        <rect
-          x={-badge_width / 2}
-          y={-badge_height / 2}
-          width={badge_width}
-          height={badge_height}
-          rx="13"
-        />
-        <circle cx="36" r="11"/>
-        <text class="tolerance" x="-11" y="5">"±{guest.kind.tolerance_mm} mm"</text>
-        <text class="bound-for" x="36" y="5">{shaft.sign(guest.to)}</text>
+view Badge(spot: Spot, mood: Str, seconds: Int) {
+  live guest = spot.stand.guest
+  live head = spot.stand.head_top()
+  live head_x = x_of(@head.x - spot.stand.middle, @guest)
+  live badge_x = x_of(spot.badge.x - spot.stand.middle, @guest)
+  live string = "M {@badge_x} {-spot.badge.y} V {-spot.bend} L {@head_x} {-@head.y}"
+  live patience = patience_width * F64(seconds) / F64(@guest.kind.patience)
+
+  <g class="tag" data-mood={mood}>
+    <path class="string shadow" d={@string}/>
+    <path class="string" d={@string}/>
+    <circle class="knot" cx={@head_x} cy={-@head.y} r="4.5"/>
+    <g transform="translate({@badge_x} {-spot.badge.y})">
+      <rect
+        class="card"
+        x={-badge_width / 2.0}
+        y={-badge_height}
+        width={badge_width}
+        height={badge_height}
+        rx="6"
+      />
+      <text class="tolerance" y="-42">
+        "±{@guest.kind.tolerance_mm}"<tspan x="-12" y="-26">" mm"</tspan>
+      </text>
+      <circle cx="14.5" cy="-29.5" r="10.5"/>
+      <text class="bound-for" x="14.5" y="-24">{shaft.sign(@guest.to)}</text>
+      <g transform="translate({-patience_width / 2.0} -18)">
+        <rect width={patience_width} height="16" rx="4"/>
+        <rect class="patience" width={@patience.round_to(1)} height="16" rx="4"/>
       </g>
+      <text class="time-left" y="-4.5">{words.minutes(seconds)}</text>
     </g>
   </g>
 }

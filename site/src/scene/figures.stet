@@ -11,6 +11,18 @@ pub table footprint(kind: Kind) -> F64 {
   :piano                  => 176.0
 }
 
+// How far a guest's head is behind the middle of their party, and how high it reaches.
+pub table head(kind: Kind) -> (F64, F64) {
+  :child               => (0.0, 114.0)
+  :hurried             => (-10.0, 163.0)
+  :stroller            => (0.0, 174.0)
+  :sleepwalker         => (14.0, 167.0)
+  :dowager             => (20.0, 168.0)
+  :wheelchair          => (14.0, 138.0)
+  :porter or :tea_cart => (44.0, 167.0)
+  :piano               => (68.0, 167.0)
+}
+
 const skins: List<Literal> = ["#f2c9a3", "#8d5a3b", "#e0ac7e", "#b57a50", "#f6d5b8"]
 const cloths: List<Literal> = ["#4f8fba", "#c9884a", "#7fa55c", "#b96a9a", "#5fb0a5", "#d3b458"]
 

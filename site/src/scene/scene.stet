@@ -22,6 +22,7 @@ fn camera_height(machine: Hoist) -> F64 {
 
 pub view Scene(shift: Shift, lever: Drive, chalk_mm: Int? = none) {
   live camera = camera_height(shift.car.machine)
+  live spots = crowd.spots_of(shift)
 
   <svg class="scene" viewBox="-345 -500 690 780" role="img" aria-label="The elevator in its shaft">
     <building.Sky camera={@camera}/>
@@ -29,9 +30,9 @@ pub view Scene(shift: Shift, lever: Drive, chalk_mm: Int? = none) {
       <building.Building/>
       <machinery.Winding machine={shift.car.machine} car_mm={shift.car.height_mm()}/>
       <machinery.Cabin car={shift.car} lever={lever}/>
-      <g class="crowd"><crowd.Crowd shift={shift}/></g>
+      <g class="crowd"><crowd.Crowd shift={shift} spots={@spots}/></g>
       <machinery.Gate car={shift.car}/>
-      <crowd.Badges shift={shift}/>
+      <crowd.Badges shift={shift} spots={@spots}/>
       if chalk_mm is some(height) {
         <path class="chalk" d="M -310 0 H 40" transform="translate(0 {y_of(height)})"/>
       }

@@ -1,33 +1,35 @@
 // A guest decides by their own tolerance and adds their own weight, so each place that shows those
 // has to show the real ones. No claim can say what a view draws, so these read it back.
 import test_tabs { BrowserTab, css, wait }
-import ../helpers { drive_to, end_shift, hold, let_cross, start }
-import ../rules/guests { Kind }
+import ../game { GuestList }
+import ../helpers { Chosen, caller, drive_to, end_shift, hold, let_cross, start, start_full_house }
+import ../rules/guests { Guest, Kind }
 
 with test_tabs
 
-// A guest of each kind, with their figures worked out by hand. `number` is their place on the
-// shift's list. A tolerance reaches 140 × asinh(mm / 8) / asinh(1600 / 8) each way on the gauge,
-// and 76 × asinh(mm / 8) / asinh(3000 / 8) in the report.
-table Example | shift: Str | number: Int | from: Int | to: Str | kg: Int | mm: Int | gauge: F64
+// A guest of each kind, with their figures worked out by hand. A tolerance reaches 140 × asinh(mm
+// / 8) / asinh(1600 / 8) each way on the gauge, and 76 × asinh(mm / 8) / asinh(3000 / 8) in the
+// report.
+table Example | shift: Str | guest: Str | from: Int | to: Str | kg: Int | mm: Int | gauge: F64
     | report: F64 {
-  stroller    | "Breakfast"     | 1 | 3 | "L"  | 79  | 30 | 47.5 | 23.3
-  child       | "Checkout"      | 4 | 5 | "L"  | 31  | 60 | 63.4 | 31.1
-  hurried     | "The gala"      | 4 | 6 | "10" | 90  | 45 | 56.7 | 27.9
-  dowager     | "The gala"      | 3 | 3 | "10" | 73  | 14 | 31.0 | 15.2
-  porter      | "Checkout"      | 1 | 8 | "L"  | 194 | 35 | 51.0 | 25.0
-  tea_cart    | "Afternoon tea" | 1 | 2 | "7"  | 102 | 18 | 36.2 | 17.8
-  wheelchair  | "Afternoon tea" | 2 | 9 | "2"  | 108 | 8  | 20.6 | 10.1
-  sleepwalker | "Small hours"   | 1 | 4 | "9"  | 74  | 40 | 54.0 | 26.5
-  piano       | "The gala"      | 1 | 1 | "10" | 336 | 20 | 38.5 | 18.9
+  stroller    | "Breakfast"     | "Mr. Finch"   | 3 | "L"  | 79  | 30 | 47.5 | 23.3
+  child       | "Checkout"      | "Kenji"       | 5 | "L"  | 31  | 60 | 63.4 | 31.1
+  hurried     | "The gala"      | "Mr. Dash"    | 6 | "10" | 90  | 45 | 56.7 | 27.9
+  dowager     | "The gala"      | "Mme. Zora"   | 3 | "10" | 73  | 14 | 31.0 | 15.2
+  porter      | "Checkout"      | "Otto"        | 8 | "L"  | 194 | 35 | 51.0 | 25.0
+  tea_cart    | "Afternoon tea" | "Mabel"       | 2 | "7"  | 102 | 18 | 36.2 | 17.8
+  wheelchair  | "Afternoon tea" | "Judge Amari" | 9 | "2"  | 108 | 8  | 20.6 | 10.1
+  sleepwalker | "Small hours"   | "Mr. Nod"     | 4 | "9"  | 74  | 40 | 54.0 | 26.5
+  piano       | "The gala"      | "Big Sal"     | 1 | "10" | 336 | 20 | 38.5 | 18.9
 }
 
-fn Example.figure(self) -> Text { ".crowd > :nth-child({@number})" }
+fn Example.figure(self) -> Text { ".crowd > [data-guest='{@guest}']" }
 
 // Whether a badge with the guest's tolerance and floor is drawn where they're waiting or riding.
 fn Example.has_badge(self, tab: BrowserTab, place: Str) -> Bool {
   height = tab.attribute(css(@figure()), "transform") else panic("the figure has no height")
-  tab.count(css("[transform='{height}'] > .{place} .tag", text: "±{@mm} mm{@to}")) == 1
+  badge = "[data-guest='{@guest}'][transform='{height}'] > .{place} .tag"
+  tab.texts(css("{badge} :is(.tolerance, .bound-for)")) == ["±{@mm} mm", @to]
 }
 
 fn kilograms(text: Str) -> Int {
@@ -56,17 +58,28 @@ test "each kind of guest is shown with their real tolerance and weight, wherever
   expect tab.count(css(".chart .tolerance[d*='M 0 {-guest.report} V {guest.report} ']")) == 1
 }
 
-// Expects the first four guests of Checkout to have their own badges, with none covering another.
-fn expect_clear_badges(tab: BrowserTab) {
-  for i, mm in [35, 30, 30, 60] {
-    spot = tab.attribute(css(".crowd > :nth-child({i + 1}) > .placed"), "style") else "nowhere"
-    place = tab.attribute(css(".crowd > :nth-child({i + 1}) > .placed"), "class") else "nowhere"
-    expect tab.texts(css("[class='{place}'][style='{spot}'] .tolerance")) == ["±{mm} mm"]
+// Expects each of these guests to have a badge with their tolerance, which is large enough to read,
+// in the scene, in the clear, and tied to their own head.
+fn expect_clear_badges(tab: BrowserTab, tolerances: [(Str, Int)]) {
+  scene = tab.bounding_box(css(".scene"))
+  for (name, mm) in tolerances {
+    guest = "[data-guest='{name}']"
+    expect tab.texts(css("{guest} .tolerance")) == ["±{mm} mm"]
+
+    knot = tab.bounding_box(css("{guest} .knot"))
+    face = tab.bounding_box(css("{guest} .figure circle.skin"))
+    expect face.x < knot.x + knot.width / 2.0 < face.x + face.width
+    expect (knot.y - face.y).abs() < face.height
   }
 
-  boxes = tab.bounding_boxes(css(".tag rect"))
+  cards = tab.bounding_boxes(css(".tag .card"))
+  boxes = cards + tab.bounding_boxes(css(".placed:not(.unseen) .figure circle.skin"))
   for i, box in boxes { expect not boxes[..i].any(other => box.overlaps(other)) }
+  expect cards.all(card => card.x >= scene.x and card.x + card.width <= scene.x + scene.width)
+  expect smallest_figures_px(tab) >= least_figures_px
 }
+
+const first_of_checkout = [("Otto", 35), ("Col. Brandt", 30), ("Mrs. Ito", 30), ("Kenji", 60)]
 
 test "on a phone each badge is over its own guest and in the clear, across the sill or in a crowd" {
   set_time_limit(5m)
@@ -77,27 +90,70 @@ test "on a phone each badge is over its own guest and in the clear, across the s
   let_cross(tab, guests: 2)
   drive_to(tab, 8, within_mm: 10)
   expect tab.count(css(".aboard .tag")) == 2
-  expect_clear_badges(tab)
+  expect_clear_badges(tab, first_of_checkout)
 
   let_cross(tab, guests: 2)
   wait(2s)
   expect tab.count(css(".aboard .tag")) == 4
-  expect_clear_badges(tab)
+  expect_clear_badges(tab, first_of_checkout)
 }
 
-// A badge is 26 units tall, with 14 for its figures. At this many pixels they're as on a small
-// phone.
-const least_badge_px = 14.0
+// Eight get in at the lobby without the car being leveled, since they're so light. The rest ring
+// once the gate has shut.
+fn crowd(waiting: [Kind]) -> Chosen {
+  riders: List<Kind> = [:dowager, :stroller, :sleepwalker, :hurried, :child, :child, :child, :child]
+  var list = List<Guest>()
+  for i, kind in riders { list.push(caller(0, "Rider {i}", kind, 20, 1, 5)) }
+  for i, kind in waiting { list.push(caller(15, "Caller {i}", kind, 60, 1, 7)) }
+  Chosen { list }
+}
 
-fn smallest_badge_px(tab: BrowserTab) -> F64 {
-  tab.bounding_boxes(css(".tag rect")).map(box => box.height).min() else panic("there's no badge")
+test "eight riders and six on the landing each have a clear badge, on a desktop and on a phone"
+    with GuestList = crowd([:piano, :porter, :stroller, :tea_cart, :child, :wheelchair]) {
+  set_time_limit(3m)
+  tab = start_full_house(7)
+  tab.set_frame_rate(10)
+  let_cross(tab, guests: 8)
+  wait(7s)
+  expect tab.count(css(".aboard .tag")) == 8 and tab.count(css(".waiting .tag")) == 6
+
+  for (width, height) in [(1280, 800), (360, 640), (640, 360)] {
+    tab.resize(width, height)
+    expect_clear_badges(tab, [
+      ("Rider 0", 14), ("Rider 1", 30), ("Rider 2", 40), ("Rider 3", 45), ("Rider 4", 60),
+      ("Rider 5", 60), ("Rider 6", 60), ("Rider 7", 60), ("Caller 0", 20), ("Caller 1", 35),
+      ("Caller 2", 30), ("Caller 3", 18), ("Caller 4", 60), ("Caller 5", 8),
+    ])
+  }
+}
+
+test "a badge counts down its guest's patience, waiting or aboard, and stops at nothing" {
+  tab = start(title: "The gala")
+  tab.set_frame_rate(10)
+  let_cross(tab)
+  wait(7400ms)
+
+  // Big Sal, who is aboard, began with 3:00, and the Maestro with 0:45. A full bar is 52 wide.
+  expect tab.texts(css(".aboard .time-left, .waiting .time-left")) == ["2:51", "0:36"]
+  expect tab.attribute(css(".waiting .patience"), "width") == "41.6"
+  wait(60s)
+  expect tab.texts(css("[data-guest='The Maestro'] .time-left")) == ["0:00"]
+}
+
+// The size of a tolerance's figures on a small phone, in pixels.
+const least_figures_px = 8.0
+
+// A badge is 62 units tall, with 22 for its figures.
+fn smallest_figures_px(tab: BrowserTab) -> F64 {
+  heights_px = tab.bounding_boxes(css(".tag .card")).map(box => box.height)
+  (heights_px.min() else panic("there's no badge")) * 22.0 / 62.0
 }
 
 test "a tolerance can be read on an upright tablet" {
   tab = start(title: "The gala")
   tab.resize(768, 1024)
   wait(100ms)
-  expect smallest_badge_px(tab) >= least_badge_px
+  expect smallest_figures_px(tab) >= least_figures_px
 }
 
 // The sizes on each side of every breakpoint are here, since that's where a layout is tightest.
@@ -121,7 +177,9 @@ test "in any window as large as a small phone's, the badges and the instruments 
       if max(width, height) < 640 { continue }
       tab.resize(width, height)
       is_cut_off = tab.overflows_horizontally(css(".gauge, .tower, .switches"))
-      if is_cut_off or smallest_badge_px(tab) < least_badge_px { too_small.push((width, height)) }
+      if is_cut_off or smallest_figures_px(tab) < least_figures_px {
+        too_small.push((width, height))
+      }
     }
   }
 
