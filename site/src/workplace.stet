@@ -4,6 +4,7 @@ import ./game
 import ./panel/manifest { Manifest }
 import ./panel/panel { Controls }
 import ./panel/tower { Tower }
+import ./scene/overflow { Overflow }
 import ./scene/scene { Scene }
 import ./sound
 import ./words
@@ -14,6 +15,7 @@ pub view Workplace() {
     <Tower shift={game.shift}/>
     <div class="stage">
       <Scene shift={game.shift} lever={game.handle.setting()} chalk_mm={game.chalk_mm}/>
+      <Overflow shift={game.shift}/>
       <p class="advice" role="status">{game.advice_line}</p>
     </div>
     <Controls/>

@@ -4,7 +4,9 @@ import ../rules/shift { Shift }
 import ../scale
 import ../words
 
-const bar_spacing = 17
+// The bars squeeze up if they'd otherwise run into the scale's figures.
+const bar_spacing = 17.0
+const bars_width = 85.0
 
 fn y_of(step_mm: Int) -> F64 {
   (scale.share(step_mm, shaft.story_mm / 2) * -140.0).round_to(1)
@@ -15,6 +17,7 @@ pub view Gauge(shift: Shift, chalk_mm: Int?) {
   live floor = shift.car.floor()
   live step = shift.car.step_mm()
   live guests = shift.guests_for(@floor)
+  live spacing = min(bar_spacing, bars_width / F64(max(@guests.size, 1)))
   live refusals = @guests.count(guest => not guest.accepts(@step))
 
   <div class="gauge" class.good={@guests.size > 0 and @refusals == 0}>
@@ -39,9 +42,9 @@ pub view Gauge(shift: Shift, chalk_mm: Int?) {
         <rect
           class="tolerance"
           class.accepted={guest.accepts(@step)}
-          x={74 + i * bar_spacing}
+          x={74.0 + F64(i) * @spacing}
           y={top}
-          width={bar_spacing - 4}
+          width={@spacing * 13.0 / bar_spacing}
           height={top * -2.0}
           rx="3"
         />

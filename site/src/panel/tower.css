@@ -13,7 +13,7 @@ li { display: flex; gap: 5px; margin: 0; border-bottom: 1px solid var(--seam) }
 .wanted .sign { color: #ffe08a }
 
 .calls { display: grid; flex: 1; grid-template-columns: minmax(0, 1fr); align-content: center; justify-items: start; gap: 2px }
-b { display: flex; align-items: center; gap: 1px; padding: 1px 6px; border-radius: 9px; color: var(--ink); font-size: 0.78rem; line-height: 1.25; white-space: nowrap }
+b { display: flex; align-items: center; gap: 1px; padding: 1px 4px; border-radius: 9px; color: var(--ink); font-size: 0.78rem; line-height: 1.25; white-space: nowrap }
 .ringing { background: #ffe08a }
 .leaving { background: var(--good) }
 
@@ -48,6 +48,8 @@ b { display: flex; align-items: center; gap: 1px; padding: 1px 6px; border-radiu
   .clocks { --clock: 10px; flex-wrap: nowrap }
   .clock { min-width: 0; height: var(--clock); aspect-ratio: auto }
 }
+
+.calls .clocks:has(> :nth-child(9)) { --clock: clamp(5px, 1.1dvh, 10px); flex-wrap: wrap; gap: 0 }
 
 @media (max-width: 900px), (max-height: 500px) {
   .tower { --well: 26px; margin-left: 6px }

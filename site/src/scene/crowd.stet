@@ -4,7 +4,7 @@ import ../rules/shaft
 import ../rules/shift { Shift }
 import ../words
 import ./figures { Figure }
-import ./lineup { Spot, badge_height, badge_width, line_up }
+import ./lineup { Point, Spot, Stand, badge_height, badge_width, line_up }
 import ./scene { y_of }
 
 const down_the_hall = 520.0
@@ -102,19 +102,21 @@ pub fn mood_of(guest: Guest, shift: Shift) -> Text {
 
 const patience_width = badge_width - 4.0
 
+// A point of a spot as it's drawn, from where its guest is standing.
+fn drawn(point: Point, stand: Stand) -> Text {
+  "{x_of(point.x - stand.middle, stand.guest)} {-point.y.round_to(1)}"
+}
+
 view Badge(spot: Spot, mood: Str, seconds: Int) {
   live guest = spot.stand.guest
-  live head = spot.stand.head_top()
-  live head_x = x_of(@head.x - spot.stand.middle, @guest)
-  live badge_x = x_of(spot.badge.x - spot.stand.middle, @guest)
-  live string = "M {@badge_x} {-spot.badge.y} V {-spot.bend} L {@head_x} {-@head.y}"
+  live string = spot.string.map(point => drawn(point, spot.stand)).join(" ")
   live patience = patience_width * F64(seconds) / F64(@guest.kind.patience)
 
   <g class="tag" data-mood={mood}>
-    <path class="string shadow" d={@string}/>
-    <path class="string" d={@string}/>
-    <circle class="knot" cx={@head_x} cy={-@head.y} r="4.5"/>
-    <g transform="translate({@badge_x} {-spot.badge.y})">
+    <polyline class="string shadow" points={@string}/>
+    <polyline class="string" points={@string}/>
+    <circle class="knot" r="4.5" transform="translate({drawn(spot.stand.head_top(), spot.stand)})"/>
+    <g transform="translate({drawn(spot.badge, spot.stand)})">
       <rect
         class="card"
         x={-badge_width / 2.0}

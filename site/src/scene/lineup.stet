@@ -17,6 +17,7 @@ pub const most_in_line = 8
 const most_in_one_row = 4
 const badge_gap = 4.0
 const string_gap = 14.0
+const clearance = 6.0
 const scene_edge = 343.0
 
 // Heads are never closer than this, at full size. The last one needs some room behind it too.
@@ -34,9 +35,8 @@ pub fn Stand.head_top(self) -> Point {
   Point { x: @middle + behind * @size, y: top * @size }
 }
 
-// `badge` is the middle of the badge's lower edge. Its string hangs straight down as far as `bend`,
-// and goes from there to the guest's head.
-pub data Spot { stand: Stand, badge: Point, bend: F64 }
+// `badge` is the middle of the badge's lower edge. The string runs from there to the guest's head.
+pub data Spot { stand: Stand, badge: Point, string: List<Point> }
 
 // How far a guest's things reach in front of their head.
 pub fn reach(kind: Kind) -> F64 { footprint(kind) / 2.0 + figures.head(kind).0 }
@@ -84,29 +84,41 @@ fn squeezed(line: [Guest], room: Room) -> List<Stand> {
   stands
 }
 
-// A few badges hang side by side, each as low as the heads under it allow. More take two rows by
-// turns, with the upper strings passing between the lower badges.
+// A few badges hang side by side. More take two rows by turns, with the upper strings passing
+// between the lower badges.
 fn hang_badges(stands: [Stand]) -> List<Spot> {
   heads = stands.map(stand => stand.head_top())
   is_one_row = stands.size <= most_in_one_row
   spacing = if is_one_row { badge_width + badge_gap } else { (badge_width + string_gap) / 2.0 }
 
-  var spots = List<Spot>(), nearest = (badge_width + badge_gap) / 2.0
-  for i, stand in stands {
+  // `fan` is the furthest that any badge has been pushed aside from its guest's head.
+  var middles = List<F64>(), nearest = (badge_width + badge_gap) / 2.0, fan = 0.0
+  for i, top in heads {
     furthest = scene_edge - badge_width / 2.0 - F64(stands.size - 1 - i) * spacing
-    x = min(max(heads[i].x, nearest), furthest)
-    nearest = x + spacing
-
-    var tallest = heads[i].y
-    for other in heads {
-      is_under = (other.x - x).abs() < badge_width / 2.0 + head_radius
-      if is_under or not is_one_row { tallest = max(tallest, other.y) }
-    }
-
-    bend = tallest + if is_one_row { 12.0 } else { 34.0 }
-    y = if is_one_row or i % 2 == 0 { bend } else { bend + badge_height + badge_gap }
-    spots.push(Spot { stand, badge: Point { x, y }, bend })
+    middles.push(min(max(top.x, nearest), furthest))
+    nearest = middles[i] + spacing
+    fan = max(fan, (middles[i] - top.x).abs())
   }
 
-  spots
+  List.filled_by(stands.size, i => {
+    (stand, top, x) = (stands[i], heads[i], middles[i])
+
+    // If each badge is over its own guest, it hangs as low as the heads under it allow.
+    if is_one_row and fan < badge_width / 2.0 {
+      under = heads.filter(other => (other.x - x).abs() < badge_width / 2.0 + head_radius)
+      y = highest(under) + 2.0 * clearance
+      return Spot { stand, badge: Point { x, y }, string: [Point { ..top, y }, top] }
+    }
+
+    // Otherwise the strings slant across above all the heads, so that none crosses a face.
+    slant_end = Point { ..top, y: highest(heads) + clearance }
+    slant_start = Point { x, y: slant_end.y + clearance + fan / 2.0 }
+    row = if is_one_row { 0 } else { i % 2 }
+    badge = Point { x, y: slant_start.y + F64(row) * (badge_height + badge_gap) }
+    Spot { stand, badge, string: [badge, slant_start, slant_end, top] }
+  })
+}
+
+fn highest(points: [Point]) -> F64 {
+  points.map(point => point.y).max() else panic("a badge has nobody under it")
 }

@@ -98,10 +98,11 @@ test "on a phone each badge is over its own guest and in the clear, across the s
   expect_clear_badges(tab, first_of_checkout)
 }
 
-// Eight get in at the lobby without the car being leveled, since they're so light. The rest ring
-// once the gate has shut.
-fn crowd(waiting: [Kind]) -> Chosen {
-  riders: List<Kind> = [:dowager, :stroller, :sleepwalker, :hurried, :child, :child, :child, :child]
+// The riders get in at the lobby without the car being leveled, since they're so light. The rest
+// ring once the gate has shut.
+fn crowd(waiting: [Kind], children: Size = 4) -> Chosen {
+  var riders: List<Kind> = [:dowager, :stroller, :sleepwalker, :hurried]
+  riders.grow_by(children, :child)
   var list = List<Guest>()
   for i, kind in riders { list.push(caller(0, "Rider {i}", kind, 20, 1, 5)) }
   for i, kind in waiting { list.push(caller(15, "Caller {i}", kind, 60, 1, 7)) }
@@ -124,6 +125,43 @@ test "eight riders and six on the landing each have a clear badge, on a desktop 
       ("Rider 5", 60), ("Rider 6", 60), ("Rider 7", 60), ("Caller 0", 20), ("Caller 1", 35),
       ("Caller 2", 30), ("Caller 3", 18), ("Caller 4", 60), ("Caller 5", 8),
     ])
+  }
+}
+
+test "those for whom the scene has no room are listed by name, clear of the badges"
+    with GuestList = crowd(Kind.all[..] + Kind.all, children: 6) {
+  set_time_limit(3m)
+  tab = start_full_house(7)
+  tab.set_frame_rate(10)
+  expect tab.count(css(".others")) == 0
+  let_cross(tab, guests: 10)
+  wait(4s)
+  expect tab.count(css(".tag")) == 16
+  expect tab.texts(css(".others p")) == ["Also aboard: 2", "Also waiting: 10"]
+  expect tab.texts(css(".others .who"))
+    == ["Rider 8", "Rider 9"] + List.filled_by(10, i => "Caller {8 + i}")
+  expect tab.texts(css(".others b")).join(" ") == "±60 ±60 ±20 ±30 ±60 ±45 ±14 ±35 ±18 ±8 ±40 ±20"
+  expect tab.texts(css("[aria-label='Also waiting'] li:first-child span"))
+    == ["Caller 8", "to 7,", "2:59"]
+
+  // The tower is at its fullest once those in a hurry are about to leave.
+  wait(30s)
+  expect tab.texts(css(".urgent .ringing")) == ["18 in"]
+  for (width, height) in [(1280, 800), (360, 640), (640, 360)] {
+    tab.resize(width, height)
+    cards = tab.bounding_boxes(css(".tag .card"))
+    lists = tab.bounding_boxes(css(".others"))
+    expect not lists.any(list => cards.any(card => card.overlaps(list)))
+    expect not tab.overflows_horizontally(css(".others, .others li, .tower, header"))
+
+    // The last on a long list can be scrolled to.
+    tab.scroll_by("Also waiting", 0.0, 1000.0)
+    expect tab.bounding_box(css("[aria-label='Also waiting'] li:last-child b")).overlaps(lists[1])
+    tab.scroll_by("Also waiting", 0.0, -1000.0)
+
+    gauge = tab.bounding_box(css(".gauge"))
+    bars = tab.bounding_boxes(css(".gauge .tolerance"))
+    expect bars.size == 18 and bars.all(bar => bar.x + bar.width < gauge.x + gauge.width)
   }
 }
 
