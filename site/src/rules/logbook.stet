@@ -48,6 +48,18 @@ pub fn Approach.cents(self) -> Int {
   @marks.sum(mark => mark.crossing.tip.cents())
 }
 
+fn Approach.loss(self) -> Loss {
+  claim result.step == @crossings().sum(crossing => crossing.loss().step)
+  claim result.delay == @crossings().sum(crossing => crossing.loss().delay)
+  claim result.care == @crossings().sum(crossing => crossing.loss().care)
+
+  Loss {
+    step: @marks.sum(mark => mark.crossing.loss().step),
+    delay: @marks.sum(mark => mark.crossing.loss().delay),
+    care: @marks.sum(mark => mark.crossing.loss().care),
+  }
+}
+
 // `trail` is the car's path since the gate last shut. `stayed_at` is the floor of the latest
 // approach, until the car comes nearer to another.
 pub type Logbook {
@@ -91,11 +103,14 @@ pub fn Logbook.cents(self) -> Int {
 
 // The total of each kind of loss.
 pub fn Logbook.loss(self) -> Loss {
-  losses = @approaches.flat_map(approach => approach.marks.map(mark => mark.crossing.loss()))
+  claim result.step == @crossings().sum(crossing => crossing.loss().step)
+  claim result.delay == @crossings().sum(crossing => crossing.loss().delay)
+  claim result.care == @crossings().sum(crossing => crossing.loss().care)
+
   Loss {
-    step: losses.sum(loss => loss.step),
-    delay: losses.sum(loss => loss.delay),
-    care: losses.sum(loss => loss.care),
+    step: @approaches.sum(approach => approach.loss().step),
+    delay: @approaches.sum(approach => approach.loss().delay),
+    care: @approaches.sum(approach => approach.loss().care),
   }
 }
 

@@ -50,13 +50,11 @@ pub type Shift {
   claim @book.crossings().size == @guests.sum(crossings_made)
   // So nobody tips twice: the takings are at most what one perfect ride each would have earned.
   claim 0 <= @book.takings() <= @guests.sum(most_so_far)
-  // Nobody takes the stairs but in Full house, once their patience has ended. Nobody there is left
-  // waiting after that.
+  // At each crossing, what was earned and what was lost add up to a perfect crossing's tip.
+  claim every crossing in @book.crossings() { adds_up(crossing) }
+  // Nobody takes the stairs but in Full house, once their patience has ended.
   claim every guest in @guests {
     if guest.place == :took_stairs { @is_full_house and is_out_of_patience(guest, @clock_ms) }
-  }
-  claim every guest in @guests {
-    if guest.place == :waiting and @is_full_house { not is_out_of_patience(guest, @clock_ms) }
   }
   // No call is ever overdue, until the calls stop.
   claim stairs_taken(@guests) >= 3 or every guest in @guests {
@@ -97,6 +95,13 @@ spec fn most_so_far(guest: Guest) -> Int {
     :aboard => guest.kind.generosity
     :delivered => tips.most_from(guest.kind)
   }
+}
+
+spec fn adds_up(crossing: Crossing) -> Bool {
+  (kind, loss) = (crossing.guest.kind, crossing.loss())
+  is_boarding = crossing.guest.place == :aboard
+  perfect = if is_boarding { kind.generosity } else { tips.most_from(kind) - kind.generosity }
+  crossing.paid() + loss.step + loss.delay + loss.care == perfect
 }
 
 spec fn is_out_of_patience(guest: Guest, clock_ms: Int) -> Bool {
@@ -214,6 +219,7 @@ pub fn Shift.is_over(self) -> Bool {
         or (guest.place == :expected and stairs_taken(@guests) >= 3)
     })
 
+  claim if result and @number is not none { stairs_taken(@guests) >= 3 }
   claim if result and not @is_full_house {
     every guest in @guests { guest.place == :delivered }
   }
@@ -360,6 +366,11 @@ pub fn Shift.tick(edit self, lever: Drive) -> List<Cue> {
     }
   }
 
+  // In Full house, nobody is left waiting once their patience has ended.
+  claim every guest in @guests {
+    if guest.place == :waiting and @is_full_house { not is_out_of_patience(guest, @clock_ms) }
+  }
+
   // Nobody takes the stairs who could have got in at that instant.
   claim every i, guest in old @guests {
     if guest.place == :waiting and @guests[i].place == :took_stairs {
@@ -375,6 +386,9 @@ pub fn Shift.tick(edit self, lever: Drive) -> List<Cue> {
   jolt = @car.tick(lever, @doorway_ms > 0)
   if jolt is some(felt) { cues.push(:felt(felt)) }
   if pass_time(edit @guests, @clock_ms, jolt, may_ring) { cues.push(:bell) }
+  if @number is some(number) and @guests.last() is some(last) and last.place != :expected {
+    @guests.push(bookings.draw(number, @guests.size, last.calls_at_ms))
+  }
 
   @book.watch(@car)
   if @next_to_cross() is some(index) {
@@ -385,10 +399,6 @@ pub fn Shift.tick(edit self, lever: Drive) -> List<Cue> {
   // This comes after the crossing, so that one who can get in at their last instant does.
   if @is_full_house {
     for guest in give_up(edit @guests, @clock_ms) { cues.push(:took_stairs(guest)) }
-  }
-
-  if @number is some(number) and @guests.last() is some(last) and last.place != :expected {
-    @guests.push(bookings.draw(number, @guests.size, last.calls_at_ms))
   }
 
   cues
@@ -421,6 +431,11 @@ fn pass_time(edit guests: List<Guest>, clock_ms: Int, jolt: Jolt?, may_ring: Boo
 
 // Those who are still waiting when their patience ends take the stairs. Returns them.
 fn give_up(edit guests: List<Guest>, clock_ms: Int) -> List<Guest> {
+  claim guests.size == old guests.size and every i, guest in old guests {
+    leaves = guest.place == :waiting and is_out_of_patience(guest, clock_ms)
+    guests[i] == if leaves { Guest { ..guest, place: :took_stairs } } else { guest }
+  }
+
   var gone = List<Guest>()
   for edit guest in guests {
     if guest.place == :waiting and guest.patience_ends_ms() <= clock_ms {

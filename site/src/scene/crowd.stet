@@ -34,7 +34,7 @@ fn standing_mm(guest: Guest, shift: Shift) -> Int {
 }
 
 // Puts its children where a guest is standing. A guest with no spot fades out of sight.
-view Placed(guest: Guest, spot: Spot?, shift: Shift, children: view()) {
+view Placed(guest: Guest, spot: read Spot?, shift: Shift, children: view()) {
   live middle = spot?.stand.middle
     else if guest.place == :aboard { middle_of_car } else { down_the_hall }
 
@@ -64,7 +64,7 @@ fn back_to_front(shift: Shift) -> List<Guest> {
 
 pub view Crowd(shift: Shift, spots: Map<Text, Spot>) {
   for guest in back_to_front(shift) {
-    spot = spots.get(guest.name)
+    spot: read Spot? = spots.get(guest.name)
     <Placed guest={guest} spot={spot} shift={shift}>
       <g class="sized" style.scale={spot?.stand.size else 1.0}>
         <g class="facing">
