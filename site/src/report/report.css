@@ -53,6 +53,7 @@ h2 { margin: 0; font-size: 1.2rem }
 .tip { color: #1c6641; font: 700 2rem/1 var(--font-heading) }
 .earnings p { display: grid; margin: 0; font-size: 0.78rem; line-height: 1.3 }
 .lost { color: #8f3423 }
+.lost.nothing { color: #6b6048 }
 .receipt { display: flex; align-items: start; gap: 7px }
 .receipt svg { flex: none; width: 44px; border-radius: 4px; background: #6f9a90 }
 

@@ -124,7 +124,9 @@ view Receipt(crossing: Crossing) {
     <p>
       <b>"{@guest.name} {if @guest.place == :aboard { "in" } else { "out" }}"</b>
       for item in items(crossing) { <span>{item}</span> }
-      for line in losses(crossing) { <em class="lost">{line}</em> }
+      for line in losses(crossing) {
+        <em class="lost" class.nothing={crossing.loss().cents() == 0}>{line}</em>
+      }
     </p>
   </div>
 }
