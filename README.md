@@ -14,6 +14,17 @@ tried only in Chromium.
     stet prove          # proves the claims
     stet release        # writes the site to site/dist
 
+## Open questions
+
+The ticket for Full house doesn't settle these. Each says what the game does today, and then the
+alternative.
+
+- A guest whose patience ends while someone else has the doorway, or is ahead of them in turn, takes the
+  stairs, even from an open gate and a good step. Should they be given their turn?
+- The clock still hurries to the next call while nobody needs the car, so a Full house takes less time to
+  play than its report says, and the brake gets no extra rest. Should it run evenly there?
+- The report of Small hours has no "Next shift" button, as before. Should it lead to today's Full house?
+
 ## Playing
 
 | | |
@@ -28,10 +39,14 @@ a small step each time that they cross, and for speed when they get out. A tea c
 tea that's left, which spills if you brake from more than 0.8 m/s. A sleepwalker pays for staying
 asleep, and wakes at the third clunk of the brake. Hitting a buffer hard is bad for both.
 
-Every waiting or riding guest shows how much patience they have left, which is the time until their tip
-for speed is gone. The report says what each tip lost to the step, to delay, and to spilled tea or
-waking, and those add up with the tip to a perfect crossing's. It totals each kind of loss, and gives
-the best takings from before the shift began.
+The foot of a badge counts down its guest's patience, which is the time until their tip for speed is
+gone. The column of floors has a disc for each waiting guest, which empties as theirs runs out. A string
+ties each badge to its guest's head. The scene draws up to eight in the car and eight on each landing.
+Any more who are aboard or at the car's floor are listed above it, by name and picture, and a long list
+scrolls.
+
+The report says what each tip lost to the step, to delay, and to spilled tea or waking. It totals those
+three, and gives the best takings from before the shift began, unless they were nothing.
 
 The brief left these open, and they were decided here:
 
@@ -51,12 +66,17 @@ The brief left these open, and they were decided here:
 - Its guests are drawn from a number from 1 to 99999999. The menu offers today's date on your device, as
   in 20270109. The same number gives the same guests and calls, however it's played, until the calls stop.
 - The first guest rings at once. The gaps between calls average 30 seconds at first, shrink evenly to 5
-  seconds at ten minutes, and stay there.
+  seconds at ten minutes, and stay there. Each is from half its average to half as much again. Every kind
+  of guest and every journey is as likely as another, and no name comes twice in a shift.
 - A guest who is still waiting when their patience ends takes the stairs, pays nothing and never
   returns. One who can get in at that very instant does. Riders never give up.
 - After the third takes the stairs nobody else rings, and the shift ends when nobody is waiting or aboard.
-- The brake also gains 12 °C each time that it brings the hoist to rest, up to its usual 180 °C.
-- The column of floors marks any floor where someone will leave within 15 seconds.
+- The brake also gains 12 °C each time that it brings the hoist to rest, up to its usual 180 °C. A stop
+  against a buffer isn't the brake's.
+- The column of floors marks any floor where someone will leave within 15 seconds, with stripes and a
+  warning sign. The advice says for five seconds who has just left, and goes on saying that the calls
+  have stopped.
+- The report gives the number, how long the shift lasted on its clock, and who took the stairs.
 - The browser keeps the best takings for each number. Stars come at $4, $8 and $12.
 
 ## What's proved
@@ -78,10 +98,22 @@ files are in site/src/rules.
   is, though the cable may still stretch. With the gate shut, the hoist gets the lever's setting, and
   from rest it starts that way unless a buffer is there. (shift.stet, car.stet, hoist.stet) Turning keys
   and pointers into that setting is only tested.
-- **A guest only goes forward,** from expected to waiting to aboard to delivered, and can't skip the
-  ride. They ring when the shift's clock reaches their time. They keep their name, tolerance, weight and
-  journey, and never get back spilled tea or lost sleep. A shift counts as over only once all are
-  delivered. The clock never hurries while a guest is waiting or aboard. (shift.stet)
+- **A guest only goes forward,** from expected to waiting, and then to aboard and delivered or else to
+  the stairs. So each who has rung is exactly one of those four, and none can skip the ride. They ring
+  when the shift's clock reaches their time, unless three have taken the stairs. They keep their name,
+  tolerance, weight and journey, and never get back spilled tea or lost sleep. A shift is over just when
+  nobody is waiting, aboard, in the doorway or still to ring. The clock never hurries while a guest is
+  waiting or aboard. (shift.stet)
+- **Only a waiting guest whose patience has ended takes the stairs,** and only in Full house. There, nobody
+  is left waiting after that instant, and nobody leaves who accepts the step at an empty doorway. One who
+  has left never returns, and adds nothing to the load or the takings. (shift.stet)
+- **The same number gives the same guests and calls,** however it's played, and there's always another to
+  come until three have taken the stairs. The first rings at once, and each travels between two
+  different floors and fits an empty car. (shift.stet, bookings.stet) That their names differ, that all
+  nine kinds come, and the gaps' averages are only tested.
+- **At each crossing, what was earned and what was lost add up to a perfect crossing's tip.** Each loss
+  is just what its own cause took away, and each total is the sum of its kind. (shift.stet, tips.stet,
+  logbook.stet)
 - **Guests cross one at a time.** Each has the doorway for 1.1 seconds, and the gate stays fully open for
   all of it. Nobody gets in while a rider is ready to get out. (shift.stet)
 - **Every crossing is entered in the logbook exactly once,** with its own guest, step and tip. Nothing
@@ -98,6 +130,8 @@ files are in site/src/rules.
   and waits only for someone in the doorway. (shift.stet, car.stet)
 - At any load and temperature the brake slows the hoist, and holds it once it has stopped. The hoist
   never passes a buffer, or 3 m/s. (hoist.stet)
+- Each stop by the brake adds 12 °C in Full house, up to the limit, and nothing in another shift. Standing
+  still and driving only cool it. (hoist.stet, shift.stet) The dial's reading is only tested.
 - With all else the same, a smaller step or a quicker ride never earns a smaller tip. (tips.stet)
 
 A proof says nothing about a tick that panics. That the clock, the counts and the sums of tips don't
@@ -111,12 +145,15 @@ overflow is checked at run time, as are a few indexes and ranges. No test has fa
 - The amounts of the tips, the tea and the sleep, and each kind of guest's tolerance and luggage.
 - That each tip is under the stop at which it was paid, on generated runs of stops.
 - That the advice names the guest who will cross first, once the car has settled.
-- That a careful operator can finish each shift with three stars.
+- That a careful operator can finish each shift with three stars. In Full house, the same script lasts 8
+  to 15 minutes and earns three on each of 20 days, and on most of them if it dawdles for four seconds
+  at every stop.
 - All that the page shows, since no claim can say what a view draws. For a guest of every kind, a page
   test reads their tolerance back from the badge, waiting and aboard, and from the gauge, the list and
-  the report, and adds up the list against the load's dial. Another test tries every set of riders in
-  each shift, and finds no badge covering another once they've stopped walking. Others play a whole
-  shift by the keys, and watch the gate shut with the lever held.
+  the report, and adds up the list against the load's dial. Others try generated lines of guests, and
+  every set from each old shift, and find every face, badge and string in the clear once they've stopped
+  walking. Eight riders and six waiting, and ten and eighteen, are measured in Chromium on a desktop and
+  a phone. Others play a whole shift by the keys, and watch the gate shut with the lever held.
 - The keys, the pointer, touch, pausing, the saved records, and fitting windows from a small phone's,
   360 by 640 either way up, to a desktop's.
 
@@ -127,12 +164,13 @@ by scripted operators and not by people.
 
 In site/src, rules/ is the whole simulation, with no vars or views. game.stet holds the state and runs
 it in ticks of 4 ms, and hands.stet turns keys and pointers into a hand on the lever. scene/ draws the
-hotel, panel/ the controls, and report/ the shift report.
+hotel, panel/ the controls, and report/ the shift report. A test of the page can choose a shift's guests
+through the port in game.stet.
 
 The page uses Stet's look, icons, dialog, tooltips and shortcuts. It leaves these parts:
 
-- extra/data_table, since the report is a run of drawings in the order that they happened, and the list
-  of who is aboard is a few lines with nothing to sort.
+- extra/data_table, since the report is a run of drawings in the order that they happened, and the lists
+  of who is aboard, who is out of sight and who took the stairs are a few lines with nothing to sort.
 - Toasts, since the advice changes from second to second, and has to stay in one place under the car.
 - The shortcuts' help sheet. The arrows and Shift are held and not pressed, so they aren't commands, and
   the sheet would leave them out.
