@@ -105,8 +105,8 @@ files are in site/src/rules.
   nobody is waiting, aboard, in the doorway or still to ring. The clock never hurries while a guest is
   waiting or aboard. (shift.stet)
 - **Only a waiting guest whose patience has ended takes the stairs,** and only in Full house. There, nobody
-  is left waiting after that instant, and nobody leaves who accepts the step at an empty doorway. One who
-  has left never returns, and adds nothing to the load or the takings. (shift.stet)
+  is left waiting after that instant, and nobody leaves who fits and accepts the step at an open, empty
+  doorway. One who has left never returns, and adds nothing to the load or the takings. (shift.stet)
 - **The same number gives the same guests and calls,** however it's played, and there's always another to
   come until three have taken the stairs. The first rings at once, and each travels between two
   different floors and fits an empty car. (shift.stet, bookings.stet) That their names differ, that all

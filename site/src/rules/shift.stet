@@ -411,6 +411,10 @@ fn pass_time(edit guests: List<Guest>, clock_ms: Int, jolt: Jolt?, may_ring: Boo
   claim guests.sum(crossings_made) == (old guests).sum(crossings_made)
   claim guests.sum(most_so_far) == (old guests).sum(most_so_far)
   claim nobody_crossed(old guests, guests)
+  claim every i, guest in guests {
+    if guest.place == :took_stairs { guest == (old guests)[i] }
+  }
+
   claim every i, guest in old guests {
     if guest.place == :expected {
       (guests[i].place == :expected) == (clock_ms < guest.calls_at_ms or not may_ring)
