@@ -16,21 +16,24 @@ tried only in Chromium.
 
 ## Open questions
 
-The ticket for Full house doesn't settle these. Each says what the game does today, and then the
+The ticket for inching doesn't settle these. Each says what the game does today, and then the
 alternative.
 
-- A guest whose patience ends while someone else has the doorway, or is ahead of them in turn, takes the
-  stairs, even from an open gate and a good step. Should they be given their turn?
-- The clock still hurries to the next call while nobody needs the car, so a Full house takes less time to
-  play than its report says, and the brake gets no extra rest. Should it run evenly there?
-- The report of Small hours has no "Next shift" button, as before. Should it lead to today's Full house?
+- An inch has to work in the middle of serving a landing, but the brief says that the motor never drives
+  the car while the gate is open. So the inch shuts the gate, moves the car and opens the gate again,
+  which takes about 1.3 seconds. Should the brief allow an inch with the gate open instead?
+- The gate's button doesn't cancel an inch. It only says whether the gate is to open afterward. Should it
+  cancel one that's still waiting for the gate to shut?
+- Opening the gate again after an inch is another try in the report, as it is when done by hand. Should
+  it be left out of the count?
 
 ## Playing
 
 | | |
 |-|-|
-| Hold ↑ or ↓, or drag the lever | Drive. Letting go puts the brake on, and a tap inches the car |
+| Hold ↑ or ↓, or drag the lever | Drive. Letting go puts the brake on, and a tap nudges the car |
 | Shift, with an arrow | Slow to a crawl |
+| W or S, or "Inch up" or "Inch down" | Move the car 10 mm |
 | Space, or the gate's button | Open or shut the gate |
 | Esc, M | Pause, and switch the sound |
 
@@ -60,6 +63,24 @@ The brief left these open, and they were decided here:
   long waits, and all but the last 30 seconds before each try. Misses aren't drawn.
 - A shift has the same guests every time. The browser keeps your best takings in each, even from a
   shift that you ended early or left. A reload loses the shift itself.
+- In every shift, the clock hurries to the next call while nobody needs the car.
+- The report of Small hours leads to no next shift.
+
+### Inching
+
+- One press has the motor move the hoist 10 mm, give or take 1, and the brake stop it. That's so in every
+  shift, at any load and temperature, and wherever the landing is.
+- It works whenever the hoist is at rest. If the gate is open, the inch shuts it, once anyone in the
+  doorway is through, and opens it again as soon as the hoist has stopped. It stays shut if the inch has
+  left the car more than 250 mm from the landing, or if you had already asked for it to shut.
+- During an inch, Space and the gate's button change whether the gate opens afterward. As ever, a request
+  to open it is refused while the hoist is moving.
+- A press does nothing, then or later, if the hoist is moving, the lever is held (even at the brake), an
+  inch is unfinished or the game is paused. A key or a button counts once, as it goes down.
+- Moving the lever cancels what's left of an inch, including the opening of the gate. A buffer cuts it
+  short, and a pause only puts it off.
+- Its stop counts like any other. It warms the brake in Full house, and a sleepwalker hears the clunk. It
+  spills no tea.
 
 ### Full house
 
@@ -69,7 +90,8 @@ The brief left these open, and they were decided here:
   seconds at ten minutes, and stay there. Each is from half its average to half as much again. Every kind
   of guest and every journey is as likely as another, and no name comes twice in a shift.
 - A guest who is still waiting when their patience ends takes the stairs, pays nothing and never
-  returns. One who can get in at that very instant does. Riders never give up.
+  returns, even if they were only waiting for their turn at the doorway. One who can get in at that very
+  instant does. Riders never give up.
 - After the third takes the stairs nobody else rings, and the shift ends when nobody is waiting or aboard.
 - The brake also gains 12 °C each time that it brings the hoist to rest, up to its usual 180 °C. A stop
   against a buffer isn't the brake's.
