@@ -90,3 +90,22 @@ test "the stars of Full house come at $4, $8 and $12" {
   stars = [399, 400, 799, 800, 1199, 1200].map(cents => Job.full_house(42).stars_for(cents))
   expect stars == [0, 1, 1, 2, 2, 3]
 }
+
+// Its takings, its clock, and the hoist's height and heat, once a careful operator has finished.
+fn ending_of(job: Job) -> (Int, Int, Int, Int) {
+  var worked = job.begin()
+  work(edit worked)
+  (worked.book.cents(), worked.clock_ms, worked.car.machine.height, worked.car.machine.heat)
+}
+
+test "a shift that's played without inching ends just as it did before there was any" {
+  jobs = Duty.all.map(duty => Job.duty(duty)) + [Job.full_house(42)]
+  expect jobs.map(ending_of) == [
+    (209, 151_472, 22_409_437, 91_501),
+    (289, 169_184, 25_607_303, 159_312),
+    (484, 199_316, 56_288, 93_226),
+    (554, 199_716, 45_326, 4_376_141),
+    (477, 204_560, 33_754, 99_285),
+    (1641, 760_776, 9_657_474, 46_338_379),
+  ]
+}
