@@ -1,6 +1,8 @@
 // The car, with its gate and the interlock that cuts the motor.
 import ./cable { Cable }
 import ./hoist { Drive, Heat, Hoist, Load, tick_ms }
+import ./inch { Inch }
+import ./lever { Hand, Way }
 import ./shaft { Floor }
 
 // The gate takes this long to fold open.
@@ -19,6 +21,7 @@ pub type Jolt = skid | clunk | bump
 // Braking from below this speed is too gentle to count as a skid.
 const skid_speed = 800_000
 
+// `inch` is the one that's unfinished, if any is.
 pub type Car {
   pub readonly machine: Hoist,
   pub readonly rope: Cable,
@@ -26,6 +29,7 @@ pub type Car {
   pub readonly drive: Drive = 0,
   pub readonly gate: GateTravel = 0,
   pub readonly is_gate_wanted: Bool = false,
+  pub readonly inch: Inch? = none,
 }
   // The motor never drives the car while the gate is open, even by a crack.
   claim @gate == 0 or @drive == 0
@@ -105,6 +109,12 @@ pub fn Car.open_gate(edit self) {
 
 pub fn Car.shut_gate(edit self) { @is_gate_wanted = false }
 
+// A press that can't be carried out now is forgotten.
+pub fn Car.start_inch(edit self, way: Way, hand: Hand) {
+  if @machine.speed != 0 or hand != :off or @inch is not none { return }
+  @inch = Inch { way, start: @machine.height }
+}
+
 // Moves on by one tick. The gate waits for anyone who is in the doorway.
 pub fn Car.tick(edit self, lever: Drive, is_doorway_busy: Bool) -> Jolt? {
   // The hoist really gets that power, and the whole load.
@@ -115,7 +125,9 @@ pub fn Car.tick(edit self, lever: Drive, is_doorway_busy: Bool) -> Jolt? {
   claim if @is_gate_wanted { @gate > old @gate or @gate == gate_travel_ms }
   claim if not @is_gate_wanted and not is_doorway_busy { @gate < old @gate or @gate == 0 }
 
-  @drive = if @is_gate_shut() { lever } else { 0 }
+  if lever != 0 { @inch = none }
+  wanted = if @inch is some(inch) { inch.drive(@machine) } else { lever }
+  @drive = if @is_gate_shut() { wanted } else { 0 }
   if @is_gate_wanted {
     @gate = min(@gate + tick_ms, gate_travel_ms)
   } else if not is_doorway_busy {
@@ -125,6 +137,7 @@ pub fn Car.tick(edit self, lever: Drive, is_doorway_busy: Bool) -> Jolt? {
   speed_before = @machine.speed.abs()
   has_hit_buffer = @machine.tick(@drive, @load)
   @rope.tick(@machine, @load)
+  if @inch is some(inch) and inch.is_over(@machine) { @inch = none }
 
   if has_hit_buffer and speed_before > skid_speed { return Jolt.bump }
   if speed_before > 0 and @machine.speed == 0 and (@drive == 0 or has_hit_buffer) {

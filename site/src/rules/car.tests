@@ -149,3 +149,97 @@ test "the worst bounce, a full car's from the bottom buffer, is about half a met
   while car.tick(-100, false) != :bump {}
   expect 450.0 < car.rope.swing(car.machine, car.load) < 550.0
 }
+
+// Presses an inch's button, waits a second, and returns how many micrometers the hoist has risen.
+fn inch_by(edit car: Car, way: Way) -> Int {
+  before = car.machine.height
+  car.start_inch(way, :off)
+  _ = run(edit car, 0, 1000)
+  expect car.inch is none and car.machine.speed == 0 and car.drive == 0
+  car.machine.height - before
+}
+
+// Creeps to within a fifth of a millimeter of a height for the hoist, and stops there.
+fn creep_to(edit car: Car, height_mm: Int) {
+  sign = if height_mm * 1000 > car.machine.height { 1 } else { -1 }
+  while (height_mm * 1000 - car.machine.at_rest(car.load).height) * sign > 0 {
+    is_far = (height_mm * 1000 - car.machine.height).abs() > 100_000
+    _ = car.tick(sign * if is_far { 30 } else { 1 }, false)
+  }
+
+  _ = run(edit car, 0, 200)
+}
+
+test "halfway between floors 5 and 6, an inch is 9 to 11 mm, empty or full, cold or hot" {
+  var car = Car(5, each(64, 550))
+  creep_to(edit car, 14_400)
+
+  // The brake would have cooled on the way.
+  heat = each(0, hoist.hottest)
+  car.machine = hoist.with_heat(car.machine, heat)
+  expect car.machine.brake_celsius() == if heat == 0 { 20 } else { 180 }
+  (way, sign) = each((Way.up, 1), (Way.down, -1))
+  expect 9000 <= inch_by(edit car, way) * sign <= 11_000
+}
+
+test "an inch is 9 to 11 mm, and just the same wherever the landing is" (
+  floor: Floor,
+  load: Load,
+  heat: Heat,
+  way: Way,
+  step_mm: i8,
+) {
+  var level = Car(5, load, heat: heat), other = Car(floor, load)
+  creep_to(edit other, shaft.landing_mm(floor) + step_mm)
+  other.machine = hoist.with_heat(other.machine, heat)
+  risen = inch_by(edit level, way)
+  expect 9000 <= risen * (if way == :up { 1 } else { -1 }) <= 11_000
+  expect inch_by(edit other, way) == risen
+}
+
+test "an inch ends in one clunk, and never skids" (load: Load, heat: Heat, way: Way) {
+  var car = Car(5, load, heat: heat)
+  car.start_inch(way, :off)
+  expect run(edit car, 0, 3000) == [:clunk]
+}
+
+test "a press is forgotten if the hoist is moving, the lever is held or an inch is unfinished" {
+  var car = Car(5, 64), hand = Hand.off
+  match each(0..5) {
+    0 => _ = run(edit car, 100, 500)
+    1 => _ = [run(edit car, 100, 500), run(edit car, 0, 100)]
+    2 => hand = :at(0)
+    3 => hand = :easing(:up, false)
+    else => car.start_inch(:up, :off)
+  }
+
+  before = car
+  car.start_inch(:down, hand)
+  expect car == before
+}
+
+test "moving the lever cancels what's left of an inch" {
+  var car = Car(5, 64)
+  start = car.machine.height
+  car.start_inch(:up, :off)
+  _ = run(edit car, 0, 100)
+  _ = run(edit car, each(10, -10), tick_ms)
+  _ = run(edit car, 0, 3000)
+  expect 0 < car.machine.height - start < 2000 and car.inch is none
+}
+
+test "a buffer cuts an inch short, and the motor stays off for another that way" {
+  (floor, buffer_mm, toward, away, sign) =
+    each((1, -600, Way.down, Way.up, -1), (10, 29_400, Way.up, Way.down, 1))
+  var car = Car(floor, 64)
+  creep_to(edit car, buffer_mm - 4 * sign)
+  expect 3800 <= inch_by(edit car, toward) * sign <= 4000
+  expect car.machine.height == buffer_mm * 1000
+
+  car.start_inch(toward, :off)
+  for _ in 0..250 {
+    expect car.tick(0, false) is none and car.drive == 0 and car.machine.height == buffer_mm * 1000
+  }
+
+  expect 9000 <= inch_by(edit car, away) * -sign <= 11_000
+}

@@ -131,4 +131,9 @@ pub fn Hoist.at_rest(self, load: Load) -> Hoist {
   trial
 }
 
+// Whether a buffer keeps the hoist from going the way that it would be driven.
+pub fn Hoist.is_at_buffer(self, drive: Drive) -> Bool {
+  (drive > 0 and @height == highest) or (drive < 0 and @height == lowest)
+}
+
 pub fn Hoist.brake_celsius(self) -> Int { 20 + @heat / heat_per_degree }

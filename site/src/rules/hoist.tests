@@ -96,3 +96,6 @@ test "a stop by a buffer, or a turn under power, isn't the brake's" {
 
   expect late.height == -600_000 and late.heat == plain.heat and late.heat > 0
 }
+
+// For a test that needs a brake at some temperature between floors.
+pub fn with_heat(machine: Hoist, heat: Heat) -> Hoist { Hoist { ..machine, heat } }
