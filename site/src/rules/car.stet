@@ -81,6 +81,11 @@ pub fn Car.is_gate_open(self) -> Bool { @gate == gate_travel_ms }
 
 pub fn Car.is_gate_shut(self) -> Bool { @gate == 0 and not @is_gate_wanted }
 
+// Whether the player wants the gate open, either now or once an inch is over.
+pub fn Car.is_gate_asked_for(self) -> Bool {
+  if @inch is some(inch) { inch.opens_gate } else { @is_gate_wanted }
+}
+
 pub fn Car.is_skidding(self) -> Bool { @drive == 0 and @machine.speed.abs() > skid_speed }
 
 pub fn Car.is_bouncing(self) -> Bool { @rope.swing(@machine, @load) > 5.0 }
@@ -104,15 +109,20 @@ pub fn Car.open_gate(edit self) {
   claim @is_gate_wanted == (succeeds or old @is_gate_wanted)
 
   if @gate_refusal() is some(refusal) { fail refusal }
-  @is_gate_wanted = true
+  @ask_for_gate(true)
 }
 
-pub fn Car.shut_gate(edit self) { @is_gate_wanted = false }
+pub fn Car.shut_gate(edit self) { @ask_for_gate(false) }
+
+fn Car.ask_for_gate(edit self, is_open: Bool) {
+  if edit @inch is some(inch) { inch.opens_gate = is_open } else { @is_gate_wanted = is_open }
+}
 
 // A press that can't be carried out now is forgotten.
 pub fn Car.start_inch(edit self, way: Way, hand: Hand) {
   if @machine.speed != 0 or hand != :off or @inch is not none { return }
-  @inch = Inch { way, start: @machine.height }
+  @inch = Inch { way, start: @machine.height, opens_gate: @is_gate_wanted }
+  @is_gate_wanted = false
 }
 
 // Moves on by one tick. The gate waits for anyone who is in the doorway.
@@ -137,7 +147,10 @@ pub fn Car.tick(edit self, lever: Drive, is_doorway_busy: Bool) -> Jolt? {
   speed_before = @machine.speed.abs()
   has_hit_buffer = @machine.tick(@drive, @load)
   @rope.tick(@machine, @load)
-  if @inch is some(inch) and inch.is_over(@machine) { @inch = none }
+  if @inch is some(inch) and inch.is_over(@machine) {
+    @is_gate_wanted = inch.opens_gate and @gate_refusal() is none
+    @inch = none
+  }
 
   if has_hit_buffer and speed_before > skid_speed { return Jolt.bump }
   if speed_before > 0 and @machine.speed == 0 and (@drive == 0 or has_hit_buffer) {

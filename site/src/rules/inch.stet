@@ -7,8 +7,9 @@ import ./lever { Way }
 // millimeter, with the load and the heat, which makes 10 mm give or take 1.
 const powered_length = 9700
 
-// `start` is the hoist's height at the press.
-pub data Inch { way: Way, start: Int }
+// `start` is the hoist's height at the press. The motor can't run with the gate open, so an inch
+// keeps it shut, and `opens_gate` says whether the player wants it open afterward.
+pub data Inch { way: Way, start: Int, opens_gate: Bool }
 
 // The power that the inch wants now.
 pub fn Inch.drive(self, machine: Hoist) -> Drive {

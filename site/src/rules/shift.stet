@@ -3,6 +3,7 @@ import ./bookings { ShiftNumber }
 import ./car { Car, Jolt, gate_travel_ms, may_unlock, power_for, stands_still }
 import ./guests { Guest, Place }
 import ./hoist { Drive, Heat, rated_kg, tick_ms }
+import ./lever { Hand, Way }
 import ./logbook { Crossing, Logbook }
 import ./shaft { Floor }
 import ./tips
@@ -278,8 +279,10 @@ pub fn Shift.toggle_gate(edit self) {
   claim succeeds == (old @car.is_gate_wanted or may_unlock(old @car))
   claim succeeds == (@car.is_gate_wanted != old @car.is_gate_wanted)
 
-  if @car.is_gate_wanted { @car.shut_gate() } else { @car.open_gate() }
+  if @car.is_gate_asked_for() { @car.shut_gate() } else { @car.open_gate() }
 }
+
+pub fn Shift.start_inch(edit self, way: Way, hand: Hand) { @car.start_inch(way, hand) }
 
 pub fn Shift.tick(edit self, lever: Drive) -> List<Cue> {
   // The hoist gets the lever's setting if the gate is shut, and no power if it isn't. While the
