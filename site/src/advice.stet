@@ -31,6 +31,11 @@ pub fn on_shift(shift: Shift, lever: Drive) -> Text {
     return "The motor is cut out while the gate is open. Shut the gate first."
   }
 
+  if shift.car.inch is some(inch) {
+    when = if shift.car.is_gate_shut() { "" } else { ", once the gate has shut" }
+    return "Inching {inch.way.name}{when}."
+  }
+
   has_tea = shift.guests.any(guest => guest.place == :aboard and guest.kind == :tea_cart)
   if has_tea and shift.car.is_skidding() { return "The tea is spilling!" }
   if shift.crossing() is some(crossing) { return on_crossing(crossing) }

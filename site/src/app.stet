@@ -12,10 +12,12 @@ import ./workplace { Workplace }
 
 with GuestList = game.AsBooked {}
 
-type Shortcut = gate | pause | mute
+type Shortcut = gate | inch_up | inch_down | pause | mute
 
 const commands: List<Command<Shortcut>> = [
   Command { id: :gate, label: "Open or shut the gate", keys: "space" },
+  Command { id: :inch_up, label: "Inch up", keys: "w" },
+  Command { id: :inch_down, label: "Inch down", keys: "s" },
   Command { id: :pause, label: "Pause", keys: "escape" },
   Command { id: :mute, label: "Turn the sound on or off", keys: "m" },
 ]
@@ -31,6 +33,8 @@ fn press_key(event: KeyEvent) {
   if event.repeat { return }
   match shortcut {
     :gate => game.toggle_gate()
+    :inch_up => game.inch(:up)
+    :inch_down => game.inch(:down)
     :pause => game.pause()
     :mute => sound.toggle()
   }

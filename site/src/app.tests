@@ -56,14 +56,17 @@ test "with the lever held, the car isn't drawn moving until the gate is drawn fu
   expect drawn_height_mm(tab) > 50
 }
 
+// W and S are tested in game.tests, since they do nothing while the lever is held.
+type Switch = gate | pause | mute
+
 // What shows on the page once a shortcut has been used.
-table effect_of(shortcut: Shortcut) -> Str {
+table effect_of(shortcut: Switch) -> Str {
   :gate  => ".motor.cut"
   :pause => "dialog"
   :mute  => "[aria-label='Sound'][aria-pressed='true']"
 }
 
-table key_for(shortcut: Shortcut) -> Str {
+table key_for(shortcut: Switch) -> Str {
   :gate  => "space"
   :pause => "escape"
   :mute  => "m"
@@ -71,7 +74,7 @@ table key_for(shortcut: Shortcut) -> Str {
 
 test "each shortcut works whichever of the lever's keys are down" {
   set_time_limit(2m)
-  shortcut = each(Shortcut.all)
+  shortcut = each(Switch.all)
   tab = start()
   if each(false, true) { tab.key_down("shift") }
   if each(false, true) { tab.key_down("up") }
@@ -81,7 +84,7 @@ test "each shortcut works whichever of the lever's keys are down" {
 }
 
 test "each shortcut acts once, however long its key is held" {
-  shortcut = each(Shortcut.all)
+  shortcut = each(Switch.all)
   tab = start()
   tab.key_down(key_for(shortcut))
   for _ in 0..4 {

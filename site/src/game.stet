@@ -5,7 +5,7 @@ import ./records
 import ./rules/car { GateRefusal }
 import ./rules/guests { Guest }
 import ./rules/hoist { tick_ms }
-import ./rules/lever { Lever }
+import ./rules/lever { Lever, Way }
 import ./rules/rota { Duty, Job }
 import ./rules/shift { Shift }
 import ./sound
@@ -112,6 +112,13 @@ pub fn toggle_gate() {
   sound.rattle_gate()
 }
 
+pub fn inch(way: Way) {
+  if @phase != :working { return }
+  was_gate_wanted = @shift.car.is_gate_wanted
+  @shift.start_inch(way, hands.hand)
+  if @shift.car.is_gate_wanted != was_gate_wanted { sound.rattle_gate() }
+}
+
 action explain(why: GateRefusal) {
   restart if running
 
@@ -149,9 +156,13 @@ task run_shift {
 }
 
 fn tick() {
+  was_gate_wanted = @shift.car.is_gate_wanted
   @handle.tick(hands.hand)
   for cue in @shift.tick(@handle.setting()) {
     sound.play(cue)
     if cue is :took_stairs(guest) { announce(guest) }
   }
+
+  // The end of an inch may open the gate again.
+  if @shift.car.is_gate_wanted != was_gate_wanted { sound.rattle_gate() }
 }

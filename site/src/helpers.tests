@@ -60,9 +60,9 @@ pub fn drawn_mm(tab: BrowserTab, selector: Str) -> Int {
 fn gap_mm(tab: BrowserTab, floor: Int) -> Int { (floor - 1) * 3200 - drawn_height_mm(tab) }
 
 // Levels the car at a floor as a careful player would, by the keys and by what's drawn.
-pub fn drive_to(tab: BrowserTab, floor: Int, within_mm: Int = 3) {
+pub fn drive_to(tab: BrowserTab, floor: Int, within_mm: Int = 3, step_mm: Int = 0) {
   for _ in 0..40 {
-    gap = gap_mm(tab, floor)
+    gap = gap_mm(tab, floor) + step_mm
     if gap.abs() <= within_mm { return }
     key = if gap > 0 { "up" } else { "down" }
     if gap.abs() > 250 {

@@ -20,7 +20,10 @@ pub view Workplace() {
     </div>
     <Controls/>
     <Manifest shift={game.shift}/>
-    <p class="keys"><kbd>"↑ ↓"</kbd>" drive "<kbd>"Shift"</kbd>" slow "<kbd>"Space"</kbd>" gate"</p>
+    <p class="keys">
+      <kbd>"↑ ↓"</kbd>" drive "<kbd>"Shift"</kbd>" slow "<kbd>"W S"</kbd>" inch "
+      <kbd>"Space"</kbd>" gate"
+    </p>
   </div>
 }
 

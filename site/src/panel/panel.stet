@@ -15,7 +15,7 @@ pub view Controls() {
         class.primary={game.shift.car.gate_refusal() is none}
         on.click={game.toggle_gate()}
       >
-        if game.shift.car.is_gate_wanted { "Shut the gate" } else { "Open the gate" }
+        {gate_label(game.shift.car)}
       </button>
       <Dials car={game.shift.car}/>
     </div>
@@ -55,6 +55,11 @@ view Dial(name: Str, reading: Str, percent: Int, is_high: Bool, children: view()
       <span class="bar" class.high={is_high}><i style.width="{percent}%"></i>children()</span>
     </dd>
   </div>
+}
+
+fn gate_label(car: Car) -> Str {
+  if not car.is_gate_asked_for() { return "Open the gate" }
+  if car.inch is none { "Shut the gate" } else { "Keep it shut" }
 }
 
 fn motor_state(car: Car) -> Str {
