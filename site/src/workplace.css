@@ -32,9 +32,8 @@ header .shift-number { margin-left: 12px; font-family: var(--font-sans); font-we
 
 .stage { grid-area: stage; position: relative; min-height: 0; container-type: size }
 
-.keys { grid-area: keys; margin: 0; padding: 8px 14px 12px; color: var(--faded); font-size: 0.85rem }
+.keys { grid-area: keys; display: flex; flex-wrap: wrap; gap: 2px 10px; margin: 0; padding: 8px 14px 12px; color: var(--faded); font-size: 0.85rem }
 .keys kbd { border-color: var(--seam); background: var(--ink); color: var(--cream) }
-.keys kbd + kbd { margin-left: 12px }
 
 .advice {
   position: absolute;

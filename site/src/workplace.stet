@@ -21,8 +21,10 @@ pub view Workplace() {
     <Controls/>
     <Manifest shift={game.shift}/>
     <p class="keys">
-      <kbd>"↑ ↓"</kbd>" drive "<kbd>"Shift"</kbd>" slow "<kbd>"W S"</kbd>" inch "
-      <kbd>"Space"</kbd>" gate"
+      <span><kbd>"↑ ↓"</kbd>" drive"</span>
+      <span><kbd>"Shift"</kbd>" slow"</span>
+      <span><kbd>"W S"</kbd>" inch"</span>
+      <span><kbd>"Space"</kbd>" gate"</span>
     </p>
   </div>
 }

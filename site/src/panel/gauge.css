@@ -25,3 +25,8 @@ text { fill: var(--faded); font-size: 13px; text-anchor: end }
 .tolerance { fill: var(--bad); opacity: 0.85 }
 .tolerance.accepted { fill: var(--good) }
 .chalk { stroke: white; stroke-width: 2.5; stroke-dasharray: 7 5 }
+
+/* On an upright phone it lies between the switches. */
+@media (max-width: 760px) and (orientation: portrait) {
+  .gauge { grid-area: 1 / 2 }
+}

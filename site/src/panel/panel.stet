@@ -1,7 +1,9 @@
 // The operator's controls and instruments.
+import icons { Icon }
 import ../game
 import ../rules/car { Car }
 import ../rules/hoist { balanced_kg, rated_kg }
+import ../rules/lever { Way }
 import ./gauge { Gauge }
 import ./quadrant { Quadrant }
 
@@ -17,9 +19,24 @@ pub view Controls() {
       >
         {gate_label(game.shift.car)}
       </button>
+      <div class="inches"><InchButton way={:up}/><InchButton way={:down}/></div>
       <Dials car={game.shift.car}/>
     </div>
   </section>
+}
+
+// A press counts as it goes down, as a key's does, so the end of a long one mustn't count again.
+// A click with no count comes from Enter or a screen reader, and a held Enter would repeat it.
+view InchButton(way: Way) {
+  <button
+    class="inch"
+    class.unfinished={game.shift.car.inch?.way == way}
+    on.pointerdown={if event.button == 0 { game.inch(way) }}
+    on.click={if event.click_count == 0 { game.inch(way) }}
+    on.keydown={if event.repeat and event.key == "Enter" { event.prevent_default() }}
+  >
+    <Icon name={if way == :up { icons.chevron_up } else { icons.chevron_down }}/>"Inch {way.name}"
+  </button>
 }
 
 view Dials(car: Car) {
