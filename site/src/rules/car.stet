@@ -43,19 +43,68 @@ pub type Car {
   claim every method except [tick] { stands_still(old self, self) }
   // The gate unlocks only when the hoist has stopped near a landing, and opens only once unlocked.
   claim every method {
-    if @is_gate_wanted and not old @is_gate_wanted { may_unlock(old self) }
+    if @is_gate_wanted and not old @is_gate_wanted { may_unlock(self) }
   }
   claim every method { @gate <= old @gate or @is_gate_wanted }
+  // An unfinished inch keeps the gate shutting or shut, and never goes the wrong way or too far.
+  claim if @inch is some(inch) { not @is_gate_wanted and inch.is_on_course(@machine) }
+  claim every method except [tick, start_inch] { keeps_inch(old self, self) }
 
 pub spec fn stands_still(before: Car, after: Car) -> Bool {
-  identical(after, Car { ..before, load: after.load, is_gate_wanted: after.is_gate_wanted })
+  identical(after, Car {
+    ..before,
+    load: after.load,
+    is_gate_wanted: after.is_gate_wanted,
+    inch: after.inch,
+  })
+}
+
+pub spec fn keeps_inch(before: Car, after: Car) -> Bool {
+  after.inch?.way == before.inch?.way and after.inch?.start == before.inch?.start
 }
 
 pub spec fn may_unlock(car: Car) -> Bool { car.machine.speed == 0 and car.step_mm().abs() <= 250 }
 
-// The power that should reach the motor. With the gate shut it's the lever's setting.
+// The power that should reach the motor. With the gate shut it's the lever's setting, unless
+// the lever is left alone during an inch.
 pub spec fn power_for(car: Car, lever: Drive) -> Drive {
-  if car.gate == 0 and not car.is_gate_wanted { lever } else { 0 }
+  if car.gate > 0 or car.is_gate_wanted { return 0 }
+  if lever == 0 and car.inch is some(inch) { inch.drive(car.machine) } else { lever }
+}
+
+// A press starts an inch from where the hoist is, or else leaves no trace.
+pub spec fn takes_press(before: Car, after: Car, way: Way, hand: Hand) -> Bool {
+  if before.machine.speed == 0 and hand == :off and before.inch is none {
+    after.inch == Inch { way, start: before.machine.height, opens_gate: before.is_gate_wanted }
+  } else {
+    identical(after, before)
+  }
+}
+
+// What a tick does about an inch. It's also the only way for a tick to ask for the gate.
+pub spec fn carries_out_inch(before: Car, after: Car, lever: Drive) -> Bool {
+  // The lever cancels an inch, and nothing but a press starts one.
+  if before.inch is none or lever != 0 {
+    return after.inch is none and after.is_gate_wanted == before.is_gate_wanted
+  }
+
+  inch = before.inch else return false
+  (was_moved, moved) = (inch.moved(before.machine), inch.moved(after.machine))
+
+  // It can't go on forever: once the gate has shut, each tick takes it further or slows it.
+  if after.inch is not none {
+    is_slower = after.machine.speed.abs() < before.machine.speed.abs()
+    return after.inch == inch
+      and moved >= was_moved
+      and (before.gate > 0 or moved > was_moved or is_slower)
+  }
+
+  // It ends at rest, by the brake after 10 mm give or take 1, or else at the buffer that was ahead.
+  buffer = if inch.way == :up { 29_400_000 } else { -600_000 }
+  after.machine.speed == 0
+    and 0 <= moved <= 11_000
+    and ((moved >= 9000 and after.drive == 0) or after.machine.height == buffer)
+    and after.is_gate_wanted == (inch.opens_gate and may_unlock(after))
 }
 
 pub fn Car.new(floor: Floor, load: Load, heat: Heat = 0, stop_heat: Heat = 0) -> Car {
@@ -83,6 +132,8 @@ pub fn Car.is_gate_shut(self) -> Bool { @gate == 0 and not @is_gate_wanted }
 
 // Whether the player wants the gate open, either now or once an inch is over.
 pub fn Car.is_gate_asked_for(self) -> Bool {
+  claim result == (@is_gate_wanted or @inch?.opens_gate == true)
+
   if @inch is some(inch) { inch.opens_gate } else { @is_gate_wanted }
 }
 
@@ -106,20 +157,20 @@ pub fn Car.gate_refusal(self) -> GateRefusal? {
 
 pub fn Car.open_gate(edit self) {
   claim succeeds == may_unlock(old self)
-  claim @is_gate_wanted == (succeeds or old @is_gate_wanted)
+  claim @is_gate_asked_for() == (succeeds or (old self).is_gate_asked_for())
 
   if @gate_refusal() is some(refusal) { fail refusal }
-  @ask_for_gate(true)
+  if edit @inch is some(inch) { inch.opens_gate = true } else { @is_gate_wanted = true }
 }
 
-pub fn Car.shut_gate(edit self) { @ask_for_gate(false) }
-
-fn Car.ask_for_gate(edit self, is_open: Bool) {
-  if edit @inch is some(inch) { inch.opens_gate = is_open } else { @is_gate_wanted = is_open }
+pub fn Car.shut_gate(edit self) {
+  if edit @inch is some(inch) { inch.opens_gate = false } else { @is_gate_wanted = false }
 }
 
 // A press that can't be carried out now is forgotten.
 pub fn Car.start_inch(edit self, way: Way, hand: Hand) {
+  claim takes_press(old self, self, way, hand)
+
   if @machine.speed != 0 or hand != :off or @inch is not none { return }
   @inch = Inch { way, start: @machine.height, opens_gate: @is_gate_wanted }
   @is_gate_wanted = false
@@ -131,9 +182,15 @@ pub fn Car.tick(edit self, lever: Drive, is_doorway_busy: Bool) -> Jolt? {
   claim @drive == power_for(old self, lever)
   claim @machine == (old @machine).after_tick(@drive, @load) and @load == old @load
 
+  // An inch is never felt as a skid or a bump, so it spills no tea, and its stop is a clunk.
+  claim carries_out_inch(old self, self, lever)
+  claim if old @inch is not none and lever == 0 {
+    result == if old @machine.speed != 0 and @machine.speed == 0 { some(Jolt.clunk) } else { none }
+  }
+
   // The gate never sticks.
-  claim if @is_gate_wanted { @gate > old @gate or @gate == gate_travel_ms }
-  claim if not @is_gate_wanted and not is_doorway_busy { @gate < old @gate or @gate == 0 }
+  claim if old @is_gate_wanted { @gate > old @gate or @gate == gate_travel_ms }
+  claim if not old @is_gate_wanted and not is_doorway_busy { @gate < old @gate or @gate == 0 }
 
   if lever != 0 { @inch = none }
   wanted = if @inch is some(inch) { inch.drive(@machine) } else { lever }
@@ -142,6 +199,10 @@ pub fn Car.tick(edit self, lever: Drive, is_doorway_busy: Bool) -> Jolt? {
     @gate = min(@gate + tick_ms, gate_travel_ms)
   } else if not is_doorway_busy {
     @gate = max(@gate - tick_ms, 0)
+  }
+
+  if @inch is some(under_way) {
+    proof inch.stays_on_course(under_way, @machine, @load)
   }
 
   speed_before = @machine.speed.abs()

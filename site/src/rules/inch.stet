@@ -1,6 +1,6 @@
 // One press of "Inch up" or "Inch down". It goes by how far the hoist has moved, and knows nothing
 // of the landings or the cable. Lengths are in micrometers, as the hoist's are.
-import ./hoist { Drive, Hoist }
+import ./hoist { Drive, Hoist, Load }
 import ./lever { Way }
 
 // The motor runs this far at its slowest. The brake then lets the hoist slide on by up to a
@@ -11,6 +11,21 @@ const powered_length = 9700
 // keeps it shut, and `opens_gate` says whether the player wants it open afterward.
 pub data Inch { way: Way, start: Int, opens_gate: Bool }
 
+// How far the hoist has gone since the press, the way that was asked.
+pub spec fn Inch.moved(self, machine: Hoist) -> Int {
+  if @way == :up { machine.height - @start } else { @start - machine.height }
+}
+
+// The hoist goes the right way, at under 38 mm/s, and can still stop within 11 mm. The hottest
+// brake slows the heaviest car by 665 mm/s², so the slide is at most the speed squared over twice
+// that.
+pub spec fn Inch.is_on_course(self, machine: Hoist) -> Bool {
+  speed = if @way == :up { machine.speed } else { -machine.speed }
+  0 <= speed <= 38_000
+    and @moved(machine) >= 0
+    and speed * speed <= 2 * 665_000 * (11_000 - @moved(machine))
+}
+
 // The power that the inch wants now.
 pub fn Inch.drive(self, machine: Hoist) -> Drive {
   sign = if @way == :up { 1 } else { -1 }
@@ -19,3 +34,31 @@ pub fn Inch.drive(self, machine: Hoist) -> Drive {
 }
 
 pub fn Inch.is_over(self, machine: Hoist) -> Bool { @drive(machine) == 0 and machine.speed == 0 }
+
+pub proof fn stays_on_course(inch: Inch, machine: Hoist, load: Load) {
+  require inch.is_on_course(machine)
+
+  spec later = machine.after_tick(inch.drive(machine), load)
+  claim inch.is_on_course(later)
+
+  (before, after) = (machine.speed.abs(), later.speed.abs())
+  gone = inch.moved(later) - inch.moved(machine)
+  if inch.drive(machine) != 0 {
+    prove after <= 38_000 and inch.moved(later) <= powered_length + 152
+    prove after * after <= 38_000 * 38_000
+  } else if after > 0 {
+    prove after <= before - 2660 and gone * 250 <= after
+    prove after * after + 5320 * after <= before * before
+  } else {
+    prove gone * 250 <= max(before - 2660, 0)
+    prove 1_330_000 * gone <= before * before
+  }
+}
+
+// An inch takes no notice of where the landing is. Two that have gone as far as each other,
+// anywhere between the buffers, get the same power.
+pub proof fn ignores_landings(one: Inch, here: Hoist, other: Inch, there: Hoist) {
+  require one.way == other.way and one.moved(here) == other.moved(there)
+  require -600_000 < here.height < 29_400_000 and -600_000 < there.height < 29_400_000
+  claim one.drive(here) == other.drive(there)
+}

@@ -1,6 +1,9 @@
 // One shift at the lever: the car, the guests who ring for it, and their crossings of the sill.
 import ./bookings { ShiftNumber }
-import ./car { Car, Jolt, gate_travel_ms, may_unlock, power_for, stands_still }
+import ./car {
+  Car, Jolt, gate_travel_ms, carries_out_inch, keeps_inch, may_unlock, power_for, stands_still,
+  takes_press,
+}
 import ./guests { Guest, Place }
 import ./hoist { Drive, Heat, rated_kg, tick_ms }
 import ./lever { Hand, Way }
@@ -76,7 +79,11 @@ pub type Shift {
   claim every pub method except [tick] {
     identical(self, Shift { ..old self, car: @car }) and stands_still(old @car, @car)
   }
-  claim every pub method except [toggle_gate] { @car.is_gate_wanted == old @car.is_gate_wanted }
+  // Only the player asks for the gate or an inch. `tick` says what becomes of them.
+  claim every pub method except [toggle_gate, tick] {
+    @car.is_gate_asked_for() == (old @car).is_gate_asked_for()
+  }
+  claim every pub method except [start_inch, tick] { keeps_inch(old @car, @car) }
 
 spec fn weight_aboard(guest: Guest) -> Int {
   if guest.place == :aboard { guest.body_kg + guest.kind.luggage_kg } else { 0 }
@@ -276,20 +283,27 @@ pub fn Shift.verdict_at(self, guest: Guest, step: Int) -> Verdict {
 }
 
 pub fn Shift.toggle_gate(edit self) {
-  claim succeeds == (old @car.is_gate_wanted or may_unlock(old @car))
-  claim succeeds == (@car.is_gate_wanted != old @car.is_gate_wanted)
+  claim succeeds == ((old @car).is_gate_asked_for() or may_unlock(old @car))
+  claim succeeds == (@car.is_gate_asked_for() != (old @car).is_gate_asked_for())
 
   if @car.is_gate_asked_for() { @car.shut_gate() } else { @car.open_gate() }
 }
 
-pub fn Shift.start_inch(edit self, way: Way, hand: Hand) { @car.start_inch(way, hand) }
+pub fn Shift.start_inch(edit self, way: Way, hand: Hand) {
+  claim takes_press(old @car, @car, way, hand)
+
+  @car.start_inch(way, hand)
+}
 
 pub fn Shift.tick(edit self, lever: Drive) -> List<Cue> {
-  // The hoist gets the lever's setting if the gate is shut, and no power if it isn't. While the
-  // gate is open, even by a crack, the hoist stays where it is.
+  // The hoist gets the lever's setting or an inch's if the gate is shut, and no power if it isn't.
+  // While the gate is open, even by a crack, the hoist stays where it is.
   claim @car.drive == power_for(old @car, lever)
   claim @car.machine == (old @car.machine).after_tick(@car.drive, old @car.load)
   claim if old @car.gate > 0 or @car.gate > 0 { @car.machine.height == old @car.machine.height }
+
+  // An inch goes on until it has moved the hoist 10 mm, unless the lever or a buffer stops it.
+  claim carries_out_inch(old @car, @car, lever)
 
   // Only a shift with a number gains guests, and they have yet to ring.
   claim @guests.size == old @guests.size
@@ -349,8 +363,8 @@ pub fn Shift.tick(edit self, lever: Drive) -> List<Cue> {
   }
 
   // The gate does as it's asked, once the doorway is clear.
-  claim if @car.is_gate_wanted { @car.gate > old @car.gate or @car.gate == gate_travel_ms }
-  claim if not @car.is_gate_wanted and old @doorway_ms <= tick_ms {
+  claim if old @car.is_gate_wanted { @car.gate > old @car.gate or @car.gate == gate_travel_ms }
+  claim if not old @car.is_gate_wanted and old @doorway_ms <= tick_ms {
     @car.gate < old @car.gate or @car.gate == 0
   }
 
