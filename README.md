@@ -103,10 +103,10 @@ The brief left these open, and they were decided here:
 
 ## What's proved
 
-These hold for any list of guests and any handling of the lever and the gate. The page can start a new
-shift, but can change one only through its methods, and the claims cover any method that's added later.
-A plain function that's added beside those methods could go around the rules about what may change. The
-files are in site/src/rules.
+These hold for any list of guests and any handling of the lever, the gate and the inches. The page can
+start a new shift, but can change one only through its methods, and the claims cover any method that's
+added later. A plain function that's added beside those methods could go around the rules about what may
+change. The files are in site/src/rules.
 
 - **Each guest decides from the step and their own tolerance.** Nobody gets in or out unless the gate
   is fully open, the car is at their floor, and the step is within their tolerance. If the gate is open
@@ -117,9 +117,19 @@ files are in site/src/rules.
   take it over 550 kg waits. The hoist works against that whole load. (shift.stet) That the cable does
   too is only tested.
 - **The motor never drives the car while the gate is open,** even by a crack. The hoist stays where it
-  is, though the cable may still stretch. With the gate shut, the hoist gets the lever's setting, and
-  from rest it starts that way unless a buffer is there. (shift.stet, car.stet, hoist.stet) Turning keys
-  and pointers into that setting is only tested.
+  is, though the cable may still stretch. With the gate shut, the hoist gets the lever's setting, or an
+  inch's while the lever is left alone, and from rest it starts that way unless a buffer is there.
+  (shift.stet, car.stet, hoist.stet) Turning keys and pointers into that setting is only tested.
+- **An inch moves the hoist 9 to 11 mm, the way that was asked,** at any load and temperature, unless the
+  lever cancels it or the buffer ahead cuts it short. It never goes backward or past 11 mm, and once the
+  gate has shut, each tick takes it further or slows it. Those aboard feel one clunk as it stops, and no
+  skid or bump. (shift.stet, car.stet) How long it takes is only tested.
+- **An inch takes no notice of the landing.** Between the buffers, its power depends only on its way and
+  how far it has gone. (inch.stet)
+- **Only a press starts an inch,** and does so just when the hoist is at rest, the lever isn't held and no
+  inch is unfinished. Any other press changes nothing. With no inch under way, only the lever powers the
+  motor, and only the gate's button works the gate. (shift.stet, car.stet) That a pause shuts out a press,
+  that a held key or button counts once, and that whole shifts end as they did before are only tested.
 - **A guest only goes forward,** from expected to waiting, and then to aboard and delivered or else to
   the stairs. So each who has rung is exactly one of those four, and none can skip the ride. They ring
   when the shift's clock reaches their time, unless three have taken the stairs. They keep their name,
@@ -149,7 +159,9 @@ files are in site/src/rules.
   away. (logbook.stet) Noting them is only tested.
 - A request to open the gate succeeds just when the hoist has stopped and the step is within 250 mm, and
   nothing else opens it. The car may bounce further after that. The gate then moves as it was asked,
-  and waits only for someone in the doorway. (shift.stet, car.stet)
+  and waits only for someone in the doorway, or for an inch. When an inch ends without being cancelled,
+  the gate opens just if the player wanted it open and the step is still within 250 mm. (shift.stet,
+  car.stet)
 - At any load and temperature the brake slows the hoist, and holds it once it has stopped. The hoist
   never passes a buffer, or 3 m/s. (hoist.stet)
 - Each stop by the brake adds 12 °C in Full house, up to the limit, and nothing in another shift. Standing
@@ -177,7 +189,7 @@ overflow is checked at run time, as are a few indexes and ranges. No test has fa
   walking. Eight riders and six waiting, and ten and eighteen, are measured in Chromium on a desktop and
   a phone. Others play a whole shift by the keys, and watch the gate shut with the lever held.
 - The keys, the pointer, touch, pausing, the saved records, and fitting windows from a small phone's,
-  360 by 640 either way up, to a desktop's.
+  360 by 640 either way up, to a desktop's. The inches' buttons are measured and touched on both.
 
 The sound is tested only to play without an error. Nobody has listened to it, and the difficulty was set
 by scripted operators and not by people.
