@@ -122,8 +122,8 @@ change. The files are in site/src/rules.
   (shift.stet, car.stet, hoist.stet) Turning keys and pointers into that setting is only tested.
 - **An inch moves the hoist 9 to 11 mm, the way that was asked,** at any load and temperature, unless the
   lever cancels it or the buffer ahead cuts it short. It never goes backward or past 11 mm, and once the
-  gate has shut, each tick takes it further or slows it. Those aboard feel one clunk as it stops, and no
-  skid or bump. (shift.stet, car.stet) How long it takes is only tested.
+  gate has shut, each tick takes it further or slows it. The car clunks as it stops, and never skids or
+  bumps. (shift.stet, car.stet) How long it takes, and what that does to sleep and tea, are only tested.
 - **An inch takes no notice of the landing.** Between the buffers, its power depends only on its way and
   how far it has gone. (inch.stet)
 - **Only a press starts an inch,** and does so just when the hoist is at rest, the lever isn't held and no
