@@ -103,73 +103,98 @@ The brief left these open, and they were decided here:
 
 ## What's proved
 
-These hold for any list of guests and any handling of the lever, the gate and the inches. The page can
-start a new shift, but can change one only through its methods, and the claims cover any method that's
-added later. A plain function that's added beside those methods could go around the rules about what may
-change. The files are in site/src/rules.
+These rules hold for any guests, however the lever, the gate and the inches are worked. Their claims are
+in site/src/rules. The *hoist* is the machine that winds the cable, and the car hangs from that cable.
 
-- **Each guest decides from the step and their own tolerance.** Nobody gets in or out unless the gate
-  is fully open, the car is at their floor, and the step is within their tolerance. If the gate is open
-  and someone who fits accepts the step, the doorway doesn't stay empty. (shift.stet, guests.stet)
-  The step is measured from the cable's end to the nearest landing. Where that end is, and that a badge
-  shows the tolerance, are only tested.
-- **The load is exactly the sum** of the operator, each guest aboard and their things. A guest who would
-  take it over 550 kg waits. The hoist works against that whole load. (shift.stet) That the cable does
-  too is only tested.
+Four gaps apply to them all:
+
+- **The page is only tested.** That includes turning keys and touches into the lever's setting and into
+  presses, pausing, and all that's shown, such as a badge's tolerance, the dials and the report.
+- **The cable is only tested.** So the proofs say how the hoist moves, but not where the car then hangs
+  or how it bounces. They take the car's height as given, and measure the step to the nearest landing.
+- **The amounts of the tips are only tested,** and so is what spills tea or wakes a sleepwalker.
+- **A proof says nothing about a panic.** Overflow of the clock, the counts and the sums, and a few
+  indexes and ranges, are checked as the game runs. No test has failed those checks.
+
+### The brief's three rules
+
+- **Each guest decides from the step and their own tolerance.** Nobody gets in or out unless the gate is
+  fully open, the car is at their floor, and the step is within their tolerance. If someone fits and
+  accepts the step, an open doorway doesn't stay empty. (shift.stet, guests.stet)
+- **The load is exactly the sum** of the operator, each guest aboard and their things. Nobody gets in who
+  would take it over 550 kg. The hoist works against that whole load. (shift.stet)
 - **The motor never drives the car while the gate is open,** even by a crack. The hoist stays where it
-  is, though the cable may still stretch. With the gate shut, the hoist gets the lever's setting, or an
-  inch's while the lever is left alone, and from rest it starts that way unless a buffer is there.
-  (shift.stet, car.stet, hoist.stet) Turning keys and pointers into that setting is only tested.
-- **An inch moves the hoist 9 to 11 mm, the way that was asked,** at any load and temperature, unless the
-  lever cancels it or the buffer ahead cuts it short. It never goes backward or past 11 mm, and once the
-  gate has shut, each tick takes it further or slows it. The car clunks as it stops, and never skids or
-  bumps. (shift.stet, car.stet) How long it takes, and what that does to sleep and tea, are only tested.
-- **An inch takes no notice of the landing.** Between the buffers, its power depends only on its way and
-  how far it has gone. (inch.stet)
-- **Only a press starts an inch,** and does so just when the hoist is at rest, the lever isn't held and no
-  inch is unfinished. Any other press changes nothing. With no inch under way, only the lever powers the
-  motor, and only the gate's button works the gate. (shift.stet, car.stet) That a pause shuts out a press,
-  that a held key or button counts once, and that whole shifts end as they did before are only tested.
-- **A guest only goes forward,** from expected to waiting, and then to aboard and delivered or else to
-  the stairs. So each who has rung is exactly one of those four, and none can skip the ride. They ring
-  when the shift's clock reaches their time, unless three have taken the stairs. They keep their name,
-  tolerance, weight and journey, and never get back spilled tea or lost sleep. A shift is over just when
-  nobody is waiting, aboard, in the doorway or still to ring. The clock never hurries while a guest is
-  waiting or aboard. (shift.stet)
-- **Only a waiting guest whose patience has ended takes the stairs,** and only in Full house. There, nobody
-  is left waiting after that instant, and nobody leaves who fits and accepts the step at an open, empty
-  doorway. One who has left never returns, and adds nothing to the load or the takings. (shift.stet)
-- **The same number gives the same guests and calls,** however it's played, and there's always another to
-  come until three have taken the stairs. The first rings at once, and each travels between two
-  different floors and fits an empty car. (shift.stet, bookings.stet) That their names differ, that all
-  nine kinds come, and the gaps' averages are only tested.
-- **At each crossing, what was earned and what was lost add up to a perfect crossing's tip.** Each loss
-  is just what its own cause took away, and each total is the sum of its kind. (shift.stet, tips.stet,
-  logbook.stet)
-- **Guests cross one at a time.** Each has the doorway for 1.1 seconds, and the gate stays fully open for
-  all of it. Nobody gets in while a rider is ready to get out. (shift.stet)
-- **Every crossing is entered in the logbook exactly once,** with its own guest, step and tip. Nothing
-  else adds an entry, loses one or moves it to another approach. The takings are the sum of those tips.
-  They never fall, and never exceed one perfect ride's tips from each guest. (shift.stet, logbook.stet)
-  The amounts of the tips, and of a perfect ride's, are only tested.
-- When the gate opens, the logbook has an approach to that floor, and a crossing goes under the latest
-  approach. (shift.stet, logbook.stet) That the car is still at that floor when the guest crosses is
-  only tested, since it depends on the cable.
-- A new approach's drawing begins with just the heights that were noted since the car was last over 3 m
-  away. (logbook.stet) Noting them is only tested.
-- A request to open the gate succeeds just when the hoist has stopped and the step is within 250 mm, and
-  nothing else opens it. The car may bounce further after that. The gate then moves as it was asked,
-  and waits only for someone in the doorway, or for an inch. When an inch ends without being cancelled,
-  the gate opens just if the player wanted it open and the step is still within 250 mm. (shift.stet,
-  car.stet)
-- At any load and temperature the brake slows the hoist, and holds it once it has stopped. The hoist
-  never passes a buffer, or 3 m/s. (hoist.stet)
-- Each stop by the brake adds 12 °C in Full house, up to the limit, and nothing in another shift. Standing
-  still and driving only cool it. (hoist.stet, shift.stet) The dial's reading is only tested.
-- With all else the same, a smaller step or a quicker ride never earns a smaller tip. (tips.stet)
+  is, though the cable may still stretch. (shift.stet, car.stet)
 
-A proof says nothing about a tick that panics. That the clock, the counts and the sums of tips don't
-overflow is checked at run time, as are a few indexes and ranges. No test has failed those checks.
+### The hoist and the gate
+
+These are in hoist.stet, car.stet and shift.stet.
+
+- With the gate shut, the motor follows the lever, or an inch if the lever is left alone. Nothing else
+  powers it. From rest, the hoist starts the way that it's driven, unless a buffer is there.
+- At any load and temperature, the brake slows the hoist and then holds it. The hoist never passes a
+  buffer, or goes faster than 3 m/s.
+- In Full house, and in no other shift, each stop by the brake adds an extra 12 °C, up to the limit.
+  Standing still and driving only cool the brake. Braking also warms it as it rubs, in every shift, but
+  that's only tested.
+- A request to open the gate succeeds if the hoist has stopped and the step is within 250 mm, and
+  otherwise fails. The car may bounce further after that.
+- Only the gate's button and an inch work the gate. It moves as it was asked, and waits only for someone
+  in the doorway or for an inch to end.
+
+### Inches
+
+These are in inch.stet, car.stet and shift.stet.
+
+- **An inch moves the hoist 9 to 11 mm, the way that was asked,** at any load and temperature, unless the
+  lever cancels it or a buffer cuts it short. It never goes backward or past 11 mm, and never stalls
+  once the gate has shut. How long it takes is only tested.
+- **An inch takes no notice of the landing.** Between the buffers, its power depends only on its
+  direction and how far it has gone.
+- A press starts an inch if the hoist is at rest, the lever isn't held and no inch is unfinished. Any
+  other press changes nothing, and nothing else starts one.
+- An inch stops with a clunk, and never skids or bumps.
+- After an inch that wasn't cancelled, the gate opens if the player wanted it open and the step is still
+  within 250 mm. Otherwise it stays shut.
+
+### Guests
+
+These are in shift.stet and bookings.stet.
+
+- **A guest only goes forward.** They ring and wait, and then either ride and get out, or take the
+  stairs. They keep their name, tolerance, weight and journey, and never get back spilled tea or lost
+  sleep.
+- Each rings when the shift's clock reaches their time, unless three have taken the stairs. The clock
+  never hurries while anyone is waiting or aboard.
+- **Guests cross one at a time.** Each has the doorway for 1.1 seconds, and the gate stays fully open for
+  all of it. Nobody gets in while a rider is ready to get out.
+- **Guests take the stairs only in Full house, and only when their patience ends.** Anyone who is still
+  waiting then leaves, but never from an open, empty doorway if they fit and accept the step. They
+  never return, and add nothing to the load or the takings.
+- **The same number gives the same guests and calls,** however it's played. The first rings at once, and
+  there's always another to come until three have taken the stairs. Each travels between two different
+  floors, and fits an empty car. That their names differ, that all nine kinds come, and the average gap
+  between calls are only tested.
+- A shift ends by itself when nobody is waiting, aboard, in the doorway or still to ring, and not before.
+
+### Tips and the report's figures
+
+These are in shift.stet, tips.stet and logbook.stet.
+
+- **Every crossing is recorded exactly once,** with its own guest, step and tip. No record is made up,
+  lost or moved to another approach.
+- **The takings are the sum of those tips.** They never fall, and no guest gives more than they would for
+  one perfect ride.
+- **At each crossing, what was earned and what was lost add up to a perfect crossing's tip.** Each loss
+  is only what its own cause took away, and each total is the sum of the losses to that cause.
+- With all else the same, a smaller step or a quicker ride never earns a smaller tip.
+- Opening the gate records an approach to that floor, or continues the latest one there. Each crossing
+  goes under the latest approach. That the car hasn't bounced to another floor by then is only tested.
+- A new approach is drawn from the recorded path since the car was last over 3 m away. Recording that
+  path is only tested.
+
+The page can change a shift only through its methods, and the claims cover any method that's added
+later. A plain function that's added in the same file could go around the rules about what may change.
 
 ## What's only tested
 
@@ -182,6 +207,7 @@ overflow is checked at run time, as are a few indexes and ranges. No test has fa
 - That a careful operator can finish each shift with three stars. In Full house, the same script lasts 8
   to 15 minutes and earns three on each of 20 days, and on most of them if it dawdles for four seconds
   at every stop.
+- That each shift, played by that script, ends just as it did before there was any inching.
 - All that the page shows, since no claim can say what a view draws. For a guest of every kind, a page
   test reads their tolerance back from the badge, waiting and aboard, and from the gauge, the list and
   the report, and adds up the list against the load's dial. Others try generated lines of guests, and
