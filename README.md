@@ -14,19 +14,6 @@ tried only in Chromium.
     stet prove          # proves the claims
     stet release        # writes the site to site/dist
 
-## Open questions
-
-The ticket for inching doesn't settle these. Each says what the game does today, and then the
-alternative.
-
-- An inch has to work in the middle of serving a landing, but the brief says that the motor never drives
-  the car while the gate is open. So the inch shuts the gate, moves the car and opens the gate again,
-  which takes about 1.3 seconds. Should the brief allow an inch with the gate open instead?
-- The gate's button doesn't cancel an inch. It only says whether the gate is to open afterward. Should it
-  cancel one that's still waiting for the gate to shut?
-- Opening the gate again after an inch is another try in the report, as it is when done by hand. Should
-  it be left out of the count?
-
 ## Playing
 
 | | |
@@ -72,9 +59,10 @@ The brief left these open, and they were decided here:
   shift, at any load and temperature, and wherever the landing is.
 - It works whenever the hoist is at rest. If the gate is open, the inch shuts it, once anyone in the
   doorway is through, and opens it again as soon as the hoist has stopped. It stays shut if the inch has
-  left the car more than 250 mm from the landing, or if you had already asked for it to shut.
-- During an inch, Space and the gate's button change whether the gate opens afterward. As ever, a request
-  to open it is refused while the hoist is moving.
+  left the car more than 250 mm from the landing, or if you had already asked for it to shut. The motor
+  never runs with the gate open, and the reopening counts as another try in the report.
+- Space and the gate's button don't cancel an inch, but change whether the gate opens afterward. As ever,
+  a request to open it is refused while the hoist is moving.
 - A press does nothing, then or later, if the hoist is moving, the lever is held (even at the brake), an
   inch is unfinished or the game is paused. A key or a button counts once, as it goes down.
 - Moving the lever cancels what's left of an inch, including the opening of the gate. A buffer cuts it
