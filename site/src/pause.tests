@@ -37,6 +37,43 @@ test "holding Escape down leaves the game paused, and pressing it again carries 
   expect tab.count(role(:dialog)) == 0
 }
 
+test "Escape pauses while the Pause button's tooltip is showing, and again after carrying on" {
+  tab = start(title: "The gala")
+  patience = css("[data-guest='The Maestro'] .tag text")
+  tab.hover("Pause")
+  wait(1s)
+  expect tab.count(role(:tooltip)) == 1
+  at_press = tab.texts(patience)
+  tab.press("escape")
+  wait(5s)
+  expect tab.count(role(:dialog)) == 1
+  expect at_press.last() == "0:44" and tab.texts(patience) == at_press
+
+  tab.press("escape")
+  wait(1s)
+  expect tab.count(role(:dialog)) == 0 and tab.texts(patience).last() == "0:43"
+  tab.press("escape")
+  expect tab.count(role(:dialog)) == 1
+}
+
+test "holding Escape pauses for good while the focus shows the Sound button's tooltip" {
+  tab = start()
+  tab.click("Sound")
+  tab.hover(css(".stage"))
+  tab.press("w")
+  wait(1s)
+  tab.key_down("escape")
+  for _ in 0..3 {
+    wait(500ms)
+    expect tab.count(role(:dialog)) == 1
+    tab.key_repeat("escape")
+  }
+
+  tab.key_up("escape")
+  wait(1s)
+  expect tab.count(role(:dialog)) == 1
+}
+
 test "leaving the window pauses the shift" {
   tab = start()
   tab.hide()
