@@ -42,6 +42,14 @@ pub fn end_shift(tab: BrowserTab) {
   tab.click("End the shift")
 }
 
+// A pause saves the takings, and the notice that they couldn't be saved is drawn outside the game.
+pub fn raise_notice(tab: BrowserTab) {
+  tab.set_storage_full(true)
+  tab.click("Pause")
+  tab.click("Carry on")
+  if not tab.is_visible("Dismiss") { panic("there's no notice") }
+}
+
 pub fn hold(tab: BrowserTab, key: Str, time: Duration) {
   tab.key_down(key)
   wait(time)

@@ -1,5 +1,5 @@
 import test_tabs { css, role, wait }
-import ./helpers { drawn_height_mm, end_shift, start }
+import ./helpers { drawn_height_mm, end_shift, raise_notice, start }
 
 with test_tabs
 
@@ -72,6 +72,31 @@ test "holding Escape pauses for good while the focus shows the Sound button's to
   tab.key_up("escape")
   wait(1s)
   expect tab.count(role(:dialog)) == 1
+}
+
+// All that can take the focus during a shift, apart from a list of guests who are out of sight.
+const controls = ["Sound", "Pause", "Lever", "Open the gate", "Inch up", "Inch down", "Dismiss"]
+
+test "each press of Escape pauses or carries on, whatever is pointed at or has the focus" {
+  set_time_limit(2m)
+  tab = start()
+  tab.set_frame_rate(10)
+  raise_notice(tab)
+  expect tab.count(css("button, [tabindex='0']")) == controls.size
+  focused = each(controls)
+  for pointed_at in controls {
+    for delay in [100ms, 1s] {
+      tab.hover(css(".stage"))
+      tab.focus(focused)
+      tab.hover(pointed_at)
+      wait(delay)
+      tab.press("escape")
+      wait(1s)
+      expect tab.count(role(:dialog)) == 1
+      tab.press("escape")
+      expect tab.count(role(:dialog)) == 0
+    }
+  }
 }
 
 test "leaving the window pauses the shift" {
