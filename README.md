@@ -53,6 +53,10 @@ The brief left these open, and they were decided here:
 - In every shift, the clock hurries to the next call while nobody needs the car.
 - The report of Small hours leads to no next shift.
 
+### Keys, touches and sound
+
+- One press of Esc pauses a running shift, whatever is showing or has the focus.
+
 ### Inching
 
 - One press has the motor move the hoist 10 mm, give or take 1, and the brake stop it. That's so in every

@@ -1,4 +1,5 @@
 // The page: which screen is showing, and what the keys do.
+import browser
 import widgets/shortcuts { Command }
 import widgets/tooltips { Tooltips }
 import ./game { GuestList }
@@ -12,13 +13,12 @@ import ./workplace { Workplace }
 
 with GuestList = game.AsBooked {}
 
-type Shortcut = gate | inch_up | inch_down | pause | mute
+type Shortcut = gate | inch_up | inch_down | mute
 
 const commands: List<Command<Shortcut>> = [
   Command { id: :gate, label: "Open or shut the gate", keys: "space" },
   Command { id: :inch_up, label: "Inch up", keys: "w" },
   Command { id: :inch_down, label: "Inch down", keys: "s" },
-  Command { id: :pause, label: "Pause", keys: "escape" },
   Command { id: :mute, label: "Turn the sound on or off", keys: "m" },
 ]
 
@@ -35,9 +35,22 @@ fn press_key(event: KeyEvent) {
     :gate => game.toggle_gate()
     :inch_up => game.inch(:up)
     :inch_down => game.inch(:down)
-    :pause => game.pause()
     :mute => sound.toggle()
   }
+}
+
+// Escape isn't a command, since it never reaches the page's handler while a tooltip is showing or
+// a notice has the focus. The window hears it before either.
+task hear_escape {
+  window.on_keydown(event => pause_on_escape(event), capture: true)
+}
+
+fn pause_on_escape(event: KeyboardEvent) {
+  if game.phase != :working or event.key != "Escape" { return }
+
+  // Otherwise this same press would close the dialog that it opens.
+  event.prevent_default()
+  if not event.repeat { game.pause() }
 }
 
 view Page() {
