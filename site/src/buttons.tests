@@ -59,3 +59,114 @@ test "while one finger drives, another's tap finds the gate locked, and leaves t
     == ["The gate is locked until the car has stopped.", "Open the gate", "Up"]
   expect tab.attribute("Lever", "aria-valuenow") == "50"
 }
+
+// Two presses of one of these would show as none.
+table Switch | target: Str {
+  gate       | ".gate-button"
+  sound      | "[aria-label='Sound']"
+  pause      | "[aria-label='Pause']"
+}
+
+// The switches that are on, once any late click has come. This then puts them all back.
+fn take_switched(tab: BrowserTab) -> List<Switch> {
+  wait(600ms)
+  var found = List<Switch>()
+  if tab.count(role(:dialog)) == 1 {
+    found.push(:pause)
+    tab.press("escape")
+  }
+
+  if tab.is_visible("Shut the gate") {
+    found.push(:gate)
+    tab.press("space")
+  }
+
+  if tab.attribute("Sound", "aria-pressed") == "true" {
+    found.push(:sound)
+    tab.press("m")
+  }
+
+  found
+}
+
+test "a tap with no other finger down, a click and Enter each count once" {
+  set_time_limit(2m)
+  switch = each(Switch.all)
+  tab = start_on_phone()
+  for way in 0..3 {
+    match way {
+      0 => tab.tap(css(switch.target))
+      1 => tab.click(css(switch.target))
+      else => tab.press_in(css(switch.target), "enter")
+    }
+
+    expect take_switched(tab) == [switch]
+  }
+}
+
+type Place = lever | scene | sliding_on_scene
+
+fn land_on(tab: BrowserTab, place: Place) {
+  if place == :lever { return tab.finger_down("Lever", 210.0, 0.0) }
+  tab.finger_down(css(".stage"), 50.0, 50.0)
+  if place == :sliding_on_scene { tab.finger_move(css(".stage"), 50.0, 120.0) }
+}
+
+test "a tap counts once wherever another finger is, whichever lands first and lifts first" {
+  set_time_limit(2m)
+  switch = each(Switch.all)
+  tab = start_on_phone()
+  for place in Place.all {
+    for (lands_first, lifts_first) in [(false, true), (false, false), (true, true), (true, false)] {
+      // A slide beside a finger that's already down would be a pinch.
+      if lands_first and place == :sliding_on_scene { continue }
+      if not lands_first { land_on(tab, place) }
+      tab.finger_down(css(switch.target), 15.0, 15.0, finger: 2)
+      if lands_first { land_on(tab, place) }
+      for finger in if lifts_first { [2, 1] } else { [1, 2] } { tab.finger_up(finger: finger) }
+      expect take_switched(tab) == [switch]
+    }
+  }
+}
+
+test "a touch may wobble, but isn't a tap if it slides or is interrupted, with or without another" {
+  set_time_limit(2m)
+  switch = each(Switch.all)
+  tab = start_on_phone()
+  for has_company in [false, true] {
+    for (slide, is_interrupted) in [(20.0, false), (0.0, true), (8.0, false)] {
+      if has_company { land_on(tab, :lever) }
+      tab.finger_down(css(switch.target), 15.0, 15.0, finger: 2)
+      tab.finger_move(css(switch.target), 15.0, 15.0 + slide, finger: 2)
+      tab.finger_move(css(switch.target), 15.0, 15.0, finger: 2)
+      if is_interrupted { tab.cancel_touch() } else { tab.finger_up(finger: 2) }
+      if has_company and not is_interrupted { tab.finger_up() }
+      expect take_switched(tab) == if slide == 8.0 { [switch] } else { [] }
+    }
+  }
+}
+
+test "two buttons that are tapped together both count, but the gate's not once the game is paused" {
+  set_time_limit(2m)
+  tab = start_on_phone()
+  for (first, second) in [(Switch.gate, Switch.sound), (:gate, :pause), (:pause, :gate)] {
+    tab.finger_down(css(first.target), 15.0, 15.0)
+    tab.finger_down(css(second.target), 15.0, 15.0, finger: 2)
+    tab.finger_up()
+    tab.finger_up(finger: 2)
+    switched = take_switched(tab)
+    expect switched.has(first) and switched.has(second) == (first != :pause)
+  }
+}
+
+test "a second finger also works the pause's buttons" {
+  tab = start_on_phone()
+  land_on(tab, :lever)
+  for label in ["Pause", "Carry on", "Pause", "End the shift"] {
+    tap_with(tab, 2, label)
+    wait(600ms)
+    expect tab.count(role(:dialog)) == if label == "Pause" { 1 } else { 0 }
+  }
+
+  expect tab.count(css(".report")) == 1
+}
