@@ -56,6 +56,8 @@ The brief left these open, and they were decided here:
 ### Keys, touches and sound
 
 - One press of Esc pauses a running shift, whatever is showing or has the focus.
+- A tap on the gate's button, Sound, Pause or the pause's own buttons counts once, as the finger lifts,
+  wherever another finger is. A touch that slides or is interrupted isn't a tap.
 
 ### Inching
 

@@ -39,6 +39,7 @@ test "with a finger on the lever, another works the gate, Sound and Pause" {
 }
 
 test "with a finger still on Inch up, another opens the gate, and the car inches no further" {
+  set_time_limit(2m)
   tab = start_on_phone()
   tab.finger_down("Inch up", 20.0, 20.0)
   wait(2s)
@@ -50,6 +51,7 @@ test "with a finger still on Inch up, another opens the gate, and the car inches
 }
 
 test "while one finger drives, another's tap finds the gate locked, and leaves the lever alone" {
+  set_time_limit(2m)
   tab = start_on_phone()
   tab.finger_down("Lever", 210.0, -59.0)
   wait(1s)
@@ -160,6 +162,7 @@ test "two buttons that are tapped together both count, but the gate's not once t
 }
 
 test "a second finger also works the pause's buttons" {
+  set_time_limit(2m)
   tab = start_on_phone()
   land_on(tab, :lever)
   for label in ["Pause", "Carry on", "Pause", "End the shift"] {

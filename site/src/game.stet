@@ -103,6 +103,7 @@ task pause_when_away {
 }
 
 pub fn toggle_gate() {
+  if @phase != :working { return }
   @refusal = none
   @shift.toggle_gate() catch why {
     explain(why)

@@ -1,4 +1,5 @@
 import widgets/dialog
+import ./buttons { Button }
 import ./game
 import ./help { Help }
 
@@ -18,8 +19,8 @@ pub view Pause() {
       <p>{game.job.lesson()}</p>
       <Help/>
       <div class="row">
-        <button class="primary" autofocus on.click={game.resume()}>"Carry on"</button>
-        <button on.click={game.finish()}>"End the shift"</button>
+        <Button class="primary" autofocus on.press={game.resume()}>"Carry on"</Button>
+        <Button on.press={game.finish()}>"End the shift"</Button>
       </div>
     </div>
   </dialog.Dialog>

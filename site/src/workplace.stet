@@ -1,5 +1,6 @@
 // The screen on which a shift is worked.
 import icons { Icon }
+import ./buttons { Button }
 import ./game
 import ./panel/manifest { Manifest }
 import ./panel/panel { Controls }
@@ -47,25 +48,25 @@ view Masthead() {
     }
     <p><small>"Tips"</small><b class="tips">{words.money(game.shift.book.cents())}</b></p>
     <div class="buttons">
-      <button
+      <Button
         class="ghost icon"
         aria-label="Sound"
         aria-pressed={sound.is_on}
         data-tip="Sound"
         data-tip-keys="M"
-        on.click={sound.toggle()}
+        on.press={sound.toggle()}
       >
         <Icon name={if sound.is_on { icons.volume_2 } else { icons.volume_x }}/>
-      </button>
-      <button
+      </Button>
+      <Button
         class="ghost icon"
         aria-label="Pause"
         data-tip="Pause"
         data-tip-keys="Esc"
-        on.click={game.pause()}
+        on.press={game.pause()}
       >
         <Icon name={icons.pause}/>
-      </button>
+      </Button>
     </div>
   </header>
 }

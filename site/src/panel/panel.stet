@@ -1,5 +1,6 @@
 // The operator's controls and instruments.
 import icons { Icon }
+import ../buttons { Button }
 import ../game
 import ../rules/car { Car }
 import ../rules/hoist { balanced_kg, rated_kg }
@@ -12,13 +13,13 @@ pub view Controls() {
     <Gauge shift={game.shift} chalk_mm={game.chalk_mm}/>
     <Quadrant setting={game.handle.setting()}/>
     <div class="switches">
-      <button
+      <Button
         class="gate-button"
         class.primary={game.shift.car.gate_refusal() is none}
-        on.click={game.toggle_gate()}
+        on.press={game.toggle_gate()}
       >
         {gate_label(game.shift.car)}
-      </button>
+      </Button>
       <div class="inches"><InchButton way={:up}/><InchButton way={:down}/></div>
       <Dials car={game.shift.car}/>
     </div>
