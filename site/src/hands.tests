@@ -1,0 +1,48 @@
+import test_tabs { BrowserTab, css, wait }
+import ./helpers { drawn_height_mm, start }
+
+// The lever's height, in its drawing, for a setting.
+fn y_for(setting: Int) -> F64 { F64(setting) * -1.18 }
+
+fn setting(tab: BrowserTab) -> Int? {
+  wait(200ms)
+  tab.attribute("Lever", "aria-valuenow")?.to_int()
+}
+
+test "a second finger that brushes the lever leaves it to the first" with test_tabs {
+  set_time_limit(2m)
+  tab = start()
+  tab.set_frame_rate(10)
+  tab.finger_down("Lever", 210.0, y_for(33))
+  tab.finger_down("Lever", 210.0, y_for(-85), finger: 2)
+  expect setting(tab) == 33
+  tab.finger_move("Lever", 190.0, y_for(-40), finger: 2)
+  expect setting(tab) == 33
+  tab.finger_up(finger: 2)
+  expect setting(tab) == 33
+  tab.finger_move("Lever", 210.0, y_for(67))
+  expect setting(tab) == 67
+
+  tab.finger_move("Lever", 210.0, 0.0)
+  wait(9s)
+  stopped_at = drawn_height_mm(tab)
+  tab.finger_down("Inch up", 20.0, 20.0, finger: 2)
+  tab.finger_up(finger: 2)
+  wait(4s)
+  expect drawn_height_mm(tab) == stopped_at and tab.count(css(".unfinished")) == 0
+}
+
+test "a second finger doesn't inherit the lever, but has it if it lands again" with test_tabs {
+  set_time_limit(2m)
+  tab = start()
+  tab.set_frame_rate(10)
+  tab.finger_down("Lever", 210.0, y_for(50))
+  tab.finger_down("Lever", 210.0, y_for(-85), finger: 2)
+  tab.finger_up()
+  expect setting(tab) == 0
+  tab.finger_move("Lever", 210.0, y_for(-40), finger: 2)
+  expect setting(tab) == 0
+  tab.finger_up(finger: 2)
+  tab.finger_down("Lever", 210.0, y_for(-85), finger: 2)
+  expect setting(tab) == -85
+}
