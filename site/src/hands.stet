@@ -1,55 +1,23 @@
 // What the player's fingers are doing to the lever.
 import ./rules/hoist { Drive }
-import ./rules/lever { Hand, Way }
+import ./rules/holds { Holds, way_of }
+import ./rules/lever { Hand }
 
-// If both arrows are held, the later one counts.
-var held_arrows: List<Way> = []
-var is_shift_held = false
+var held = Holds()
 
-// The pointer that has hold of the lever, and where it's holding it.
-data Grip { pointer: Int, setting: Drive }
+pub live hand: Hand = @held.hand()
 
-var grip: Grip? = none
+pub fn let_go() { @held = Holds() }
 
-pub live hand: Hand = match (@grip, @held_arrows.last()) {
-  (some(held), _) => :at(held.setting)
-  (none, some(way)) => :easing(way, @is_shift_held)
-  (none, none) => :off
-}
+pub fn grab(pointer: Int, setting: Drive) { @held.grab(pointer, setting) }
 
-pub fn let_go() {
-  @held_arrows = []
-  @is_shift_held = false
-  @grip = none
-}
+pub fn drag(pointer: Int, setting: Drive) { @held.drag(pointer, setting) }
 
-pub fn grab(pointer: Int, setting: Drive) { @grip = Grip { pointer, setting } }
-
-pub fn drag(pointer: Int, setting: Drive) {
-  if @grip?.pointer == pointer { grab(pointer, setting) }
-}
-
-pub fn drop(pointer: Int) {
-  if @grip?.pointer == pointer { @grip = none }
-}
-
-fn arrow_of(event: KeyEvent) -> Way? {
-  match event.key {
-    "ArrowUp" => Way.up
-    "ArrowDown" => Way.down
-    else => none
-  }
-}
+pub fn drop(pointer: Int) { @held.drop(pointer) }
 
 pub fn press_key(event: KeyEvent) {
-  @is_shift_held = event.shift
-  way = arrow_of(event) else return
-  event.prevent_default()
-  if not @held_arrows.has(way) { @held_arrows.push(way) }
+  if way_of(event) is not none { event.prevent_default() }
+  @held.press_key(event)
 }
 
-pub fn release_key(event: KeyEvent) {
-  @is_shift_held = event.shift
-  way = arrow_of(event) else return
-  @held_arrows.retain(held => held != way)
-}
+pub fn release_key(event: KeyEvent) { @held.release_key(event) }
