@@ -46,3 +46,40 @@ test "a second finger doesn't inherit the lever, but has it if it lands again" w
   tab.finger_down("Lever", 210.0, y_for(-85), finger: 2)
   expect setting(tab) == -85
 }
+
+test "an interruption or a pause frees the lever for the next finger" with test_tabs {
+  set_time_limit(2m)
+  tab = start()
+  tab.set_frame_rate(10)
+  tab.finger_down("Lever", 210.0, y_for(50))
+  if each(true, false) {
+    tab.cancel_touch()
+  } else {
+    tab.press("escape")
+    tab.press("escape")
+    tab.finger_move("Lever", 210.0, y_for(80))
+  }
+
+  expect setting(tab) == 0
+  tab.finger_down("Lever", 210.0, y_for(-50), finger: 2)
+  expect setting(tab) == -50
+}
+
+test "a finger and the mouse don't take the lever from each other" with test_tabs {
+  set_time_limit(2m)
+  tab = start()
+  tab.set_frame_rate(10)
+  tab.point_at("Lever", 210.0, y_for(50))
+  tab.pointer_down()
+  tab.finger_down("Lever", 210.0, y_for(-50))
+  expect setting(tab) == 50
+  tab.finger_up()
+  expect setting(tab) == 50
+  tab.pointer_up()
+
+  tab.finger_down("Lever", 210.0, y_for(-50))
+  tab.pointer_down()
+  expect setting(tab) == -50
+  tab.pointer_up()
+  expect setting(tab) == -50
+}
