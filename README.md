@@ -58,6 +58,8 @@ The brief left these open, and they were decided here:
 - One press of Esc pauses a running shift, whatever is showing or has the focus.
 - A tap on the gate's button, Sound, Pause or the pause's own buttons counts once, as the finger lifts,
   wherever another finger is. A touch that slides or is interrupted isn't a tap.
+- The first finger or mouse on the lever keeps it until it lifts, its touch is interrupted or the game
+  pauses. Another that lands meanwhile does nothing to the lever for the whole of that touch.
 
 ### Inching
 

@@ -37,7 +37,8 @@ pub fn Holds.grab(edit self, pointer: Int, setting: Drive) {
   claim @grip
     == if has_other_pointer(old self, pointer) { old @grip } else { Grip { pointer, setting } }
 
-  @grip = Grip { pointer, setting }
+  // The same pointer can land twice, if the page never heard it lift.
+  if @grip is none or @grip?.pointer == pointer { @grip = Grip { pointer, setting } }
 }
 
 pub fn Holds.drag(edit self, pointer: Int, setting: Drive) {
