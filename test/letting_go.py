@@ -1,5 +1,5 @@
 #!/usr/bin/env -S python3 -B
-"""The lever is let go by keys that a page test can't press."""
+"""The lever is let go in ways that a page test can't bring about."""
 import time
 
 from chromium import Tab, open_browser
@@ -49,3 +49,11 @@ with open_browser() as browser:
 
     crawl_by_number_pad(tab, "2", "ArrowDown", -32)
     assert 3 * FLOOR_MM < stopped_height_mm(tab) < top
+
+    # A menu can swallow the mouse's release, and the page then sees it move with no button down.
+    lever = tab.middle("#lever")
+    tab.send("Input.dispatchMouseEvent", type="mousePressed", button="left", **lever)
+    tab.send("Input.dispatchMouseEvent", type="mouseMoved", button="left", x=lever["x"], y=0)
+    assert setting(tab) == 100
+    tab.send("Input.dispatchMouseEvent", type="mouseMoved", x=lever["x"], y=lever["y"] - 50)
+    assert setting(tab) == 0, "the lever follows a mouse that isn't down"

@@ -1,5 +1,7 @@
 import test_tabs { BrowserTab, css, wait }
-import ./helpers { drawn_height_mm, start }
+import ./helpers { controls, drawn_height_mm, raise_notice, start }
+
+with test_tabs
 
 // The lever's height, in its drawing, for a setting.
 fn y_for(setting: Int) -> F64 { F64(setting) * -1.18 }
@@ -9,7 +11,7 @@ fn setting(tab: BrowserTab) -> Int? {
   tab.attribute("Lever", "aria-valuenow")?.to_int()
 }
 
-test "a second finger that brushes the lever leaves it to the first" with test_tabs {
+test "a second finger that brushes the lever leaves it to the first" {
   set_time_limit(2m)
   tab = start()
   tab.set_frame_rate(10)
@@ -32,7 +34,7 @@ test "a second finger that brushes the lever leaves it to the first" with test_t
   expect drawn_height_mm(tab) == stopped_at and tab.count(css(".unfinished")) == 0
 }
 
-test "a second finger doesn't inherit the lever, but has it if it lands again" with test_tabs {
+test "a second finger doesn't inherit the lever, but has it if it lands again" {
   set_time_limit(2m)
   tab = start()
   tab.set_frame_rate(10)
@@ -47,7 +49,7 @@ test "a second finger doesn't inherit the lever, but has it if it lands again" w
   expect setting(tab) == -85
 }
 
-test "an interruption or a pause frees the lever for the next finger" with test_tabs {
+test "an interruption or a pause frees the lever for the next finger" {
   set_time_limit(2m)
   tab = start()
   tab.set_frame_rate(10)
@@ -65,7 +67,7 @@ test "an interruption or a pause frees the lever for the next finger" with test_
   expect setting(tab) == -50
 }
 
-test "a finger and the mouse don't take the lever from each other" with test_tabs {
+test "a finger and the mouse don't take the lever from each other" {
   set_time_limit(2m)
   tab = start()
   tab.set_frame_rate(10)
@@ -82,4 +84,26 @@ test "a finger and the mouse don't take the lever from each other" with test_tab
   expect setting(tab) == -50
   tab.pointer_up()
   expect setting(tab) == -50
+}
+
+test "an arrow lets go of the lever wherever the focus has gone since" {
+  set_time_limit(2m)
+  tab = start()
+  raise_notice(tab)
+  for control in controls {
+    tab.focus("Lever")
+    tab.key_down("up")
+    expect setting(tab) != 0
+    tab.focus(control)
+    tab.key_up("up")
+    expect setting(tab) == 0
+  }
+}
+
+test "the context menu lets go of an arrow, since it would hide that key's lifting" {
+  tab = start()
+  tab.key_down("up")
+  expect setting(tab) != 0
+  tab.right_click(css(".stage"))
+  expect setting(tab) == 0
 }

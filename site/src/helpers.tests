@@ -42,6 +42,9 @@ pub fn end_shift(tab: BrowserTab) {
   tab.click("End the shift")
 }
 
+// All that can take the focus during a shift, apart from a list of guests who are out of sight.
+pub const controls = ["Sound", "Pause", "Lever", "Open the gate", "Inch up", "Inch down", "Dismiss"]
+
 // A pause saves the takings, and the notice that they couldn't be saved is drawn outside the game.
 pub fn raise_notice(tab: BrowserTab) {
   tab.set_storage_full(true)

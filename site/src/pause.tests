@@ -1,5 +1,5 @@
 import test_tabs { css, role, wait }
-import ./helpers { drawn_height_mm, end_shift, raise_notice, start }
+import ./helpers { controls, drawn_height_mm, end_shift, raise_notice, start }
 
 with test_tabs
 
@@ -73,9 +73,6 @@ test "holding Escape pauses for good while the focus shows the Sound button's to
   wait(1s)
   expect tab.count(role(:dialog)) == 1
 }
-
-// All that can take the focus during a shift, apart from a list of guests who are out of sight.
-const controls = ["Sound", "Pause", "Lever", "Open the gate", "Inch up", "Inch down", "Dismiss"]
 
 test "each press of Escape pauses or carries on, whatever is pointed at or has the focus" {
   set_time_limit(2m)
