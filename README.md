@@ -60,6 +60,9 @@ The brief left these open, and they were decided here:
   wherever another finger is. A touch that slides or is interrupted isn't a tap.
 - The first finger or mouse on the lever keeps it until it lifts, its touch is interrupted or the game
   pauses. Another that lands meanwhile does nothing to the lever for the whole of that touch.
+- The lever follows only a key or a pointer that's still down. Letting go of the key that took it lets go
+  of it, whatever that key types by then. Opening the context menu or letting go of Command lets go of the
+  arrows too, since either can hide a key's lifting from the page.
 
 ### Inching
 

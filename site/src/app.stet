@@ -57,11 +57,7 @@ view Page() {
   // Full house borrows the sky of teatime.
   live sky = if game.job is :duty(duty) { duty } else { Duty.tea }
 
-  <main
-    class="dark hotel {@sky.name}"
-    on.keydown={press_key(event)}
-    on.keyup={hands.release_key(event)}
-  >
+  <main class="dark hotel {@sky.name}" on.keydown={press_key(event)}>
     match game.phase {
       :choosing => <Menu/>
       :working | :paused => <Workplace/>

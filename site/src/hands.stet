@@ -1,4 +1,5 @@
 // What the player's fingers are doing to the lever.
+import browser
 import ./rules/hoist { Drive }
 import ./rules/holds { Holds, way_of }
 import ./rules/lever { Hand }
@@ -20,4 +21,12 @@ pub fn press_key(event: KeyEvent) {
   @held.press_key(event)
 }
 
-pub fn release_key(event: KeyEvent) { @held.release_key(event) }
+// The window hears a key lift wherever the focus has gone since, but not behind the context menu.
+task hear_keys_lift {
+  window.on_keyup(event => release_key(event), capture: true)
+  window.on_contextmenu(_ => @held.release_arrows(), capture: true)
+}
+
+fn release_key(event: KeyboardEvent) {
+  @held.release_key(KeyEvent { code: event.code, key: event.key, shift: event.shift_key })
+}

@@ -31,6 +31,7 @@ pub view Quadrant(setting: Drive) {
     on.pointermove={hands.drag(event.id, setting_at(event))}
     on.pointerup={hands.drop(event.id)}
     on.pointercancel={hands.drop(event.id)}
+    on.lostpointercapture={if event.target_is_self { hands.drop(event.id) }}
   >
     <path class="plate" d="M 150 -146 H 222 A 266 266 0 0 1 222 146 H 150 Z"/>
     <path class="slot" d="M 209 -118 A 240 240 0 0 1 209 118"/>

@@ -5,7 +5,10 @@ import ./lever { Hand, Way }
 // The pointer that has hold of the lever, and where it's holding it.
 data Grip { pointer: Int, setting: Drive }
 
-pub type Holds { grip: Grip? = none, arrows: List<Way> = [], is_shift_held: Bool = false }
+// A key that went down as an arrow. On the number pad, it may type a digit by the time it lifts.
+data Arrow { key: Text, way: Way }
+
+pub type Holds { grip: Grip? = none, arrows: List<Arrow> = [], is_shift_held: Bool = false }
   // A pointer keeps the lever until it lifts, whatever else is pressed.
   claim every pub method except [drop] {
     if (old @grip) is some(first) { @grip?.pointer == first.pointer }
@@ -15,6 +18,10 @@ pub type Holds { grip: Grip? = none, arrows: List<Way> = [], is_shift_held: Bool
     if (old @grip) is none { @grip is none }
   }
   claim every pub method except [grab, drag, drop] { @grip == old @grip }
+  // A key takes the lever only as it goes down.
+  claim every pub method except [press_key] {
+    every arrow in @arrows { (old @arrows).has(arrow) }
+  }
 
 spec fn has_other_pointer(holds: Holds, pointer: Int) -> Bool {
   holds.grip is some(held) and held.pointer != pointer
@@ -25,10 +32,11 @@ pub fn Holds.new() -> Holds { Holds {} }
 // If both arrows are held, the later one counts.
 pub fn Holds.hand(self) -> Hand {
   claim if @grip is some(held) { result == :at(held.setting) }
+  claim (result == :off) == (@grip is none and @arrows.is_empty())
 
   match (@grip, @arrows.last()) {
     (some(held), _) => :at(held.setting)
-    (none, some(way)) => :easing(way, @is_shift_held)
+    (none, some(arrow)) => :easing(arrow.way, @is_shift_held)
     (none, none) => :off
   }
 }
@@ -61,14 +69,38 @@ pub fn way_of(event: KeyEvent) -> Way? {
   }
 }
 
+// Which key it is, whatever it types. An on-screen keyboard's may have no code.
+fn key_of(event: KeyEvent) -> Str {
+  claim event.code.is_empty() or result == event.code
+
+  if event.code.is_empty() { event.key } else { event.code }
+}
+
 pub fn Holds.press_key(edit self, event: KeyEvent) {
+  claim every arrow in @arrows { (old @arrows).has(arrow) or arrow.key == key_of(event) }
+  claim if event.key is "ArrowUp" | "ArrowDown" { @hand() != :off }
+
   @is_shift_held = event.shift
-  way = way_of(event) else return
-  if not @arrows.has(way) { @arrows.push(way) }
+  arrow = Arrow { key: key_of(event), way: way_of(event) else return }
+  if not @arrows.has(arrow) { @arrows.push(arrow) }
 }
 
 pub fn Holds.release_key(edit self, event: KeyEvent) {
+  // The key that took the lever lets go of it, whatever it types by now, and other keys hold on.
+  claim every arrow in @arrows { arrow.key != key_of(event) }
+  claim every arrow in old @arrows {
+    @arrows.has(arrow) or arrow.key == key_of(event) or event.key == "Meta"
+  }
+
   @is_shift_held = event.shift
-  way = way_of(event) else return
-  @arrows.retain(held => held != way)
+  @arrows.retain(arrow => arrow.key != key_of(event))
+
+  // A Mac doesn't report a key that lifts while Command is down.
+  if event.key == "Meta" { @release_arrows() }
+}
+
+pub fn Holds.release_arrows(edit self) {
+  claim @arrows.is_empty()
+
+  @arrows = []
 }
