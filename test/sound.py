@@ -4,13 +4,20 @@ from chromium import Tab, open_browser
 
 SOUND = "[aria-label='Sound']"
 
-# This keeps each tone that the page starts, and its pitch.
+# This keeps each tone that the page starts, and whether it has turned up the motor's hum.
 LISTENER = """
   const tones = []
   const start = OscillatorNode.prototype.start
   OscillatorNode.prototype.start = function (...args) {
     tones.push({ context: this.context, pitch: this.frequency.value })
     start.apply(this, args)
+  }
+
+  let has_hummed = false
+  const glide = AudioParam.prototype.setTargetAtTime
+  AudioParam.prototype.setTargetAtTime = function (value, ...args) {
+    has_hummed ||= value == 0.09
+    return glide.call(this, value, ...args)
   }
 """
 
@@ -50,7 +57,57 @@ def start_in_silence(browser):
     return tab
 
 
+def touch(tab, kind, *points):
+    tab.send("Input.dispatchTouchEvent", type=kind, touchPoints=points)
+
+
+def tap(tab, selector):
+    touch(tab, "touchStart", tab.middle(selector))
+    touch(tab, "touchEnd")
+
+
+def above_brake(tab):
+    middle = tab.middle("#lever")
+    return {**middle, "y": middle["y"] - 40}
+
+
+# Each of these makes a noise: the gate's rattle or the motor's hum.
+INPUTS = {
+    "Space": lambda tab: press(tab, "Space", " "),
+    "an arrow": lambda tab: tab.key_down("ArrowUp", "ArrowUp"),
+    "a click": lambda tab: tab.click(".gate-button"),
+    "a tap": lambda tab: tap(tab, ".gate-button"),
+    "a tap on an inch": lambda tab: tap(tab, ".inch"),
+    "a finger on the lever": lambda tab: touch(tab, "touchStart", above_brake(tab)),
+    "the mouse on the lever": lambda tab: tab.send(
+        "Input.dispatchMouseEvent", type="mousePressed", button="left", **above_brake(tab)
+    ),
+}
+
+
+def check_next_input_is_heard(browser, other, name, is_suspended):
+    tab = start_in_silence(browser)
+    other.read("localStorage.setItem('mind-the-step-sound', true)")
+    tab.until(f"document.querySelector(`{SOUND}`).ariaPressed == 'true'")
+    if is_suspended:
+        # A phone does this to a tab that has been left.
+        press(tab, "KeyX", "x")
+        tab.until("tones[0].context.state == 'running'")
+        tab.read("tones[0].context.suspend()")
+
+    INPUTS[name](tab)
+    tab.wait_frames()
+    assert tab.read("has_hummed || tones.some(tone => tone.pitch == 520)"), f"{name} was silent"
+    tab.until("tones.every(tone => tone.context.state == 'running')")
+    tab.send("Page.close")
+
+
 with open_browser() as browser:
+    other = Tab(browser)
+    for is_suspended in [False, True]:
+        for name in INPUTS:
+            check_next_input_is_heard(browser, other, name, is_suspended)
+
     tab = start_in_silence(browser)
     switch_in_second_tab(browser, tab, is_on=True)
     assert gate_rattles(tab), "the sound shows as on, but is silent"
