@@ -63,6 +63,8 @@ The brief left these open, and they were decided here:
 - The lever follows only a key or a pointer that's still down. Letting go of the key that took it lets go
   of it, whatever that key types by then. Opening the context menu or letting go of Command lets go of the
   arrows too, since either can hide a key's lifting from the page.
+- Every tab shares the sound's switch. A tab that shows it as on plays from the next key, click or tap
+  there, at the latest.
 
 ### Inching
 

@@ -53,7 +53,7 @@ def switch_in_second_tab(browser, first, is_on):
 def start_in_silence(browser):
     tab = Tab(browser, preload=LISTENER + "localStorage.setItem('mind-the-step-sound', false)")
     tab.start_breakfast()
-    assert tab.attribute(SOUND, "aria-pressed") == "false" and not gate_rattles(tab)
+    assert tab.attribute(SOUND, "aria-pressed") == "false"
     return tab
 
 
@@ -76,6 +76,7 @@ INPUTS = {
     "Space": lambda tab: press(tab, "Space", " "),
     "an arrow": lambda tab: tab.key_down("ArrowUp", "ArrowUp"),
     "a click": lambda tab: tab.click(".gate-button"),
+    "a screen reader's click": lambda tab: tab.read("document.querySelector('.gate-button').click()"),
     "a tap": lambda tab: tap(tab, ".gate-button"),
     "a tap on an inch": lambda tab: tap(tab, ".inch"),
     "a finger on the lever": lambda tab: touch(tab, "touchStart", above_brake(tab)),
@@ -109,6 +110,7 @@ with open_browser() as browser:
             check_next_input_is_heard(browser, other, name, is_suspended)
 
     tab = start_in_silence(browser)
+    assert not gate_rattles(tab)
     switch_in_second_tab(browser, tab, is_on=True)
     assert gate_rattles(tab), "the sound shows as on, but is silent"
     switch_in_second_tab(browser, tab, is_on=False)

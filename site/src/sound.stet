@@ -11,7 +11,7 @@ data Speaker { context: AudioContext, hum: Drone, squeal: Drone }
 live choice = storage.slot("mind-the-step-sound", true)
 pub live is_on: Bool = @choice.value
 
-// A browser allows sound only after a click or a key press, so this is made when a shift begins.
+// A browser allows sound only after a click or a key press, so this is made at one.
 var speaker: Speaker? = none
 
 pub fn toggle() {
@@ -20,10 +20,31 @@ pub fn toggle() {
   hush()
 }
 
+// Another tab may switch the sound on, or the browser suspend it, in the middle of a shift. These
+// listeners run before the press's own handler, so that its noise is heard too.
+pub fn wake_at_each_press() {
+  window.on_keydown(_ => wake(), capture: true)
+  window.on_pointerdown(_ => wake(), capture: true)
+  window.on_click(_ => wake(), capture: true)
+
+  // Some browsers allow sound only as a finger lifts.
+  window.on_touchend(_ => wake(), capture: true)
+}
+
 pub fn wake() {
-  if not @is_on or @speaker is not none or not window.supports("AudioContext") { return }
+  if not @is_on or not window.supports("AudioContext") { return }
+  if @speaker is some(output) { return resume(output.context) }
   context = AudioContext()
   @speaker = Speaker { context, hum: drone(context), squeal: drone(context) }
+}
+
+// If the browser refuses, the next press tries again.
+action resume(context: AudioContext) {
+  overlap if running
+
+  if context.state != :running {
+    await context.resume() catch _ {}
+  }
 }
 
 fn drone(context: AudioContext) -> Drone {

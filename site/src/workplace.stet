@@ -11,6 +11,8 @@ import ./sound
 import ./words
 
 pub view Workplace() {
+  task keep_sound_awake { sound.wake_at_each_press() }
+
   <div class="workplace">
     <Masthead/>
     <Tower shift={game.shift}/>
