@@ -11,6 +11,7 @@ tried only in Chromium.
 
     stet run --watch    # serves it at http://127.0.0.1:8080 (needs Node 22.15 or later)
     stet test           # runs the tests, some of them in Chromium
+    stet test --scripts # also runs the scripts in test/ (needs Python 3.10 or later)
     stet prove          # proves the claims
     stet release        # writes the site to site/dist
 
@@ -109,8 +110,9 @@ in site/src/rules. The *hoist* is the machine that winds the cable, and the car 
 
 Four gaps apply to them all:
 
-- **The page is only tested.** That includes turning keys and touches into the lever's setting and into
-  presses, pausing, and all that's shown, such as a badge's tolerance, the dials and the report.
+- **The page is only tested.** That includes hearing keys and touches, turning them into the lever's
+  setting and into presses, pausing, and all that's shown, such as a badge's tolerance, the dials and the
+  report.
 - **The cable is only tested.** So the proofs say how the hoist moves, but not where the car then hangs
   or how it bounces. They take the car's height as given, and measure the step to the nearest landing.
 - **The amounts of the tips are only tested,** and so is what spills tea or wakes a sleepwalker.
@@ -126,6 +128,18 @@ Four gaps apply to them all:
   would take it over 550 kg. The hoist works against that whole load. (shift.stet)
 - **The motor never drives the car while the gate is open,** even by a crack. The hoist stays where it
   is, though the cable may still stretch. (shift.stet, car.stet)
+
+### Holding the lever
+
+These are in holds.stet and lever.stet. They cover the presses and releases that the page hears. That it
+hears them all, and that a pause frees the lever, are only tested.
+
+- **A pointer that has the lever keeps it until it lifts,** and no other pointer or key moves the lever
+  meanwhile. A pointer takes it only by landing when no other has it.
+- **A key lets go of the lever when it lifts,** whatever it types by then, and takes it only as it goes
+  down. No other key's lifting lets go for it, apart from Command's. Which way the keys drive, and that
+  the later of two counts, are only tested.
+- With no key or pointer holding it, the lever is at the brake.
 
 ### The hoist and the gate
 
@@ -217,18 +231,25 @@ later. A plain function that's added in the same file could go around the rules 
   a phone. Others play a whole shift by the keys, and watch the gate shut with the lever held.
 - The keys, the pointer, touch, pausing, the saved records, and fitting windows from a small phone's,
   360 by 640 either way up, to a desktop's. The inches' buttons are measured and touched on both.
+- That Esc pauses with the pointer and the focus on any control, and that a tap counts once beside another
+  finger, whichever lands and lifts first. Generated strokes on a keyboard with a number pad are compared
+  with a list of the keys that are down.
+- That the built page lets go for the number pad's keys, and that it starts its tones when the sound shows
+  as on, and none when it shows as off. The scripts in test/ do these, since a page test can't.
 
-The sound is tested only to play without an error. Nobody has listened to it, and the difficulty was set
-by scripted operators and not by people.
+All keys and touches were emulated. Nobody has listened to the sound, and the difficulty was set by
+scripted operators and not by people.
 
 ## The code
 
 In site/src, rules/ is the whole simulation, with no vars or views. game.stet holds the state and runs
-it in ticks of 4 ms, and hands.stet turns keys and pointers into a hand on the lever. scene/ draws the
-hotel, panel/ the controls, and report/ the shift report. A test of the page can choose a shift's guests
-through the port in game.stet.
+it in ticks of 4 ms, and hands.stet keeps what the keys and pointers are holding. A button that's used
+during a shift is a `Button` from buttons.stet, so that a second finger can tap it, unless it acts as it
+goes down. scene/ draws the hotel, panel/ the controls, and report/ the shift report. A test of the page
+can choose a shift's guests through the port in game.stet.
 
-The page uses Stet's look, icons, dialog, tooltips and shortcuts. It leaves these parts:
+The page uses Stet's look, icons, dialog, tooltips and shortcuts, though it hears Esc itself, ahead of
+the tooltips. It leaves these parts:
 
 - extra/data_table, since the report is a run of drawings in the order that they happened, and the lists
   of who is aboard, who is out of sight and who took the stairs are a few lines with nothing to sort.

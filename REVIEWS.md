@@ -1,5 +1,8 @@
 # Reviews
 
+Since these two reviews, their three bugs and both findings about a second finger have been fixed. The
+owner has kept the reversing of the lever and the rounding of the tip for speed as they are.
+
 ## 9 January 2027, at e12c4d4
 
 I built the page and played it in Chromium. One small bug turned up, and none in the rules.
