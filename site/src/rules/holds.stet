@@ -27,7 +27,11 @@ spec fn has_other_pointer(holds: Holds, pointer: Int) -> Bool {
   holds.grip is some(held) and held.pointer != pointer
 }
 
-pub fn Holds.new() -> Holds { Holds {} }
+pub fn Holds.new() -> Holds {
+  claim result.hand() == :off
+
+  Holds {}
+}
 
 // If both arrows are held, the later one counts.
 pub fn Holds.hand(self) -> Hand {
