@@ -1,11 +1,8 @@
+import ./rules/guests { guest }
 import ./rules/shift { park, serve }
 
-fn waiting(name: Str, kind: guests.Kind, from: shaft.Floor, to: shaft.Floor) -> Guest {
-  Guest { name, kind, body_kg: 70, from, to, calls_at_ms: 0 }
-}
-
 test "the advice follows a guest from their call to their floor" {
-  var shift = Shift([waiting("Wren", :wheelchair, 9, 1)])
+  var shift = Shift([guest("Wren", :wheelchair, 70, 9, 1)])
   expect on_shift(shift, 0) == "Nobody is ringing just now."
   _ = shift.tick(0)
   expect on_shift(shift, 0) == "Wren is ringing from floor 9."
@@ -23,7 +20,7 @@ test "the advice follows a guest from their call to their floor" {
 }
 
 test "the advice names the piano mover who gets in first, and not the guest behind him" {
-  var shift = Shift([waiting("Sal", :piano, 1, 10), waiting("Maestro", :hurried, 1, 10)])
+  var shift = Shift([guest("Sal", :piano, 70, 1, 10), guest("Maestro", :hurried, 70, 1, 10)])
   _ = shift.tick(0)
   expect on_shift(shift, 0) == "That will do for Sal. Open the gate."
 }
@@ -39,7 +36,7 @@ test "a stop is said to do for just the guest who then crosses first, if anyone 
   var list = List<Guest>()
   for i, caller in callers {
     (from, to) = if caller.is_getting_out { (9, 10) } else { (10, 9) }
-    list.push(waiting("Guest {i}", caller.kind, from, to))
+    list.push(guest("Guest {i}", caller.kind, 70, from, to))
   }
 
   var shift = Shift(list)
@@ -59,14 +56,14 @@ test "a stop is said to do for just the guest who then crosses first, if anyone 
 
 test "the advice gives each kind of guest's real tolerance" {
   kind = each(guests.Kind.all)
-  var shift = Shift([waiting("Ada", kind, 9, 1)])
+  var shift = Shift([guest("Ada", kind, 70, 9, 1)])
   park(edit shift, 9, step_mm: 100)
   expect on_shift(shift, 0)
     == "Too high for Ada, who takes {kind.tolerance_mm} mm. Nudge the car down."
 }
 
 test "the advice doesn't send the car for someone who wouldn't fit" {
-  var shift = Shift([waiting("Sal", :piano, 9, 1), waiting("Otto", :porter, 8, 1)])
+  var shift = Shift([guest("Sal", :piano, 70, 9, 1), guest("Otto", :porter, 70, 8, 1)])
   park(edit shift, 9)
   serve(edit shift)
   expect on_shift(shift, 0) == "Shut the gate. Take Sal to the lobby."
@@ -75,7 +72,7 @@ test "the advice doesn't send the car for someone who wouldn't fit" {
 }
 
 test "a bouncing car is told to wait, and not to go up and down by turns" {
-  var shift = Shift([waiting("Sam", :stroller, 2, 1)])
+  var shift = Shift([guest("Sam", :stroller, 70, 2, 1)])
   while shift.car.resting_mm() < 3200 { _ = shift.tick(70) }
   var said = Set<Text>()
   for _ in 0..1500 {
@@ -88,7 +85,7 @@ test "a bouncing car is told to wait, and not to go up and down by turns" {
 }
 
 test "a hard stop with the tea aboard is pointed out, and a sleeper's clunks are counted" {
-  var shift = Shift([waiting("Nod", :sleepwalker, 9, 2), waiting("Mabel", :tea_cart, 9, 1)])
+  var shift = Shift([guest("Nod", :sleepwalker, 70, 9, 2), guest("Mabel", :tea_cart, 70, 9, 1)])
   park(edit shift, 9)
   serve(edit shift)
   shift.toggle_gate()

@@ -1,9 +1,9 @@
 // These read back where things are drawn, and compare that with positions worked out by hand.
 import test_tabs { BrowserTab, becomes_true, css, wait }
 import ./helpers {
-  Chosen, caller, drawn_height_mm, drawn_mm, drive_to, end_shift, hold, let_cross, start,
-  start_full_house,
+  Chosen, drawn_height_mm, drawn_mm, drive_to, end_shift, hold, let_cross, start, start_full_house,
 }
+import ./rules/guests { guest }
 
 with test_tabs
 
@@ -115,12 +115,12 @@ test "left alone, Full house ends by itself, and the report lists who took the s
 fn three_in_a_hurry() -> Chosen {
   Chosen {
     list: [
-      caller(0, "Sam", :stroller, 60, 1, 2),
-      caller(0, "Pip", :child, 30, 3, 2),
-      caller(0, "Ann", :hurried, 60, 9, 1),
-      caller(1, "Ben", :hurried, 60, 7, 9),
-      caller(2, "Cy", :hurried, 60, 8, 1),
-      caller(48, "Late", :child, 30, 2, 1),
+      guest("Sam", :stroller, 60, 1, 2),
+      guest("Pip", :child, 30, 3, 2),
+      guest("Ann", :hurried, 60, 9, 1),
+      guest("Ben", :hurried, 60, 7, 9, calls_at: 1s),
+      guest("Cy", :hurried, 60, 8, 1, calls_at: 2s),
+      guest("Late", :child, 30, 2, 1, calls_at: 48s),
     ],
   }
 }

@@ -1,24 +1,12 @@
 import test_tabs { BrowserTab, css, open_tab, wait }
 import ./game { GuestList }
-import ./rules/guests { BodyKg, Guest, Kind }
-import ./rules/shaft { Floor }
+import ./rules/guests { Guest }
 
 // These guests take the place of any shift's own.
 pub data Chosen { list: List<Guest> }
 
 pub Chosen is GuestList {
   fn chosen(self) -> List<Guest>? { @list }
-}
-
-pub fn caller(
-  second: Int,
-  name: Str,
-  kind: Kind,
-  body_kg: BodyKg,
-  from: Floor,
-  to: Floor,
-) -> Guest {
-  Guest { name, kind, body_kg, from, to, calls_at_ms: second * 1000 }
 }
 
 // The sound is off, because it would move each test into Chromium, which is several times slower.

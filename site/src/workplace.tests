@@ -2,8 +2,9 @@ import test_tabs { BrowserTab, css, wait }
 import ./advice { first_lesson }
 import ./game { GuestList }
 import ./helpers {
-  Chosen, caller, drawn_height_mm, drive_to, end_shift, hold, let_cross, start, start_full_house,
+  Chosen, drawn_height_mm, drive_to, end_shift, hold, let_cross, start, start_full_house,
 }
+import ./rules/guests { guest }
 
 with test_tabs
 
@@ -98,7 +99,10 @@ fn patience(tab: BrowserTab) -> Text? { tab.attribute(css(".tower .clock"), "ari
 // He rings at 10 seconds, which the idle clock reaches in half a second.
 fn dash_then_pip() -> Chosen {
   Chosen {
-    list: [caller(10, "Mr. Dash", :hurried, 84, 6, 1), caller(300, "Pip", :child, 30, 2, 1)],
+    list: [
+      guest("Mr. Dash", :hurried, 84, 6, 1, calls_at: 10s),
+      guest("Pip", :child, 30, 2, 1, calls_at: 300s),
+    ],
   }
 }
 
@@ -133,8 +137,8 @@ test "in an old shift patience runs out too, but no floor is marked and nobody l
 }
 
 fn three_at_once() -> Chosen {
-  hurried = ["Ann", "Ben", "Cy"].map(name => caller(0, name, :hurried, 60, 9, 1))
-  Chosen { list: hurried + [caller(0, "Pip", :child, 30, 3, 2)] }
+  hurried = ["Ann", "Ben", "Cy"].map(name => guest(name, :hurried, 60, 9, 1))
+  Chosen { list: hurried + [guest("Pip", :child, 30, 3, 2)] }
 }
 
 test "the advice names all who left together, and goes on saying that the calls have stopped"

@@ -1,6 +1,16 @@
-pub fn rider(kind: Kind) -> Guest {
-  Guest { name: "Ada", kind, body_kg: 60, from: 1, to: 2, calls_at_ms: 0, place: :aboard }
+// A guest who has yet to ring.
+pub fn guest(
+  name: Str,
+  kind: Kind,
+  body_kg: BodyKg,
+  from: Floor,
+  to: Floor,
+  calls_at: Duration = 0s,
+) -> Guest {
+  Guest { name, kind, body_kg, from, to, calls_at_ms: calls_at.ms() }
 }
+
+pub fn rider(kind: Kind) -> Guest { Guest { ..guest("Ada", kind, 60, 1, 2), place: :aboard } }
 
 test "a wheelchair takes 8 mm either way, and not 9" {
   guest = rider(:wheelchair)

@@ -1,8 +1,4 @@
-import ./guests { BodyKg, Kind }
-
-fn guest(name: Str, kind: Kind, body_kg: BodyKg, from: Floor, to: Floor, at_ms: Int = 0) -> Guest {
-  Guest { name, kind, body_kg, from, to, calls_at_ms: at_ms }
-}
+import ./guests { Kind, guest }
 
 fn Shift.run(edit self, lever: Drive, ms: Int) {
   for _ in 0..ms / tick_ms { _ = @tick(lever) }
@@ -125,8 +121,8 @@ test "a rider who refuses the step doesn't hold up a guest who accepts it" {
 
 test "a guest rings at their time, which comes sooner if the car has nothing to do" {
   var shift = Shift([
-    guest("A", :child, 30, 2, 3, at_ms: 20_000),
-    guest("B", :child, 30, 2, 3, at_ms: 30_000),
+    guest("A", :child, 30, 2, 3, calls_at: 20s),
+    guest("B", :child, 30, 2, 3, calls_at: 30s),
   ])
   shift.run(0, 1000)
   expect shift.places() == [:waiting, :expected]
@@ -222,7 +218,7 @@ fn open_at(edit shift: Shift, clock_ms: Int) {
   wait_until(edit shift, clock_ms)
 }
 
-fn dash() -> Guest { guest("Mr. Dash", :hurried, 84, 6, 7, at_ms: 10_000) }
+fn dash() -> Guest { guest("Mr. Dash", :hurried, 84, 6, 7, calls_at: 10s) }
 
 test "a guest who is left waiting takes the stairs as their patience ends, and never returns" {
   var shift = full_house([dash()])
@@ -291,9 +287,9 @@ fn after_the_third() -> Shift {
     guest("Sam", :stroller, 60, 1, 2),
     guest("Pip", :child, 30, 3, 2),
     guest("First", :hurried, 60, 9, 1),
-    guest("Second", :hurried, 60, 9, 1, at_ms: 1000),
-    guest("Third", :hurried, 60, 9, 1, at_ms: 2000),
-    guest("Late", :child, 30, 2, 1, at_ms: 48_000),
+    guest("Second", :hurried, 60, 9, 1, calls_at: 1s),
+    guest("Third", :hurried, 60, 9, 1, calls_at: 2s),
+    guest("Late", :child, 30, 2, 1, calls_at: 48s),
   ])
 
   serve(edit shift)

@@ -59,14 +59,7 @@ fn expect_plain(line: [Guest], room: Room) {
 }
 
 fn line_of(kinds: [Kind]) -> List<Guest> {
-  List.filled_by(kinds.size, i => Guest {
-    name: "Guest {i}",
-    kind: kinds[i],
-    body_kg: 20,
-    from: 1,
-    to: 2,
-    calls_at_ms: 0,
-  })
+  List.filled_by(kinds.size, i => guests.guest("Guest {i}", kinds[i], 20, 1, 2))
 }
 
 test "whoever is in a line, every face shows, and every badge is clear and tied to its guest" (

@@ -2,8 +2,8 @@
 // has to show the real ones. No claim can say what a view draws, so these read it back.
 import test_tabs { BrowserTab, css, wait }
 import ../game { GuestList }
-import ../helpers { Chosen, caller, drive_to, end_shift, hold, let_cross, start, start_full_house }
-import ../rules/guests { Guest, Kind }
+import ../helpers { Chosen, drive_to, end_shift, hold, let_cross, start, start_full_house }
+import ../rules/guests { Guest, Kind, guest }
 
 with test_tabs
 
@@ -104,8 +104,11 @@ fn crowd(waiting: [Kind], children: Size = 4) -> Chosen {
   var riders: List<Kind> = [:dowager, :stroller, :sleepwalker, :hurried]
   riders.grow_by(children, :child)
   var list = List<Guest>()
-  for i, kind in riders { list.push(caller(0, "Rider {i}", kind, 20, 1, 5)) }
-  for i, kind in waiting { list.push(caller(15, "Caller {i}", kind, 60, 1, 7)) }
+  for i, kind in riders { list.push(guest("Rider {i}", kind, 20, 1, 5)) }
+  for i, kind in waiting {
+    list.push(guest("Caller {i}", kind, 60, 1, 7, calls_at: 15s))
+  }
+
   Chosen { list }
 }
 
