@@ -1,5 +1,5 @@
 import test_tabs { BrowserTab, css, wait }
-import ./helpers { drawn_height_mm, drive_to, end_shift, hold, let_cross, start }
+import ./helpers { Switch, drawn_height_mm, drive_to, end_shift, hold, let_cross, motor, start }
 
 with test_tabs
 
@@ -45,7 +45,7 @@ test "with the lever held, the car isn't drawn moving until the gate is drawn fu
   tab.press("space")
   var frames = 0
   while drawn_gate_cm(tab) < 261 {
-    expect drawn_height_mm(tab) == -14 and tab.texts(css(".motor")) == ["Cut out"]
+    expect drawn_height_mm(tab) == -14 and motor(tab) == "Cut out"
     frames += 1
     wait(20ms)
   }
@@ -56,45 +56,30 @@ test "with the lever held, the car isn't drawn moving until the gate is drawn fu
   expect drawn_height_mm(tab) > 50
 }
 
-// W and S are tested in game.tests, since they do nothing while the lever is held.
-type Switch = gate | pause | mute
-
-// What shows on the page once a shortcut has been used.
-table effect_of(shortcut: Switch) -> Str {
-  :gate  => ".motor.cut"
-  :pause => "dialog"
-  :mute  => "[aria-label='Sound'][aria-pressed='true']"
-}
-
-table key_for(shortcut: Switch) -> Str {
-  :gate  => "space"
-  :pause => "escape"
-  :mute  => "m"
-}
-
+// W and S are left out, since they do nothing while the lever is held.
 test "each shortcut works whichever of the lever's keys are down" {
   set_time_limit(2m)
-  shortcut = each(Switch.all)
+  switch = each(Switch.all)
   tab = start()
   if each(false, true) { tab.key_down("shift") }
   if each(false, true) { tab.key_down("up") }
-  expect tab.count(css(effect_of(shortcut))) == 0
-  tab.press(key_for(shortcut))
-  expect tab.count(css(effect_of(shortcut))) == 1
+  expect tab.count(css(switch.effect)) == 0
+  tab.press(switch.key)
+  expect tab.count(css(switch.effect)) == 1
 }
 
 test "each shortcut acts once, however long its key is held" {
-  shortcut = each(Switch.all)
+  switch = each(Switch.all)
   tab = start()
-  tab.key_down(key_for(shortcut))
+  tab.key_down(switch.key)
   for _ in 0..4 {
     wait(500ms)
-    expect tab.count(css(effect_of(shortcut))) == 1
-    tab.key_repeat(key_for(shortcut))
+    expect tab.count(css(switch.effect)) == 1
+    tab.key_repeat(switch.key)
   }
 
-  tab.key_up(key_for(shortcut))
-  expect tab.count(css(effect_of(shortcut))) == 1
+  tab.key_up(switch.key)
+  expect tab.count(css(switch.effect)) == 1
 }
 
 test "a waiting guest shows their tolerance, their floor and their patience" {

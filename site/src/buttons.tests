@@ -1,5 +1,5 @@
 import test_tabs { BrowserTab, css, role, wait }
-import ./helpers { start }
+import ./helpers { Switch, setting, start, touch_lever }
 
 with test_tabs
 
@@ -19,7 +19,7 @@ test "with a finger on the lever, another works the gate, Sound and Pause" {
   set_time_limit(2m)
   (width, height) = each((360, 640), (640, 360))
   tab = start_on_phone(width: width, height: height)
-  tab.finger_down("Lever", 210.0, 0.0)
+  touch_lever(tab, 0)
   tap_with(tab, 2, "Open the gate")
   wait(1s)
   expect tab.texts(css(".gate-button, .motor")) == ["Shut the gate", "Cut out"]
@@ -53,23 +53,17 @@ test "with a finger still on Inch up, another opens the gate, and the car inches
 test "while one finger drives, another's tap finds the gate locked, and leaves the lever alone" {
   set_time_limit(2m)
   tab = start_on_phone()
-  tab.finger_down("Lever", 210.0, -59.0)
+  touch_lever(tab, 50)
   wait(1s)
   tap_with(tab, 2, "Open the gate")
   wait(500ms)
   expect tab.texts(css(".advice, .gate-button, .motor"))
     == ["The gate is locked until the car has stopped.", "Open the gate", "Up"]
-  expect tab.attribute("Lever", "aria-valuenow") == "50"
+  expect setting(tab) == 50
 }
 
-// Two presses of one of these would show as none.
-table Switch | target: Str {
-  gate       | ".gate-button"
-  sound      | "[aria-label='Sound']"
-  pause      | "[aria-label='Pause']"
-}
-
-// The switches that are on, once any late click has come. This then puts them all back.
+// The switches that are on, once any late click has come, so two presses of one show as none. This
+// then puts them all back.
 fn take_switched(tab: BrowserTab) -> List<Switch> {
   wait(600ms)
   var found = List<Switch>()
@@ -97,9 +91,9 @@ test "a tap with no other finger down, a click and Enter each count once" {
   tab = start_on_phone()
   for way in 0..3 {
     match way {
-      0 => tab.tap(css(switch.target))
-      1 => tab.click(css(switch.target))
-      else => tab.press_in(css(switch.target), "enter")
+      0 => tab.tap(css(switch.button))
+      1 => tab.click(css(switch.button))
+      else => tab.press_in(css(switch.button), "enter")
     }
 
     expect take_switched(tab) == [switch]
@@ -109,7 +103,7 @@ test "a tap with no other finger down, a click and Enter each count once" {
 type Place = lever | scene | sliding_on_scene
 
 fn land_on(tab: BrowserTab, place: Place) {
-  if place == :lever { return tab.finger_down("Lever", 210.0, 0.0) }
+  if place == :lever { return touch_lever(tab, 0) }
   tab.finger_down(css(".stage"), 50.0, 50.0)
   if place == :sliding_on_scene { tab.finger_move(css(".stage"), 50.0, 120.0) }
 }
@@ -123,7 +117,7 @@ test "a tap counts once wherever another finger is, whichever lands first and li
       // A slide beside a finger that's already down would be a pinch.
       if lands_first and place == :sliding_on_scene { continue }
       if not lands_first { land_on(tab, place) }
-      tab.finger_down(css(switch.target), 15.0, 15.0, finger: 2)
+      tab.finger_down(css(switch.button), 15.0, 15.0, finger: 2)
       if lands_first { land_on(tab, place) }
       for finger in if lifts_first { [2, 1] } else { [1, 2] } { tab.finger_up(finger: finger) }
       expect take_switched(tab) == [switch]
@@ -138,9 +132,9 @@ test "a touch may wobble, but isn't a tap if it slides or is interrupted, with o
   for has_company in [false, true] {
     for (slide, is_interrupted) in [(20.0, false), (0.0, true), (8.0, false)] {
       if has_company { land_on(tab, :lever) }
-      tab.finger_down(css(switch.target), 15.0, 15.0, finger: 2)
-      tab.finger_move(css(switch.target), 15.0, 15.0 + slide, finger: 2)
-      tab.finger_move(css(switch.target), 15.0, 15.0, finger: 2)
+      tab.finger_down(css(switch.button), 15.0, 15.0, finger: 2)
+      tab.finger_move(css(switch.button), 15.0, 15.0 + slide, finger: 2)
+      tab.finger_move(css(switch.button), 15.0, 15.0, finger: 2)
       if is_interrupted { tab.cancel_touch() } else { tab.finger_up(finger: 2) }
       if has_company and not is_interrupted { tab.finger_up() }
       expect take_switched(tab) == if slide == 8.0 { [switch] } else { [] }
@@ -152,8 +146,8 @@ test "two buttons that are tapped together both count, but the gate's not once t
   set_time_limit(2m)
   tab = start_on_phone()
   for (first, second) in [(Switch.gate, Switch.sound), (:gate, :pause), (:pause, :gate)] {
-    tab.finger_down(css(first.target), 15.0, 15.0)
-    tab.finger_down(css(second.target), 15.0, 15.0, finger: 2)
+    tab.finger_down(css(first.button), 15.0, 15.0)
+    tab.finger_down(css(second.button), 15.0, 15.0, finger: 2)
     tab.finger_up()
     tab.finger_up(finger: 2)
     switched = take_switched(tab)

@@ -1,7 +1,8 @@
 // These read back where things are drawn, and compare that with positions worked out by hand.
 import test_tabs { BrowserTab, becomes_true, css, wait }
 import ./helpers {
-  Chosen, drawn_height_mm, drawn_mm, drive_to, end_shift, hold, let_cross, start, start_full_house,
+  Chosen, drawn_height_mm, drawn_mm, drive_to, end_shift, hold, let_cross, motor, settled_step,
+  start, start_full_house, step,
 }
 import ./rules/guests { guest }
 
@@ -157,10 +158,6 @@ test "once three have taken the stairs, the shift ends with the last of those wh
   expect tab.count(css(".chart")) == if is_fetched { 3 } else { 2 }
 }
 
-fn step(tab: BrowserTab) -> Text { tab.texts(css(".step")).join("") }
-
-fn motor(tab: BrowserTab) -> Text { tab.texts(css(".motor")).join("") }
-
 test "W and S each move the car 10 mm within a second, and leave the brake cold" {
   tab = start()
   expect step(tab) == "14 mm low"
@@ -201,8 +198,7 @@ test "W counts once if it's held or pressed twice at once, and works with Shift 
     else => tab.press("W")
   }
 
-  wait(4s)
-  expect step(tab) == "4 mm low"
+  expect settled_step(tab) == "4 mm low"
 }
 
 test "S does nothing, then or later, while the car is driven or the brake is still slowing it" {

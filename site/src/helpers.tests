@@ -1,3 +1,4 @@
+// What the tests of the page share: starting a shift, working its controls, and reading it back.
 import test_tabs { BrowserTab, css, open_tab, wait }
 import ./game { GuestList }
 import ./rules/guests { Guest }
@@ -9,17 +10,23 @@ pub Chosen is GuestList {
   fn chosen(self) -> List<Guest>? { @list }
 }
 
-// The sound is off, because it would move each test into Chromium, which is several times slower.
-pub fn start(title: Str = "Breakfast") -> BrowserTab {
+// Sound would move each test into Chromium, which is several times slower.
+pub fn mute(tab: BrowserTab) { tab.store(:local, "mind-the-step-sound", "false") }
+
+pub fn open_menu() -> BrowserTab {
   tab = open_tab("/")
-  tab.store(:local, "mind-the-step-sound", "false")
+  mute(tab)
+  tab
+}
+
+pub fn start(title: Str = "Breakfast") -> BrowserTab {
+  tab = open_menu()
   tab.click("Work the shift: {title}")
   tab
 }
 
 pub fn start_full_house(number: Int) -> BrowserTab {
-  tab = open_tab("/")
-  tab.store(:local, "mind-the-step-sound", "false")
+  tab = open_menu()
   tab.type("Number", "{number}")
   tab.click("Work the shift: Full house")
   tab
@@ -41,11 +48,56 @@ pub fn raise_notice(tab: BrowserTab) {
   if not tab.is_visible("Dismiss") { panic("there's no notice") }
 }
 
+// What a key and a button both work, and what's on the page once it's on. A second press undoes it.
+pub table Switch | key: Str | button: Str            | effect: Str {
+  gate           | "space"  | ".gate-button"         | ".motor.cut"
+  sound          | "m"      | "[aria-label='Sound']" | "[aria-label='Sound'][aria-pressed='true']"
+  pause          | "escape" | "[aria-label='Pause']" | "dialog"
+}
+
+// The lever's drawing has its knob here, and each percent of the setting is 1.18 higher up. Its
+// plate goes on a little past 100.
+const knob_x = 210.0
+
+fn y_for(percent: Int) -> F64 { F64(percent) * -1.18 }
+
+pub fn touch_lever(tab: BrowserTab, percent: Int, finger: Int = 1) {
+  tab.finger_down("Lever", knob_x, y_for(percent), finger: finger)
+}
+
+pub fn slide_lever(tab: BrowserTab, percent: Int, finger: Int = 1, sideways: F64 = 0.0) {
+  tab.finger_move("Lever", knob_x + sideways, y_for(percent), finger: finger)
+}
+
+pub fn point_at_lever(tab: BrowserTab, percent: Int) {
+  tab.point_at("Lever", knob_x, y_for(percent))
+}
+
 pub fn hold(tab: BrowserTab, key: Str, time: Duration) {
   tab.key_down(key)
   wait(time)
   tab.key_up(key)
 }
+
+pub fn setting(tab: BrowserTab) -> Int? { tab.attribute("Lever", "aria-valuenow")?.to_int() }
+
+// This waits for two frames, even at the ten a second that the slower tests run at.
+pub fn settled_setting(tab: BrowserTab) -> Int? {
+  wait(200ms)
+  setting(tab)
+}
+
+pub fn step(tab: BrowserTab) -> Text { tab.texts(css(".step")).join("") }
+
+// This waits for an inch to end, and for the car to stop bouncing.
+pub fn settled_step(tab: BrowserTab) -> Text {
+  wait(4s)
+  step(tab)
+}
+
+pub fn motor(tab: BrowserTab) -> Text { tab.texts(css(".motor")).join("") }
+
+pub fn advice_line(tab: BrowserTab) -> Text { tab.texts(css(".advice")).join("") }
 
 pub fn drawn_height_mm(tab: BrowserTab) -> Int { drawn_mm(tab, ".cabin") }
 

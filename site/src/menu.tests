@@ -1,6 +1,8 @@
 import clock { FakeClock }
 import test_tabs { css, open_blank_tab, open_tab, role, wait }
-import ./helpers { drawn_height_mm, drive_to, end_shift, let_cross, start, start_full_house }
+import ./helpers {
+  drawn_height_mm, drive_to, end_shift, let_cross, mute, open_menu, start, start_full_house,
+}
 
 with test_tabs
 
@@ -106,7 +108,7 @@ test "the menu offers the date where the player is"
   tab = open_blank_tab()
   tab.set_time_zone(zone)
   tab.visit("/")
-  tab.store(:local, "mind-the-step-sound", "false")
+  mute(tab)
   expect tab.value("Number") == number
   tab.click("Work the shift: Full house")
   expect tab.texts(css(".shift-number, .served, .stairs")) == ["No. {number}", "0", "0"]
@@ -122,8 +124,7 @@ test "at midnight the offer moves on, unless the player has typed a number"
 }
 
 test "anything but a whole number from 1 to 99999999 is refused with a message" {
-  tab = open_tab("/")
-  tab.store(:local, "mind-the-step-sound", "false")
+  tab = open_menu()
   expect tab.count(role(:alert)) == 0
   tab.type("Number", each("0", "4.5", "abc", "100000000", ""))
   tab.click("Work the shift: Full house")
@@ -146,8 +147,7 @@ test "working Full house again keeps the number, and its guests" {
 
 test "each number has its own record, beside those from before there were numbers" {
   set_time_limit(3m)
-  tab = open_tab("/")
-  tab.store(:local, "mind-the-step-sound", "false")
+  tab = open_menu()
   tab.store(:local, "mind-the-step", `{"best_cents":{"breakfast":150}}`)
   tab.set_frame_rate(10)
   tab.type("Number", "42")

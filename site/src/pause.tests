@@ -1,5 +1,5 @@
 import test_tabs { css, role, wait }
-import ./helpers { controls, drawn_height_mm, end_shift, raise_notice, start }
+import ./helpers { controls, drawn_height_mm, raise_notice, setting, start, touch_lever }
 
 with test_tabs
 
@@ -14,7 +14,7 @@ test "a pause freezes the car, and carrying on finds the lever let go" {
   expect tab.count(role(:dialog)) == 1 and drawn_height_mm(tab) == paused_at
   tab.click("Carry on")
   wait(200ms)
-  expect drawn_height_mm(tab) > paused_at and tab.attribute("Lever", "aria-valuenow") == "0"
+  expect drawn_height_mm(tab) > paused_at and setting(tab) == 0
 }
 
 test "Escape pauses a car that's crawling up to a floor" {
@@ -116,7 +116,7 @@ test "Space works the gate, and not the button that last had the focus" {
 
 test "a finger that was on the lever when a shift ended doesn't drive the next one" {
   tab = start()
-  tab.finger_down("Lever", 210.0, -120.0)
+  touch_lever(tab, 102)
   wait(300ms)
   tab.press("escape")
   tab.press_in("End the shift", "enter")

@@ -2,13 +2,12 @@ import test_tabs { BrowserTab, css, wait }
 import ./advice { first_lesson }
 import ./game { GuestList }
 import ./helpers {
-  Chosen, drawn_height_mm, drive_to, end_shift, hold, let_cross, start, start_full_house,
+  Chosen, advice_line, drawn_height_mm, drive_to, end_shift, hold, let_cross, start,
+  start_full_house,
 }
 import ./rules/guests { guest }
 
 with test_tabs
-
-fn advice_line(tab: BrowserTab) -> Text { tab.texts(css(".advice")).join("") }
 
 fn calls(tab: BrowserTab) -> List<Text> { tab.texts(css(".tower .wanted :is(.sign, b)")) }
 

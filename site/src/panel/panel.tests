@@ -1,9 +1,10 @@
-import test_tabs { BrowserTab, css, wait }
-import ../helpers { drawn_height_mm, hold, start, start_full_house }
+import test_tabs { css, wait }
+import ../helpers {
+  drawn_height_mm, hold, motor, point_at_lever, setting, settled_step, start, start_full_house,
+  touch_lever,
+}
 
 with test_tabs
-
-fn setting(tab: BrowserTab) -> Text? { tab.attribute("Lever", "aria-valuenow") }
 
 test "the gauge and the dials read the car as it starts" {
   tab = start()
@@ -19,10 +20,10 @@ test "the dials show the motor, the interlock and a brake that has been used har
   tab.click("Open the gate")
   tab.key_down("up")
   wait(1s)
-  expect tab.texts(css(".motor")) == ["Cut out"] and setting(tab) == "100"
+  expect motor(tab) == "Cut out" and setting(tab) == 100
   tab.click("Shut the gate")
   wait(3s)
-  expect tab.texts(css(".motor")) == ["Up"]
+  expect motor(tab) == "Up"
   tab.key_up("up")
   wait(2s)
   celsius = tab.texts(css(".dials dd"))[1].replace(" °C", "").to_int() else 0
@@ -49,40 +50,40 @@ test "Shift holds the lever at slow, and the later of two arrows counts" {
   wait(1s)
   tab.key_down("shift")
   wait(100ms)
-  expect setting(tab) == "32"
+  expect setting(tab) == 32
   tab.key_down("down")
   wait(1s)
-  expect setting(tab) == "-32"
+  expect setting(tab) == -32
   tab.key_up("down")
   tab.key_up("shift")
   wait(1s)
-  expect setting(tab) == "100"
+  expect setting(tab) == 100
 }
 
 test "the lever follows a dragging pointer, and springs back when it's let go" {
   tab = start()
-  tab.point_at("Lever", 210.0, -120.0)
+  point_at_lever(tab, 102)
   wait(100ms)
-  expect setting(tab) == "0"
+  expect setting(tab) == 0
   tab.pointer_down()
   wait(1s)
-  expect setting(tab) == "100" and drawn_height_mm(tab) > 500
-  tab.point_at("Lever", 210.0, 59.0)
+  expect setting(tab) == 100 and drawn_height_mm(tab) > 500
+  point_at_lever(tab, -50)
   wait(100ms)
-  expect setting(tab) == "-50"
+  expect setting(tab) == -50
   tab.pointer_up()
   wait(100ms)
-  expect setting(tab) == "0"
+  expect setting(tab) == 0
 }
 
 test "a touch that the browser cancels puts the brake on" {
   tab = start()
-  tab.finger_down("Lever", 210.0, -130.0)
+  touch_lever(tab, 110)
   wait(100ms)
-  expect setting(tab) == "100"
+  expect setting(tab) == 100
   tab.cancel_touch()
   wait(100ms)
-  expect setting(tab) == "0"
+  expect setting(tab) == 0
 }
 
 test "the chalk mark is drawn where the car then stops" {
@@ -93,11 +94,6 @@ test "the chalk mark is drawn where the car then stops" {
   expect mark > drawn_height_mm(tab) + 1000
   wait(9s)
   expect (drawn_height_mm(tab) - mark).abs() <= 2
-}
-
-fn settled_step(tab: BrowserTab) -> Text {
-  wait(4s)
-  tab.texts(css(".step")).join("")
 }
 
 test "the buttons inch the car as W and S do, and each is lit until its inch is over" {
@@ -141,7 +137,7 @@ test "a button that's held down by the mouse, a finger or Enter inches the car o
 test "a button does nothing while another finger holds the lever, even at the brake" {
   tab = start()
   tab.set_frame_rate(10)
-  tab.finger_down("Lever", 210.0, 0.0)
+  touch_lever(tab, 0)
   tab.finger_down("Inch up", 20.0, 20.0, finger: 2)
   tab.finger_up()
   wait(200ms)
