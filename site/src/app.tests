@@ -61,8 +61,8 @@ test "each shortcut works whichever of the lever's keys are down" {
   set_time_limit(2m)
   switch = each(Switch.all)
   tab = start()
-  if each(false, true) { tab.key_down("shift") }
-  if each(false, true) { tab.key_down("up") }
+  held = each("", "up", "shift", "shift up")
+  for key in held.words() { tab.key_down(key) }
   expect tab.count(css(switch.effect)) == 0
   tab.press(switch.key)
   expect tab.count(css(switch.effect)) == 1

@@ -85,15 +85,17 @@ fn take_switched(tab: BrowserTab) -> List<Switch> {
   found
 }
 
+type LonePress = tap | click | enter
+
 test "a tap with no other finger down, a click and Enter each count once" {
   set_time_limit(2m)
   switch = each(Switch.all)
   tab = start_on_phone()
-  for way in 0..3 {
-    match way {
-      0 => tab.tap(css(switch.button))
-      1 => tab.click(css(switch.button))
-      else => tab.press_in(css(switch.button), "enter")
+  for press in LonePress.all {
+    match press {
+      :tap => tab.tap(css(switch.button))
+      :click => tab.click(css(switch.button))
+      :enter => tab.press_in(css(switch.button), "enter")
     }
 
     expect take_switched(tab) == [switch]

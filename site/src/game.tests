@@ -177,10 +177,12 @@ test "W and S each move the car 10 mm within a second, and leave the brake cold"
   }
 }
 
+type KeyPress = held | twice | with_shift | with_caps_lock
+
 test "W counts once if it's held or pressed twice at once, and works with Shift or Caps Lock" {
   tab = start()
-  match each(0..4) {
-    0 => {
+  match each(KeyPress.all) {
+    :held => {
       tab.key_down("w")
       for _ in 0..6 {
         wait(500ms)
@@ -189,13 +191,13 @@ test "W counts once if it's held or pressed twice at once, and works with Shift 
 
       tab.key_up("w")
     }
-    1 => {
+    :twice => {
       tab.press("w")
       wait(100ms)
       tab.press("w")
     }
-    2 => tab.press("shift+w")
-    else => tab.press("W")
+    :with_shift => tab.press("shift+w")
+    :with_caps_lock => tab.press("W")
   }
 
   expect settled_step(tab) == "4 mm low"

@@ -44,17 +44,20 @@ test "a second finger doesn't inherit the lever, but has it if it lands again" {
   expect settled_setting(tab) == -85
 }
 
+type Break = interruption | pause
+
 test "an interruption or a pause frees the lever for the next finger" {
   set_time_limit(2m)
   tab = start()
   tab.set_frame_rate(10)
   touch_lever(tab, 50)
-  if each(true, false) {
-    tab.cancel_touch()
-  } else {
-    tab.press("escape")
-    tab.press("escape")
-    slide_lever(tab, 80)
+  match each(Break.all) {
+    :interruption => tab.cancel_touch()
+    :pause => {
+      tab.press("escape")
+      tab.press("escape")
+      slide_lever(tab, 80)
+    }
   }
 
   expect settled_setting(tab) == 0

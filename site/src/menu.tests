@@ -145,7 +145,7 @@ test "working Full house again keeps the number, and its guests" {
   expect tab.texts(css(".shift-number, .advice")) == ["No. 42", "Ada Webb is ringing from floor 7."]
 }
 
-test "each number has its own record, beside those from before there were numbers" {
+test "each number has its own record, beside those of the fixed shifts" {
   set_time_limit(3m)
   tab = open_menu()
   tab.store(:local, "mind-the-step", `{"best_cents":{"breakfast":150}}`)

@@ -125,7 +125,7 @@ test "a floor is marked for a guest's last 15 seconds, and the advice says when 
   expect advice_line(tab) == "Nobody is ringing just now."
 }
 
-test "in an old shift patience runs out too, but no floor is marked and nobody leaves"
+test "in a fixed shift patience runs out too, but no floor is marked and nobody leaves"
     with GuestList = dash_then_pip() {
   tab = start(title: "Checkout")
   tab.set_frame_rate(10)
@@ -140,6 +140,8 @@ fn three_at_once() -> Chosen {
   Chosen { list: hurried + [guest("Pip", :child, 30, 3, 2)] }
 }
 
+type Sequel = waiting_on | starting_again
+
 test "the advice names all who left together, and goes on saying that the calls have stopped"
     with GuestList = three_at_once() {
   tab = start_full_house(7)
@@ -148,13 +150,16 @@ test "the advice names all who left together, and goes on saying that the calls 
   expect advice_line(tab)
     == "Ann, Ben and Cy took the stairs. The calls have stopped. Pip is ringing from floor 3."
 
-  if each(true, false) {
-    wait(20s)
-    expect advice_line(tab) == "The calls have stopped. Pip is ringing from floor 3."
-  } else {
-    end_shift(tab)
-    tab.click("Work it again")
-    wait(500ms)
-    expect advice_line(tab) == "Pip is ringing from floor 3."
+  match each(Sequel.all) {
+    :waiting_on => {
+      wait(20s)
+      expect advice_line(tab) == "The calls have stopped. Pip is ringing from floor 3."
+    }
+    :starting_again => {
+      end_shift(tab)
+      tab.click("Work it again")
+      wait(500ms)
+      expect advice_line(tab) == "Pip is ringing from floor 3."
+    }
   }
 }

@@ -30,10 +30,16 @@ test "the dials show the motor, the interlock and a brake that has been used har
   expect 50 <= celsius <= 70
 }
 
+type SmallMove = tap | inch
+
 test "a tap or an inch shows on the brake's dial in Full house, and not in Breakfast" {
   is_full_house = each(true, false)
   tab = if is_full_house { start_full_house(42) } else { start() }
-  if each(true, false) { hold(tab, "up", 100ms) } else { tab.click("Inch up") }
+  match each(SmallMove.all) {
+    :tap => hold(tab, "up", 100ms)
+    :inch => tab.click("Inch up")
+  }
+
   var readings = List<Text>()
   for _ in 0..50 {
     reading = tab.texts(css(".dials dd"))[1]
@@ -107,22 +113,24 @@ test "the buttons inch the car as W and S do, and each is lit until its inch is 
   }
 }
 
+type Presser = mouse | finger | enter
+
 test "a button that's held down by the mouse, a finger or Enter inches the car once" {
   tab = start()
   tab.set_frame_rate(10)
-  match each(0..3) {
-    0 => {
+  match each(Presser.all) {
+    :mouse => {
       tab.point_at("Inch up", 20.0, 20.0)
       tab.pointer_down()
       expect settled_step(tab) == "4 mm low"
       tab.pointer_up()
     }
-    1 => {
+    :finger => {
       tab.finger_down("Inch up", 20.0, 20.0)
       expect settled_step(tab) == "4 mm low"
       tab.finger_up()
     }
-    else => {
+    :enter => {
       tab.focus("Inch up")
       tab.key_down("enter")
       expect settled_step(tab) == "4 mm low"

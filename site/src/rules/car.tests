@@ -203,14 +203,16 @@ test "an inch ends in one clunk, and never skids" (load: Load, heat: Heat, way: 
   expect run(edit car, 0, 3000) == [:clunk]
 }
 
+type Hindrance = driving | braking | pointer_at_brake | arrow_down | unfinished_inch
+
 test "a press is forgotten if the hoist is moving, the lever is held or an inch is unfinished" {
   var car = Car(5, 64), hand = Hand.off
-  match each(0..5) {
-    0 => _ = run(edit car, 100, 500)
-    1 => _ = [run(edit car, 100, 500), run(edit car, 0, 100)]
-    2 => hand = :at(0)
-    3 => hand = :easing(:up, false)
-    else => car.start_inch(:up, :off)
+  match each(Hindrance.all) {
+    :driving => _ = run(edit car, 100, 500)
+    :braking => _ = [run(edit car, 100, 500), run(edit car, 0, 100)]
+    :pointer_at_brake => hand = :at(0)
+    :arrow_down => hand = :easing(:up, false)
+    :unfinished_inch => car.start_inch(:up, :off)
   }
 
   before = car

@@ -98,7 +98,8 @@ fn ending_of(job: Job) -> (Int, Int, Int, Int) {
   (worked.book.cents(), worked.clock_ms, worked.car.machine.height, worked.car.machine.heat)
 }
 
-test "a shift that's played without inching ends just as it did before there was any" {
+// The records compare one day's play with another's, so these mustn't drift.
+test "a careful operator ends each shift with the same takings, time, height and heat" {
   jobs = Duty.all.map(duty => Job.duty(duty)) + [Job.full_house(42)]
   expect jobs.map(ending_of) == [
     (209, 151_472, 22_409_437, 91_501),

@@ -442,7 +442,8 @@ test "the third inch wakes a sleepwalker, and none spills the tea" {
     full_house([guest("Nod", :sleepwalker, 60, 9, 1), guest("Mabel", :tea_cart, 57, 9, 1)])
   park(edit shift, 9)
   serve(edit shift)
-  if each(true, false) { shift.toggle_gate() }
+  shuts_gate_first = each(true, false)
+  if shuts_gate_first { shift.toggle_gate() }
   for (way, sleep) in [(Way.up, 2), (Way.down, 1), (Way.up, 0)] {
     inch(edit shift, way)
     shift.run(0, 1000)

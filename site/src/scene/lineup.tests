@@ -72,7 +72,7 @@ test "that goes for a line of any length that's all of one kind" {
   expect_plain(line_of(List.filled(each(0..=10), each(Kind.all))), each(car_room, landing_room))
 }
 
-test "and for any set of an old shift's guests" {
+test "and for any set of a fixed shift's guests" {
   list = each(Duty.all).begin().guests
   for members in 0..1 << list.size {
     var line = List<Guest>()
