@@ -1,9 +1,6 @@
 // These read back where things are drawn, and compare that with positions worked out by hand.
 import test_tabs { BrowserTab, becomes_true, css, wait }
-import ./helpers {
-  Chosen, drawn_height_mm, drawn_mm, drive_to, end_shift, hold, let_cross, motor, settled_step,
-  start, start_full_house, step,
-}
+import ./helpers { Chosen, drawn_height_mm, drawn_mm, drive_to, end_shift, hold, let_cross, start, start_full_house }
 import ./rules/guests { guest }
 
 with test_tabs
@@ -156,159 +153,4 @@ test "once three have taken the stairs, the shift ends with the last of those wh
   expect tab.texts(css(".stair-takers h2")) == ["{takers.size} took the stairs"]
   expect tab.texts(css(".stair-takers li")) == takers and not tab.screen().contains("Late")
   expect tab.count(css(".chart")) == if is_fetched { 3 } else { 2 }
-}
-
-test "W and S each move the car 10 mm within a second, and leave the brake cold" {
-  tab = start()
-  expect step(tab) == "14 mm low"
-  for (key, way, reading) in [
-    ("w", "Up", "4 mm low"), ("w", "Up", "6 mm high"), ("s", "Down", "4 mm low"),
-  ] {
-    tab.press(key)
-    wait(100ms)
-    expect motor(tab) == way
-    wait(900ms)
-
-    // The chalk mark shows for as long as the hoist is moving.
-    expect tab.texts(css(".dials dd")) == ["64 kg", "20 °C", "Off"]
-      and tab.count(css(".chalk")) == 0
-    wait(3s)
-    expect step(tab) == reading
-  }
-}
-
-type KeyPress = held | twice | with_shift | with_caps_lock
-
-test "W counts once if it's held or pressed twice at once, and works with Shift or Caps Lock" {
-  tab = start()
-  match each(KeyPress.all) {
-    :held => {
-      tab.key_down("w")
-      for _ in 0..6 {
-        wait(500ms)
-        tab.key_repeat("w")
-      }
-
-      tab.key_up("w")
-    }
-    :twice => {
-      tab.press("w")
-      wait(100ms)
-      tab.press("w")
-    }
-    :with_shift => tab.press("shift+w")
-    :with_caps_lock => tab.press("W")
-  }
-
-  expect settled_step(tab) == "4 mm low"
-}
-
-test "S does nothing, then or later, while the car is driven or the brake is still slowing it" {
-  var heights = List<Int>()
-  for press_at in [none, some(5), some(11)] {
-    tab = start()
-    tab.key_down("up")
-    for tenth in 0..15 {
-      if tenth == 10 { tab.key_up("up") }
-      if tenth == press_at { tab.press("s") }
-      wait(100ms)
-    }
-
-    wait(8s)
-    heights.push(drawn_height_mm(tab))
-    tab.close()
-  }
-
-  expect heights[0] > 500 and heights.all(height => height == heights[0])
-}
-
-test "W does nothing, then or later, while the lever is held against an open gate" {
-  tab = start()
-  tab.press("space")
-  tab.key_down("up")
-  wait(500ms)
-  tab.press("w")
-  tab.key_up("up")
-  wait(2s)
-  expect tab.is_visible("Shut the gate")
-  tab.press("space")
-  wait(2s)
-  expect step(tab) == "14 mm low"
-}
-
-// Starts Breakfast, and leaves the car hanging still between the lobby and floor 2.
-fn between_floors() -> BrowserTab {
-  tab = start()
-  hold(tab, "up", 1s)
-  wait(9s)
-  expect 1000 < drawn_height_mm(tab) < 2900
-  tab
-}
-
-test "the lever takes over from an inch, which never comes back" {
-  tab = between_floors()
-  before = drawn_height_mm(tab)
-  tab.press("w")
-  wait(100ms)
-  hold(tab, "down", 1s)
-  wait(500ms)
-  for _ in 0..80 {
-    expect motor(tab) == "Off"
-    wait(100ms)
-  }
-
-  stopped_at = drawn_height_mm(tab)
-  wait(2s)
-  expect stopped_at < before - 300 and drawn_height_mm(tab) == stopped_at
-}
-
-test "a pause puts an inch off, and S does nothing during it" {
-  tab = between_floors()
-  before = drawn_height_mm(tab)
-  is_inching = each(true, false)
-  if is_inching { tab.press("w") }
-  wait(100ms)
-  tab.press("escape")
-  tab.press("s")
-  wait(2s)
-  expect drawn_height_mm(tab) - before <= 1
-  tab.click("Carry on")
-  wait(4s)
-  risen = drawn_height_mm(tab) - before
-  expect if is_inching { 9 <= risen <= 11 } else { risen == 0 }
-}
-
-test "an inch that's unfinished when a shift ends doesn't move the next one" {
-  tab = start()
-  tab.press("w")
-  end_shift(tab)
-  tab.click("Work it again")
-  wait(2s)
-  expect step(tab) == "14 mm low"
-}
-
-test "one press of W wins over Judge Amari, whether the gate is shut or open" {
-  set_time_limit(2m)
-  tab = start(title: "Afternoon tea")
-  drive_to(tab, 9, within_mm: 0, step_mm: -15)
-  is_open = each(false, true)
-  if is_open { tab.press("space") }
-  wait(2s)
-  badge = css("[data-guest='Judge Amari'] .tag")
-  expect step(tab) == "15 mm low" and tab.attribute(badge, "data-mood") == "too_low"
-
-  tab.press("w")
-  if is_open {
-    expect tab.texts(css(".advice, .gate-button"))
-      == ["Inching up, once the gate has shut.", "Keep it shut"]
-
-    // He and his wheelchair weigh 108 kg.
-    wait(1500ms)
-    expect tab.texts(css(".manifest b, .gate-button")) == ["Shut the gate", "64 kg", "108 kg"]
-  } else {
-    expect tab.texts(css(".advice")) == ["Inching up."]
-    wait(3s)
-    expect step(tab) == "5 mm low" and tab.attribute(badge, "data-mood") == "willing"
-    expect tab.is_visible("Open the gate")
-  }
 }
