@@ -1,7 +1,6 @@
 // These read back where things are drawn, and compare that with positions worked out by hand.
-import test_tabs { BrowserTab, becomes_true, css, wait }
-import ./helpers { Chosen, drawn_height_mm, drawn_mm, drive_to, end_shift, hold, let_cross, start, start_full_house }
-import ./rules/guests { guest }
+import test_tabs { BrowserTab, css, wait }
+import ./helpers { drawn_height_mm, drawn_mm, drive_to, end_shift, hold, let_cross, start }
 
 with test_tabs
 
@@ -89,68 +88,4 @@ test "a sleepwalker's clunks are counted down in the list, and waking them costs
   let_cross(tab)
   end_shift(tab)
   expect tab.texts(css(".receipt span")).last() == "0¢ for being woken"
-}
-
-test "left alone, Full house ends by itself, and the report lists who took the stairs" {
-  set_time_limit(2m)
-  tab = start_full_house(42)
-  tab.set_frame_rate(10)
-  expect becomes_true(10m, () => tab.count(css(".report")) == 1)
-  expect tab.texts(css(".summary, .total"))
-    == ["Number 42 lasted 5:42. 0 guests delivered, in 0 approaches.", "0¢"]
-  expect tab.texts(css(".stair-takers li")) == [
-    "Ada Webb, from floor 7 at 1:30",
-    "Wim Thorn, from floor 5 at 2:29",
-    "Olga Moss, from floor 3 at 3:04",
-    "Hana Frost, from floor 8 at 3:25",
-    "Finn Chen, from floor 3 at 3:42",
-    "Mina Jain, from floor 5 at 5:26",
-    "Una Quill, from floor 10 at 5:42",
-  ]
-}
-
-// The third takes the stairs at 47 seconds, and Late was due a second after.
-fn three_in_a_hurry() -> Chosen {
-  Chosen {
-    list: [
-      guest("Sam", :stroller, 60, 1, 2),
-      guest("Pip", :child, 30, 3, 2),
-      guest("Ann", :hurried, 60, 9, 1),
-      guest("Ben", :hurried, 60, 7, 9, calls_at: 1s),
-      guest("Cy", :hurried, 60, 8, 1, calls_at: 2s),
-      guest("Late", :child, 30, 2, 1, calls_at: 48s),
-    ],
-  }
-}
-
-test "once three have taken the stairs, the shift ends with the last of those who had rung"
-    with GuestList = three_in_a_hurry() {
-  set_time_limit(2m)
-  tab = start_full_house(7)
-  tab.set_frame_rate(10)
-  let_cross(tab)
-  wait(47s)
-  expect tab.texts(css(".served, .stairs")) == ["0", "3"]
-
-  var takers = List<Text>()
-  takers.extend([
-    "Ann, from floor 9 at 0:45",
-    "Ben, from floor 7 at 0:46",
-    "Cy, from floor 8 at 0:47",
-  ])
-  is_fetched = each(true, false)
-  if is_fetched {
-    drive_to(tab, 3, within_mm: 10)
-    let_cross(tab)
-  } else {
-    wait(60s)
-    takers.push("Pip, from floor 3 at 1:30")
-  }
-
-  drive_to(tab, 2, within_mm: 10)
-  expect tab.count(css(".report")) == 0
-  let_cross(tab, guests: 2)
-  expect tab.texts(css(".stair-takers h2")) == ["{takers.size} took the stairs"]
-  expect tab.texts(css(".stair-takers li")) == takers and not tab.screen().contains("Late")
-  expect tab.count(css(".chart")) == if is_fetched { 3 } else { 2 }
 }

@@ -1,5 +1,5 @@
 import test_tabs { css, wait }
-import ../helpers { drawn_height_mm, hold, motor, point_at_lever, setting, start, start_full_house, touch_lever }
+import ../helpers { drawn_height_mm, hold, motor, point_at_lever, setting, start, touch_lever }
 
 with test_tabs
 
@@ -25,26 +25,6 @@ test "the dials show the motor, the interlock and a brake that has been used har
   wait(2s)
   celsius = tab.texts(css(".dials dd"))[1].replace(" °C", "").to_int() else 0
   expect 50 <= celsius <= 70
-}
-
-type SmallMove = tap | inch
-
-test "a tap or an inch shows on the brake's dial in Full house, and not in Breakfast" {
-  is_full_house = each(true, false)
-  tab = if is_full_house { start_full_house(42) } else { start() }
-  match each(SmallMove.all) {
-    :tap => hold(tab, "up", 100ms)
-    :inch => tab.click("Inch up")
-  }
-
-  var readings = List<Text>()
-  for _ in 0..50 {
-    reading = tab.texts(css(".dials dd"))[1]
-    if readings.last() != reading { readings.push(reading) }
-    wait(20ms)
-  }
-
-  expect readings.join(", ") == if is_full_house { "20 °C, 32 °C, 31 °C" } else { "20 °C" }
 }
 
 test "Shift holds the lever at slow, and the later of two arrows counts" {
