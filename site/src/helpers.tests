@@ -102,6 +102,10 @@ pub fn advice_line(tab: BrowserTab) -> Text { tab.texts(css(".advice")).join("")
 // Each floor in the column that someone wants, and then how many want to get in or out there.
 pub fn calls(tab: BrowserTab) -> List<Text> { tab.texts(css(".tower .wanted :is(.sign, b)")) }
 
+pub fn attributes(tab: BrowserTab, selector: Str, names: [Str]) -> List<Text> {
+  names.map(name => tab.attribute(css(selector), name) else "missing")
+}
+
 pub fn drawn_height_mm(tab: BrowserTab) -> Int { drawn_mm(tab, ".cabin") }
 
 // The height of a part of the scene. Its transform is "translate(0 Y)", in centimeters downward.

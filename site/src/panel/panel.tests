@@ -1,5 +1,7 @@
 import test_tabs { css, wait }
-import ../helpers { drawn_height_mm, hold, motor, point_at_lever, setting, start, touch_lever }
+import ../helpers {
+  attributes, drawn_height_mm, hold, motor, point_at_lever, setting, start, touch_lever,
+}
 
 with test_tabs
 
@@ -10,6 +12,20 @@ test "the gauge and the dials read the car as it starts" {
 
   // 140 × asinh(14 / 8) / asinh(1600 / 8) is 31.0, and down the picture is positive.
   expect tab.attribute(css(".car-sill"), "transform") == "translate(0 31)"
+}
+
+test "the gauge draws each tolerance to scale, and lights those that the step is within" {
+  tab = start(title: "The gala")
+  wait(100ms)
+
+  // 140 × asinh(mm / 8) / asinh(1600 / 8) is 38.5 for Big Sal's 20 mm, and 56.7 for the
+  // Maestro's 45.
+  expect attributes(tab, ".gauge .tolerance[x='74']", ["y", "height"]) == ["-38.5", "77"]
+  expect attributes(tab, ".gauge .tolerance[x='91']", ["y", "height"]) == ["-56.7", "113.4"]
+  expect tab.count(css(".gauge .accepted")) == 2
+  hold(tab, "down", 240ms)
+  wait(6s)
+  expect -45 < drawn_height_mm(tab) < -20 and tab.count(css(".gauge .accepted")) == 1
 }
 
 test "the dials show the motor, the interlock and a brake that has been used hard" {

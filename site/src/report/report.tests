@@ -1,3 +1,5 @@
+import test_tabs { css }
+import ../helpers { attributes, end_shift, let_cross, start }
 import ../rules/guests { rider, Guest }
 import ../rules/tips { Tip }
 
@@ -23,4 +25,24 @@ test "a receipt names each loss, or says that there was none" {
     == ["30¢ lost to waking"]
   expect losses(Crossing { guest: rider(:porter), step_mm: 0, tip: Tip { level: 10 } })
     == ["Nothing lost"]
+}
+
+test "the report draws a crossing at its step, inside the guest's tolerance" with test_tabs {
+  tab = start(title: "The gala")
+  let_cross(tab)
+  end_shift(tab)
+
+  // The brake starts at 100 °C, and has just begun to cool.
+  expect tab.texts(css(".facts")) == ["Opened 14 mm low · 64 kg · brake 99 °C"]
+
+  // He misses 11 of the 17 mm that matter to him, which costs 18¢ of his 35¢.
+  expect tab.texts(css(".receipt span")) == ["17¢ for 14 mm low"]
+    and tab.texts(css(".tip")) == ["17¢"]
+  expect tab.texts(css(".lost")) == ["18¢ lost to the step"]
+    and tab.texts(css(".losses dd")) == ["18¢", "0¢", "0¢"]
+
+  // 76 × asinh(mm / 8) / asinh(3000 / 8) is 15.2 for 14 mm, and 18.9 for 20 mm.
+  expect attributes(tab, ".chart circle", ["cy"]) == ["15.2"]
+  expect attributes(tab, ".chart .tolerance", ["d"])
+    == ["M -4 -18.9 h 8 M 0 -18.9 V 18.9 M -4 18.9 h 8"]
 }
