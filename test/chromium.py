@@ -122,6 +122,10 @@ class Tab:
     def key_up(self, code, key):
         self.send("Input.dispatchKeyEvent", type="keyUp", code=code, key=key)
 
+    def press(self, code, key):
+        self.key_down(code, key)
+        self.key_up(code, key)
+
     def start_breakfast(self):
         self.click("[aria-label='Work the shift: Breakfast']")
         self.until("document.querySelector('#lever') != null")

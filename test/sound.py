@@ -1,8 +1,12 @@
 #!/usr/bin/env -S python3 -B
-"""The sound plays when its button says so, which a page test can't hear."""
+"""When the sound plays and the gate rattles, which a page test can't hear."""
+import time
+
 from chromium import Tab, open_browser
 
 SOUND = "[aria-label='Sound']"
+SPACE = ("Space", " ")
+W = ("KeyW", "w")
 
 # This keeps each tone that the page starts, and whether it has turned up the motor's hum.
 LISTENER = """
@@ -22,16 +26,11 @@ LISTENER = """
 """
 
 
-def press(tab, code, key):
-    tab.key_down(code, key)
-    tab.key_up(code, key)
-
-
 def gate_rattles(tab):
     """Works the gate by Space, and says whether that's heard."""
     before = tab.read("tones.length")
     label = tab.text(".gate-button")
-    press(tab, "Space", " ")
+    tab.press(*SPACE)
     tab.wait_frames()
     assert tab.text(".gate-button") != label
     if not tab.read(f"tones.slice({before}).some(tone => tone.pitch == 520)"):
@@ -43,7 +42,7 @@ def gate_rattles(tab):
 def switch_in_second_tab(browser, first, is_on):
     second = Tab(browser)
     second.start_breakfast()
-    press(second, "KeyM", "m")
+    second.press("KeyM", "m")
     first.until(f"document.querySelector(`{SOUND}`).ariaPressed == '{str(is_on).lower()}'")
     first.send("Page.bringToFront")
     first.click("dialog .primary")
@@ -73,7 +72,7 @@ def above_brake(tab):
 
 # Each of these makes a noise: the gate's rattle or the motor's hum.
 INPUTS = {
-    "Space": lambda tab: press(tab, "Space", " "),
+    "Space": lambda tab: tab.press(*SPACE),
     "an arrow": lambda tab: tab.key_down("ArrowUp", "ArrowUp"),
     "a click": lambda tab: tab.click(".gate-button"),
     "a screen reader's click": lambda tab: tab.read("document.querySelector('.gate-button').click()"),
@@ -92,7 +91,7 @@ def check_next_input_is_heard(browser, other, name, is_suspended):
     tab.until(f"document.querySelector(`{SOUND}`).ariaPressed == 'true'")
     if is_suspended:
         # A phone does this to a tab that has been left.
-        press(tab, "KeyX", "x")
+        tab.press("KeyX", "x")
         tab.until("tones[0].context.state == 'running'")
         tab.read("tones[0].context.suspend()")
 
@@ -103,7 +102,34 @@ def check_next_input_is_heard(browser, other, name, is_suspended):
     tab.send("Page.close")
 
 
+def rattles_from(tab, key):
+    """Presses a key, and counts the gate's rattles until the gate and any inch are done."""
+    before = tab.read("tones.length")
+    tab.press(*key)
+    time.sleep(2)
+    tab.until("document.querySelector('.unfinished') == null")
+    tab.wait_frames()
+
+    # Three of a rattle's tones have this pitch.
+    return tab.read(f"tones.slice({before}).filter(tone => tone.pitch == 520).length") / 3
+
+
+def check_when_gate_rattles(browser):
+    tab = Tab(browser, preload=LISTENER + "localStorage.setItem('mind-the-step-sound', true)")
+    tab.start_breakfast()
+    assert [rattles_from(tab, key) for key in [W, SPACE, W, SPACE]] == [0, 1, 2, 1]
+
+    tab.key_down("ArrowUp", "ArrowUp")
+    time.sleep(0.5)
+    tab.until("document.querySelector('.motor').textContent == 'Up'")
+    assert rattles_from(tab, SPACE) == 0, "a locked gate rattled"
+    assert tab.text(".gate-button") == "Open the gate"
+    tab.send("Page.close")
+
+
 with open_browser() as browser:
+    check_when_gate_rattles(browser)
+
     other = Tab(browser)
     for is_suspended in [False, True]:
         for name in INPUTS:

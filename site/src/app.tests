@@ -1,5 +1,7 @@
-import test_tabs { BrowserTab, css, wait }
-import ./helpers { Switch, drawn_height_mm, drive_to, end_shift, hold, let_cross, motor, start }
+import test_tabs { css, wait }
+import ./helpers {
+  Switch, drawn_gate_cm, drawn_height_mm, drive_to, end_shift, hold, let_cross, motor, start,
+}
 
 with test_tabs
 
@@ -26,12 +28,6 @@ test "the motor doesn't drive the car while the gate is open" {
   tab.press("space")
   hold(tab, "up", 2s)
   expect drawn_height_mm(tab) > 500
-}
-
-// How much of the car's 261 cm the gate is drawn across.
-fn drawn_gate_cm(tab: BrowserTab) -> Int {
-  path = tab.attribute(css(".gate-post"), "d") else panic("the gate has no post")
-  (path.split(' ').list()[1].to_float() else panic("{path}")).round().to_int_clamped()
 }
 
 test "with the lever held, the car isn't drawn moving until the gate is drawn fully shut" {

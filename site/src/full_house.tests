@@ -163,3 +163,15 @@ test "once three have taken the stairs, the shift ends with the last of those wh
   expect tab.texts(css(".stair-takers li")) == takers and not tab.screen().contains("Late")
   expect tab.count(css(".chart")) == if is_fetched { 3 } else { 2 }
 }
+
+test "a Full house that's ended early reports its number and its length, and no next shift" {
+  tab = start_full_house(42)
+  wait(2500ms)
+  end_shift(tab)
+  expect tab.texts(css(".summary, .remark, .stair-takers h2")) == [
+    "Number 42 lasted 0:02. 0 guests delivered, in 0 approaches.",
+    "The manager would like a word. The next star is at $4.00.",
+    "Nobody took the stairs",
+  ]
+  expect tab.texts(css(".report button")) == ["Work it again", "All shifts"]
+}

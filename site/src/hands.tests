@@ -1,7 +1,7 @@
 import test_tabs { css, wait }
 import ./helpers {
-  controls, drawn_height_mm, point_at_lever, raise_notice, settled_setting, slide_lever, start,
-  touch_lever,
+  controls, drawn_height_mm, point_at_lever, raise_notice, setting, settled_setting, slide_lever,
+  start, touch_lever,
 }
 
 with test_tabs
@@ -103,5 +103,24 @@ test "the context menu lets go of an arrow, since it would hide that key's lifti
   tab.key_down("up")
   expect settled_setting(tab) != 0
   tab.right_click(css(".stage"))
+  expect settled_setting(tab) == 0
+}
+
+test "the mouse takes the lever from a held arrow, which then eases it out afresh" {
+  tab = start()
+  tab.key_down("up")
+  wait(1s)
+  expect setting(tab) == 100
+  point_at_lever(tab, -50)
+  tab.pointer_down()
+  expect settled_setting(tab) == -50
+
+  // The first notch is 10%, and a frame adds up to two more.
+  tab.pointer_up()
+  wait(20ms)
+  expect setting(tab) is some(10..=12)
+  wait(980ms)
+  expect setting(tab) == 100
+  tab.key_up("up")
   expect settled_setting(tab) == 0
 }

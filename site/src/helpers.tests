@@ -115,6 +115,12 @@ pub fn drawn_mm(tab: BrowserTab, selector: Str) -> Int {
   (y * -10.0).round().to_int_clamped()
 }
 
+// How much of the car's 261 cm the gate is drawn across.
+pub fn drawn_gate_cm(tab: BrowserTab) -> Int {
+  path = tab.attribute(css(".gate-post"), "d") else panic("the gate has no post")
+  (path.split(' ').list()[1].to_float() else panic("{path}")).round().to_int_clamped()
+}
+
 fn gap_mm(tab: BrowserTab, floor: Int) -> Int { (floor - 1) * 3200 - drawn_height_mm(tab) }
 
 // Levels the car at a floor as a careful player would, by the keys and by what's drawn.

@@ -1,7 +1,8 @@
 // Inching, by W and S and by the two buttons.
 import test_tabs { BrowserTab, css, wait }
 import ./helpers {
-  drawn_height_mm, drive_to, end_shift, hold, motor, settled_step, start, step, touch_lever,
+  drawn_gate_cm, drawn_height_mm, drive_to, end_shift, hold, motor, settled_step, start, step,
+  touch_lever,
 }
 
 with test_tabs
@@ -262,4 +263,17 @@ test "on a desktop and a phone, both buttons are in view and in the clear, and t
   }
 
   expect not tab.overflows_horizontally(css(".inch, .gate-button"))
+}
+
+test "Keep it shut leaves the gate shut, and the inch goes on" {
+  tab = start()
+  tab.press("space")
+  wait(1s)
+  tab.press("w")
+  wait(100ms)
+  tab.click("Keep it shut")
+  expect tab.texts(css(".advice, .gate-button"))
+    == ["Inching up, once the gate has shut.", "Open the gate"]
+  expect settled_step(tab) == "4 mm low" and drawn_gate_cm(tab) == 261
+  expect tab.texts(css(".gate-button, .motor")) == ["Open the gate", "Off"]
 }

@@ -1,4 +1,4 @@
-import test_tabs { css }
+import test_tabs { css, wait }
 import ../helpers { attributes, end_shift, let_cross, start }
 import ../rules/guests { rider, Guest }
 import ../rules/tips { Tip }
@@ -45,4 +45,32 @@ test "the report draws a crossing at its step, inside the guest's tolerance" wit
   expect attributes(tab, ".chart circle", ["cy"]) == ["15.2"]
   expect attributes(tab, ".chart .tolerance", ["d"])
     == ["M -4 -18.9 h 8 M 0 -18.9 V 18.9 M -4 18.9 h 8"]
+}
+
+test "a stop where nobody crossed has one card, however many tries it took" with test_tabs {
+  (inches, tries) = each((0, ""), (2, " · 3 tries"))
+  tab = start()
+  tab.press("space")
+  wait(1s)
+  for _ in 0..inches {
+    tab.press("w")
+    wait(4s)
+  }
+
+  end_shift(tab)
+  expect tab.texts(css(".summary")) == ["0 of 5 guests delivered, in 1 approach."]
+  expect tab.texts(css(".approach :is(h2, .facts, .tip, .earnings > p)"))
+    == ["1. Lobby", "Opened 14 mm low · 64 kg · brake 20 °C{tries}", "0¢", "Nobody crossed."]
+  expect tab.texts(css(".losses dd")) == ["0¢", "0¢", "0¢"]
+  expect tab.count(css(".chart .open")) == 1 + inches
+}
+
+test "the report offers the next shift, until Small hours" with test_tabs {
+  tab = start(title: "The gala")
+  end_shift(tab)
+  expect tab.texts(css(".report button"))
+    == ["Next shift: Small hours", "Work it again", "All shifts"]
+  tab.click("Next shift: Small hours")
+  end_shift(tab)
+  expect tab.texts(css(".report button")) == ["Work it again", "All shifts"]
 }
