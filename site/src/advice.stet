@@ -26,8 +26,8 @@ pub fn news(shift: Shift, just_left: [Guest]) -> Text {
   said
 }
 
-pub fn on_shift(shift: Shift, lever: Drive) -> Text {
-  if lever != 0 and shift.car.is_gate_wanted {
+pub fn on_shift(shift: Shift, setting: Drive) -> Text {
+  if setting != 0 and shift.car.is_gate_wanted {
     return "The motor is cut out while the gate is open. Shut the gate first."
   }
 

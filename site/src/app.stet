@@ -3,7 +3,7 @@ import browser
 import widgets/shortcuts { Command }
 import widgets/tooltips { Tooltips }
 import ./game { GuestList }
-import ./hands
+import ./lever_input
 import ./menu { Menu }
 import ./pause { Pause }
 import ./report/report { Report }
@@ -26,7 +26,7 @@ var listener = shortcuts.Listener()
 
 fn press_key(event: KeyEvent) {
   if game.phase != :working { return }
-  hands.press_key(event)
+  lever_input.press_key(event)
 
   // Shift belongs to the lever, and may be down whenever the player reaches for another key.
   shortcut = @listener.press(KeyEvent { ..event, shift: false }, commands) else return

@@ -1,6 +1,6 @@
 // The game's state, and the loop that moves it on.
 import ./advice
-import ./hands
+import ./lever_input
 import ./records
 import ./rules/car { GateRefusal }
 import ./rules/guests { Guest }
@@ -29,7 +29,7 @@ pub type Phase = choosing | working | paused | reporting
 pub var phase = Phase.choosing
 pub var job = Job.duty(:breakfast)
 pub var shift = Duty.breakfast.begin()
-pub var handle = Lever()
+pub var lever = Lever()
 
 // The record when this shift began. The saved one won't do, since each pause may raise it.
 pub var earlier_best_cents = 0
@@ -47,7 +47,7 @@ live guidance: Text = if @refusal is some(why) {
 } else if @job == :duty(:breakfast) and advice.is_first_trip(@shift) {
   advice.first_lesson
 } else {
-  advice.on_shift(@shift, @handle.setting())
+  advice.on_shift(@shift, @lever.setting())
 }
 
 // Where the car would stop, in a shift that shows it.
@@ -65,7 +65,7 @@ pub fn begin(chosen: Job) {
   }
 
   @earlier_best_cents = records.best_cents(chosen)
-  @handle = Lever()
+  @lever = Lever()
   @refusal = none
   announce.stop()
   @just_left = []
@@ -83,7 +83,7 @@ pub fn pause() {
 
 // The page may not have heard a key or a finger lift while the shift wasn't running.
 pub fn resume() {
-  hands.let_go()
+  lever_input.let_go()
   @phase = :working
 }
 
@@ -116,7 +116,7 @@ pub fn toggle_gate() {
 pub fn inch(way: Way) {
   if @phase != :working { return }
   was_gate_wanted = @shift.car.is_gate_wanted
-  @shift.start_inch(way, hands.hand)
+  @shift.start_inch(way, lever_input.pull)
   if @shift.car.is_gate_wanted != was_gate_wanted { sound.rattle_gate() }
 }
 
@@ -158,8 +158,8 @@ task run_shift {
 
 fn tick() {
   was_gate_wanted = @shift.car.is_gate_wanted
-  @handle.tick(hands.hand)
-  for cue in @shift.tick(@handle.setting()) {
+  @lever.tick(lever_input.pull)
+  for cue in @shift.tick(@lever.setting()) {
     sound.play(cue)
     if cue is :took_stairs(guest) { announce(guest) }
   }

@@ -20,7 +20,7 @@ pub view Menu() {
         "The hotel's old elevator has a lever, a tired brake and a very long cable. Stop it exactly level."
       </p>
     </hgroup>
-    <div class="poster gala"><Scene shift={@poster} lever={0}/></div>
+    <div class="poster gala"><Scene shift={@poster} lever_setting={0}/></div>
     <ol aria-label="Shifts">
       for duty in Duty.all { <li><Choice duty={duty}/></li> }
       <li><FullHouse/></li>

@@ -17,7 +17,7 @@ pub view Workplace() {
     <Masthead/>
     <Tower shift={game.shift}/>
     <div class="stage">
-      <Scene shift={game.shift} lever={game.handle.setting()} chalk_mm={game.chalk_mm}/>
+      <Scene shift={game.shift} lever_setting={game.lever.setting()} chalk_mm={game.chalk_mm}/>
       <Overflow shift={game.shift}/>
       <p class="advice" role="status">{game.advice_line}</p>
     </div>

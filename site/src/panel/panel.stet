@@ -11,7 +11,7 @@ import ./quadrant { Quadrant }
 pub view Controls() {
   <section class="controls" aria-label="Controls">
     <Gauge shift={game.shift} chalk_mm={game.chalk_mm}/>
-    <Quadrant setting={game.handle.setting()}/>
+    <Quadrant setting={game.lever.setting()}/>
     <div class="switches">
       <Button
         class="gate-button"

@@ -1,5 +1,5 @@
 // The lever in its brass quadrant, which a pointer can drag.
-import ../hands
+import ../lever_input
 import ../rules/hoist { Drive }
 import ../rules/lever
 
@@ -27,11 +27,11 @@ pub view Quadrant(setting: Drive) {
     aria-valuemin="-100"
     aria-valuemax="100"
     aria-valuenow={setting}
-    on.pointerdown={if event.button == 0 { hands.grab(event.id, setting_at(event)) }}
-    on.pointermove={hands.drag(event.id, setting_at(event))}
-    on.pointerup={hands.drop(event.id)}
-    on.pointercancel={hands.drop(event.id)}
-    on.lostpointercapture={if event.target_is_self { hands.drop(event.id) }}
+    on.pointerdown={if event.button == 0 { lever_input.grab(event.id, setting_at(event)) }}
+    on.pointermove={lever_input.drag(event.id, setting_at(event))}
+    on.pointerup={lever_input.drop(event.id)}
+    on.pointercancel={lever_input.drop(event.id)}
+    on.lostpointercapture={if event.target_is_self { lever_input.drop(event.id) }}
   >
     <path class="plate" d="M 150 -146 H 222 A 266 266 0 0 1 222 146 H 150 Z"/>
     <path class="slot" d="M 209 -118 A 240 240 0 0 1 209 118"/>

@@ -1,8 +1,8 @@
 // The car, with its gate and the interlock that cuts the motor.
 import ./cable { Cable }
 import ./hoist { Drive, Heat, Hoist, Load, tick_ms }
-import ./inch { Inch }
-import ./lever { Hand, Way }
+import ./inch { Inch, bottom_buffer, top_buffer }
+import ./lever { Pull, Way }
 import ./shaft { Floor }
 
 // The gate takes this long to fold open.
@@ -67,14 +67,14 @@ pub spec fn may_unlock(car: Car) -> Bool { car.machine.speed == 0 and car.step_m
 
 // The power that should reach the motor. With the gate shut it's the lever's setting, unless
 // the lever is left alone during an inch.
-pub spec fn power_for(car: Car, lever: Drive) -> Drive {
+pub spec fn power_for(car: Car, setting: Drive) -> Drive {
   if car.gate > 0 or car.is_gate_wanted { return 0 }
-  if lever == 0 and car.inch is some(inch) { inch.drive(car.machine) } else { lever }
+  if setting == 0 and car.inch is some(inch) { inch.drive(car.machine) } else { setting }
 }
 
 // A press starts an inch from where the hoist is, or else leaves no trace.
-pub spec fn takes_press(before: Car, after: Car, way: Way, hand: Hand) -> Bool {
-  if before.machine.speed == 0 and hand == :off and before.inch is none {
+pub spec fn takes_press(before: Car, after: Car, way: Way, pull: Pull) -> Bool {
+  if before.machine.speed == 0 and pull == :off and before.inch is none {
     after.inch == Inch { way, start: before.machine.height, opens_gate: before.is_gate_wanted }
   } else {
     identical(after, before)
@@ -82,9 +82,9 @@ pub spec fn takes_press(before: Car, after: Car, way: Way, hand: Hand) -> Bool {
 }
 
 // What a tick does about an inch. It's also the only way for a tick to ask for the gate.
-pub spec fn carries_out_inch(before: Car, after: Car, lever: Drive) -> Bool {
+pub spec fn carries_out_inch(before: Car, after: Car, setting: Drive) -> Bool {
   // The lever cancels an inch, and nothing but a press starts one.
-  if before.inch is none or lever != 0 {
+  if before.inch is none or setting != 0 {
     return after.inch is none and after.is_gate_wanted == before.is_gate_wanted
   }
 
@@ -100,7 +100,7 @@ pub spec fn carries_out_inch(before: Car, after: Car, lever: Drive) -> Bool {
   }
 
   // It ends at rest, by the brake after 10 mm give or take 1, or else at the buffer that was ahead.
-  buffer = if inch.way == :up { 29_400_000 } else { -600_000 }
+  buffer = if inch.way == :up { top_buffer } else { bottom_buffer }
   after.machine.speed == 0
     and 0 <= moved <= 11_000
     and ((moved >= 9000 and after.drive == 0) or after.machine.height == buffer)
@@ -168,23 +168,23 @@ pub fn Car.shut_gate(edit self) {
 }
 
 // A press that can't be carried out now is forgotten.
-pub fn Car.start_inch(edit self, way: Way, hand: Hand) {
-  claim takes_press(old self, self, way, hand)
+pub fn Car.start_inch(edit self, way: Way, pull: Pull) {
+  claim takes_press(old self, self, way, pull)
 
-  if @machine.speed != 0 or hand != :off or @inch is not none { return }
+  if @machine.speed != 0 or pull != :off or @inch is not none { return }
   @inch = Inch { way, start: @machine.height, opens_gate: @is_gate_wanted }
   @is_gate_wanted = false
 }
 
 // Moves on by one tick. The gate waits for anyone who is in the doorway.
-pub fn Car.tick(edit self, lever: Drive, is_doorway_busy: Bool) -> Jolt? {
+pub fn Car.tick(edit self, setting: Drive, is_doorway_busy: Bool) -> Jolt? {
   // The hoist really gets that power, and the whole load.
-  claim @drive == power_for(old self, lever)
+  claim @drive == power_for(old self, setting)
   claim @machine == (old @machine).after_tick(@drive, @load) and @load == old @load
 
   // An inch is never felt as a skid or a bump, so it spills no tea, and its stop is a clunk.
-  claim carries_out_inch(old self, self, lever)
-  claim if old @inch is not none and lever == 0 {
+  claim carries_out_inch(old self, self, setting)
+  claim if old @inch is not none and setting == 0 {
     result == if old @machine.speed != 0 and @machine.speed == 0 { some(Jolt.clunk) } else { none }
   }
 
@@ -192,8 +192,8 @@ pub fn Car.tick(edit self, lever: Drive, is_doorway_busy: Bool) -> Jolt? {
   claim if old @is_gate_wanted { @gate > old @gate or @gate == gate_travel_ms }
   claim if not old @is_gate_wanted and not is_doorway_busy { @gate < old @gate or @gate == 0 }
 
-  if lever != 0 { @inch = none }
-  wanted = if @inch is some(inch) { inch.drive(@machine) } else { lever }
+  if setting != 0 { @inch = none }
+  wanted = if @inch is some(inch) { inch.drive(@machine) } else { setting }
   @drive = if @is_gate_shut() { wanted } else { 0 }
   if @is_gate_wanted {
     @gate = min(@gate + tick_ms, gate_travel_ms)

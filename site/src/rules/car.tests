@@ -1,8 +1,8 @@
 // Holds the lever for a while, and returns what was felt.
-fn run(edit car: Car, lever: Drive, ms: Int) -> List<Jolt> {
+fn run(edit car: Car, setting: Drive, ms: Int) -> List<Jolt> {
   var jolts = List<Jolt>()
   for _ in 0..ms / tick_ms {
-    if car.tick(lever, false) is some(jolt) { jolts.push(jolt) }
+    if car.tick(setting, false) is some(jolt) { jolts.push(jolt) }
   }
 
   jolts
@@ -95,11 +95,11 @@ test "the car ends up where it said it would" (
   floor: Floor,
   load: Load,
   heat: Heat,
-  lever: Drive,
+  setting: Drive,
   length: u8,
 ) {
   var car = Car(floor, load, heat: heat)
-  _ = run(edit car, lever, Int(length) * 16)
+  _ = run(edit car, setting, Int(length) * 16)
   foretold = car.resting_mm()
   _ = run(edit car, 0, 15_000)
 
@@ -121,24 +121,24 @@ test "the chalk mark allows for the cable that a loaded car pays out as it slide
 const safe_swing_mm = 600.0
 
 // The lever is thrown one way and then the other, up to eight times.
-data Shake { lever: Drive, ticks: u8, times: Int where 1 <= it <= 8 }
+data Shake { setting: Drive, ticks: u8, times: Int where 1 <= it <= 8 }
 
 test "no shaking or crash bounces the car far enough to carry an open gate to another floor" (
   floor: Floor,
   load: Load,
   shakes: List<Shake>,
-  last_lever: Drive,
+  last_setting: Drive,
 ) {
   var car = Car(floor, load), throws = List<(Drive, Int)>()
   for shake in shakes {
     for _ in 0..shake.times {
-      throws.extend([(shake.lever, Int(shake.ticks)), (-shake.lever, Int(shake.ticks))])
+      throws.extend([(shake.setting, Int(shake.ticks)), (-shake.setting, Int(shake.ticks))])
     }
   }
 
-  for (lever, ticks) in throws + [(last_lever, 4000), (0, 1500)] {
+  for (setting, ticks) in throws + [(last_setting, 4000), (0, 1500)] {
     for _ in 0..ticks {
-      _ = car.tick(lever, false)
+      _ = car.tick(setting, false)
       expect car.machine.speed != 0 or car.rope.swing(car.machine, load) <= safe_swing_mm
     }
   }
@@ -206,17 +206,17 @@ test "an inch ends in one clunk, and never skids" (load: Load, heat: Heat, way: 
 type Hindrance = driving | braking | pointer_at_brake | arrow_down | unfinished_inch
 
 test "a press is forgotten if the hoist is moving, the lever is held or an inch is unfinished" {
-  var car = Car(5, 64), hand = Hand.off
+  var car = Car(5, 64), pull = Pull.off
   match each(Hindrance.all) {
     :driving => _ = run(edit car, 100, 500)
     :braking => _ = [run(edit car, 100, 500), run(edit car, 0, 100)]
-    :pointer_at_brake => hand = :at(0)
-    :arrow_down => hand = :easing(:up, false)
+    :pointer_at_brake => pull = :at(0)
+    :arrow_down => pull = :easing(:up, false)
     :unfinished_inch => car.start_inch(:up, :off)
   }
 
   before = car
-  car.start_inch(:down, hand)
+  car.start_inch(:down, pull)
   expect car == before
 }
 

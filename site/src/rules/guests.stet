@@ -4,17 +4,17 @@ import ./shaft { Floor }
 
 // `generosity` is in cents, and `patience` is the seconds from a call until the tip for promptness
 // has run out.
-pub table Kind | label: Str | tolerance_mm: Int | luggage: Str | luggage_kg: Int | generosity: Int
+pub table Kind | tolerance_mm: Int | luggage: Str | luggage_kg: Int | generosity: Int
     | patience: Int {
-  stroller    | "Guest"       | 30 | "hat"        | 1   | 10 | 90
-  child       | "Child"       | 60 | "lollipop"   | 0   | 5  | 90
-  hurried     | "In a hurry"  | 45 | "briefcase"  | 6   | 20 | 45
-  dowager     | "Particular"  | 14 | "poodle"     | 7   | 25 | 120
-  porter      | "Porter"      | 35 | "trunks"     | 120 | 10 | 120
-  tea_cart    | "Tea cart"    | 18 | "tea cart"   | 45  | 15 | 120
-  wheelchair  | "Wheelchair"  | 8  | "wheelchair" | 32  | 30 | 120
-  sleepwalker | "Sleepwalker" | 40 | "teddy bear" | 1   | 15 | 180
-  piano       | "Piano mover" | 20 | "piano"      | 240 | 35 | 180
+  stroller    | 30 | "hat"        | 1   | 10 | 90
+  child       | 60 | "lollipop"   | 0   | 5  | 90
+  hurried     | 45 | "briefcase"  | 6   | 20 | 45
+  dowager     | 14 | "poodle"     | 7   | 25 | 120
+  porter      | 35 | "trunks"     | 120 | 10 | 120
+  tea_cart    | 18 | "tea cart"   | 45  | 15 | 120
+  wheelchair  | 8  | "wheelchair" | 32  | 30 | 120
+  sleepwalker | 40 | "teddy bear" | 1   | 15 | 180
+  piano       | 20 | "piano"      | 240 | 35 | 180
 }
 
 pub const full_pot = 1000

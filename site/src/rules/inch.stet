@@ -7,6 +7,11 @@ import ./lever { Way }
 // millimeter, with the load and the heat, which makes 10 mm give or take 1.
 const powered_length = 9700
 
+// The hoist's height at each buffer, which is 600 mm below the lobby or above the tenth floor's
+// 28.8 m. The claims use these in place of the hoist's own, so that one slip can't change both.
+pub const bottom_buffer = -600_000
+pub const top_buffer = 29_400_000
+
 // `start` is the hoist's height at the press. The motor can't run with the gate open, so an inch
 // keeps it shut, and `opens_gate` says whether the player wants it open afterward.
 pub data Inch { way: Way, start: Int, opens_gate: Bool }
@@ -56,6 +61,6 @@ pub proof fn stays_on_course(inch: Inch, machine: Hoist, load: Load) {
 // anywhere between the buffers, get the same power.
 pub proof fn ignores_landings(one: Inch, here: Hoist, other: Inch, there: Hoist) {
   require one.way == other.way and one.moved(here) == other.moved(there)
-  require -600_000 < here.height < 29_400_000 and -600_000 < there.height < 29_400_000
+  require bottom_buffer < here.height < top_buffer and bottom_buffer < there.height < top_buffer
   claim one.drive(here) == other.drive(there)
 }

@@ -1,5 +1,5 @@
-fn Lever.hold(edit self, hand: Hand, ms: Int) -> Drive {
-  for _ in 0..ms / tick_ms { @tick(hand) }
+fn Lever.hold(edit self, pull: Pull, ms: Int) -> Drive {
+  for _ in 0..ms / tick_ms { @tick(pull) }
   @setting()
 }
 

@@ -3,9 +3,9 @@ import ./hoist { Drive }
 
 data Rig { car: Car, book: Logbook = Logbook() }
 
-fn Rig.run(edit self, lever: Drive, ms: Int) {
+fn Rig.run(edit self, setting: Drive, ms: Int) {
   for _ in 0..ms / tick_ms {
-    _ = @car.tick(lever, false)
+    _ = @car.tick(setting, false)
     @book.watch(@car)
   }
 }

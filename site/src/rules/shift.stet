@@ -6,7 +6,7 @@ import ./car {
 }
 import ./guests { Guest, Place }
 import ./hoist { Drive, Heat, rated_kg, tick_ms }
-import ./lever { Hand, Way }
+import ./lever { Pull, Way }
 import ./logbook { Crossing, Logbook }
 import ./shaft { Floor }
 import ./tips
@@ -289,21 +289,21 @@ pub fn Shift.toggle_gate(edit self) {
   if @car.is_gate_asked_for() { @car.shut_gate() } else { @car.open_gate() }
 }
 
-pub fn Shift.start_inch(edit self, way: Way, hand: Hand) {
-  claim takes_press(old @car, @car, way, hand)
+pub fn Shift.start_inch(edit self, way: Way, pull: Pull) {
+  claim takes_press(old @car, @car, way, pull)
 
-  @car.start_inch(way, hand)
+  @car.start_inch(way, pull)
 }
 
-pub fn Shift.tick(edit self, lever: Drive) -> List<Cue> {
+pub fn Shift.tick(edit self, setting: Drive) -> List<Cue> {
   // The hoist gets the lever's setting or an inch's if the gate is shut, and no power if it isn't.
   // While the gate is open, even by a crack, the hoist stays where it is.
-  claim @car.drive == power_for(old @car, lever)
+  claim @car.drive == power_for(old @car, setting)
   claim @car.machine == (old @car.machine).after_tick(@car.drive, old @car.load)
   claim if old @car.gate > 0 or @car.gate > 0 { @car.machine.height == old @car.machine.height }
 
   // An inch goes on until it has moved the hoist 10 mm, unless the lever or a buffer stops it.
-  claim carries_out_inch(old @car, @car, lever)
+  claim carries_out_inch(old @car, @car, setting)
 
   // Only a shift with a number gains guests, and they have yet to ring.
   claim @guests.size == old @guests.size
@@ -400,7 +400,7 @@ pub fn Shift.tick(edit self, lever: Drive) -> List<Cue> {
   @clock_ms += if may_ring and @is_idle() { idle_speedup * tick_ms } else { tick_ms }
   @doorway_ms = max(@doorway_ms - tick_ms, 0)
 
-  jolt = @car.tick(lever, @doorway_ms > 0)
+  jolt = @car.tick(setting, @doorway_ms > 0)
   if jolt is some(felt) { cues.push(:felt(felt)) }
   if pass_time(edit @guests, @clock_ms, jolt, may_ring) { cues.push(:bell) }
   if @number is some(number) and @guests.last() is some(last) and last.place != :expected {

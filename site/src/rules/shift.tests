@@ -1,7 +1,7 @@
 import ./guests { Kind, guest }
 
-fn Shift.run(edit self, lever: Drive, ms: Int) {
-  for _ in 0..ms / tick_ms { _ = @tick(lever) }
+fn Shift.run(edit self, setting: Drive, ms: Int) {
+  for _ in 0..ms / tick_ms { _ = @tick(setting) }
 }
 
 // Shuts the gate, and stops the car within a few millimeters of a step at a floor.
@@ -158,7 +158,7 @@ test "whatever the operator does, every crossing is logged and within tolerance"
   var shift = Shift(Kind.all.map(kind => guest(kind.name, kind, 40, 1, 2)))
   for move in moves {
     match move {
-      :hold(lever, length) => shift.run(lever, Int(length) * 8)
+      :hold(setting, length) => shift.run(setting, Int(length) * 8)
       :toggle => shift.toggle_gate() catch _ { continue }
       :inch(way, length) => {
         shift.start_inch(way, :off)

@@ -34,7 +34,7 @@ pub view Winding(machine: Hoist, car_mm: Int) {
   </g>
 }
 
-pub view Cabin(car: Car, lever: Drive) {
+pub view Cabin(car: Car, lever_setting: Drive) {
   <g class="cabin" transform="translate(0 {y_of(car.height_mm())})">
     <path class="sling" d="M -250 -256 L {car_middle} -304 L -16 -256"/>
     <path class="brass" d="M -268 -246 v -12 h 40 v -9 h 50 v -9 h 90 v 9 h 50 v 9 h 38 v 12 Z"/>
@@ -47,13 +47,13 @@ pub view Cabin(car: Car, lever: Drive) {
     <path class="lamp" d="M -157 -246 a 24 15 0 0 0 48 0 Z"/>
     <path class="brass" d="M -268 -246 h 6 V 0 H -1 v 7 H -268 Z"/>
     <path class="iron" d="M -268 7 H -1 v 10 l -20 10 H -248 l -20 -10 Z"/>
-    <Operator lever={lever}/>
+    <Operator lever_setting={lever_setting}/>
   </g>
 }
 
 // This is the player, whose arm follows the lever.
-view Operator(lever: Drive) {
-  live hand_y = -104.0 - F64(lever) * 0.22
+view Operator(lever_setting: Drive) {
+  live hand_y = -104.0 - F64(lever_setting) * 0.22
 
   <g class="operator" transform="translate(-233 0)">
     <path class="trousers" d="M -11 -78 h 22 l -1 74 l 9 4 h -29 Z"/>

@@ -20,7 +20,7 @@ fn camera_height(machine: Hoist) -> F64 {
   height + look_ahead + look_up
 }
 
-pub view Scene(shift: Shift, lever: Drive, chalk_mm: Int? = none) {
+pub view Scene(shift: Shift, lever_setting: Drive, chalk_mm: Int? = none) {
   live camera = camera_height(shift.car.machine)
   live spots = crowd.spots_of(shift)
 
@@ -29,7 +29,7 @@ pub view Scene(shift: Shift, lever: Drive, chalk_mm: Int? = none) {
     <g transform="translate(0 {@camera.to_fixed(1)})">
       <building.Building/>
       <machinery.Winding machine={shift.car.machine} car_mm={shift.car.height_mm()}/>
-      <machinery.Cabin car={shift.car} lever={lever}/>
+      <machinery.Cabin car={shift.car} lever_setting={lever_setting}/>
       <g class="crowd"><crowd.Crowd shift={shift} spots={@spots}/></g>
       <machinery.Gate car={shift.car}/>
       <crowd.Badges shift={shift} spots={@spots}/>

@@ -1,6 +1,6 @@
-// Which keys and which pointer have hold of the lever.
+// Which keys and which pointer have hold of the lever, and the pull that they add up to.
 import ./hoist { Drive }
-import ./lever { Hand, Way }
+import ./lever { Pull, Way }
 
 // The pointer that has hold of the lever, and where it's holding it.
 data Grip { pointer: Int, setting: Drive }
@@ -8,7 +8,7 @@ data Grip { pointer: Int, setting: Drive }
 // A key that went down as an arrow. On the number pad, it may type a digit by the time it lifts.
 data Arrow { key: Text, way: Way }
 
-pub type Holds { grip: Grip? = none, arrows: List<Arrow> = [], is_shift_held: Bool = false }
+pub type Holders { grip: Grip? = none, arrows: List<Arrow> = [], is_shift_held: Bool = false }
   // A pointer keeps the lever until it lifts, whatever else is pressed.
   claim every pub method except [drop] {
     if (old @grip) is some(first) { @grip?.pointer == first.pointer }
@@ -23,18 +23,18 @@ pub type Holds { grip: Grip? = none, arrows: List<Arrow> = [], is_shift_held: Bo
     every arrow in @arrows { (old @arrows).has(arrow) }
   }
 
-spec fn has_other_pointer(holds: Holds, pointer: Int) -> Bool {
-  holds.grip is some(held) and held.pointer != pointer
+spec fn has_other_pointer(holders: Holders, pointer: Int) -> Bool {
+  holders.grip is some(held) and held.pointer != pointer
 }
 
-pub fn Holds.new() -> Holds {
-  claim result.hand() == :off
+pub fn Holders.new() -> Holders {
+  claim result.pull() == :off
 
-  Holds {}
+  Holders {}
 }
 
 // If both arrows are held, the later one counts.
-pub fn Holds.hand(self) -> Hand {
+pub fn Holders.pull(self) -> Pull {
   claim if @grip is some(held) { result == :at(held.setting) }
   claim (result == :off) == (@grip is none and @arrows.is_empty())
 
@@ -45,7 +45,7 @@ pub fn Holds.hand(self) -> Hand {
   }
 }
 
-pub fn Holds.grab(edit self, pointer: Int, setting: Drive) {
+pub fn Holders.grab(edit self, pointer: Int, setting: Drive) {
   claim @grip
     == if has_other_pointer(old self, pointer) { old @grip } else { Grip { pointer, setting } }
 
@@ -53,13 +53,13 @@ pub fn Holds.grab(edit self, pointer: Int, setting: Drive) {
   if @grip is none or @grip?.pointer == pointer { @grip = Grip { pointer, setting } }
 }
 
-pub fn Holds.drag(edit self, pointer: Int, setting: Drive) {
-  claim @hand() == if (old @grip)?.pointer == pointer { :at(setting) } else { (old self).hand() }
+pub fn Holders.drag(edit self, pointer: Int, setting: Drive) {
+  claim @pull() == if (old @grip)?.pointer == pointer { :at(setting) } else { (old self).pull() }
 
   if @grip?.pointer == pointer { @grip = Grip { pointer, setting } }
 }
 
-pub fn Holds.drop(edit self, pointer: Int) {
+pub fn Holders.drop(edit self, pointer: Int) {
   claim @grip == if has_other_pointer(old self, pointer) { old @grip } else { none }
 
   if @grip?.pointer == pointer { @grip = none }
@@ -80,16 +80,16 @@ fn key_of(event: KeyEvent) -> Str {
   if event.code.is_empty() { event.key } else { event.code }
 }
 
-pub fn Holds.press_key(edit self, event: KeyEvent) {
+pub fn Holders.press_key(edit self, event: KeyEvent) {
   claim every arrow in @arrows { (old @arrows).has(arrow) or arrow.key == key_of(event) }
-  claim if event.key is "ArrowUp" | "ArrowDown" { @hand() != :off }
+  claim if event.key is "ArrowUp" | "ArrowDown" { @pull() != :off }
 
   @is_shift_held = event.shift
   arrow = Arrow { key: key_of(event), way: way_of(event) else return }
   if not @arrows.has(arrow) { @arrows.push(arrow) }
 }
 
-pub fn Holds.release_key(edit self, event: KeyEvent) {
+pub fn Holders.release_key(edit self, event: KeyEvent) {
   // The key that took the lever lets go of it, whatever it types by now, and other keys hold on.
   claim every arrow in @arrows { arrow.key != key_of(event) }
   claim every arrow in old @arrows {
@@ -103,7 +103,7 @@ pub fn Holds.release_key(edit self, event: KeyEvent) {
   if event.key == "Meta" { @release_arrows() }
 }
 
-pub fn Holds.release_arrows(edit self) {
+pub fn Holders.release_arrows(edit self) {
   claim @arrows.is_empty()
 
   @arrows = []

@@ -23,24 +23,24 @@ fn Keyboard.event_for(self, key: Key) -> KeyEvent {
 test "the lever follows the latest key to go down as an arrow, of those that are still down" (
   strokes: List<Stroke>,
 ) {
-  var holds = Holds(), keyboard = Keyboard {}, driving = List<Key>()
+  var holders = Holders(), keyboard = Keyboard {}, driving = List<Key>()
   for stroke in strokes + Key.all.reversed().map(key => Stroke.lift(key)) {
     match stroke {
       :press(key) => {
         if key == :num_lock { keyboard.is_num_locked = not keyboard.is_num_locked }
         keyboard.down.add(key)
         event = keyboard.event_for(key)
-        holds.press_key(event)
+        holders.press_key(event)
         if event.key.starts_with("Arrow") and not driving.has(key) { driving.push(key) }
       }
       :lift(key) => {
         _ = keyboard.down.swap_remove(key)
-        holds.release_key(keyboard.event_for(key))
+        holders.release_key(keyboard.event_for(key))
         driving.retain(other => other != key)
       }
     }
 
-    expect holds.hand() == match driving.last() {
+    expect holders.pull() == match driving.last() {
       some(key) => :easing(if key is :up | :pad_8 { :up } else { :down }, keyboard.down.has(:shift))
       none => :off
     }
@@ -48,19 +48,19 @@ test "the lever follows the latest key to go down as an arrow, of those that are
 }
 
 test "keys that come with no code are told apart by what they type" {
-  var holds = Holds()
-  holds.press_key(KeyEvent { key: "ArrowUp" })
-  holds.press_key(KeyEvent { key: "ArrowDown" })
-  expect holds.hand() == :easing(:down, false)
-  holds.release_key(KeyEvent { key: "ArrowDown" })
-  expect holds.hand() == :easing(:up, false)
+  var holders = Holders()
+  holders.press_key(KeyEvent { key: "ArrowUp" })
+  holders.press_key(KeyEvent { key: "ArrowDown" })
+  expect holders.pull() == :easing(:down, false)
+  holders.release_key(KeyEvent { key: "ArrowDown" })
+  expect holders.pull() == :easing(:up, false)
 }
 
 test "an arrow that a Mac never reports lifting, under Command, lets go with Command" {
-  var holds = Holds()
-  holds.press_key(KeyEvent { code: "ArrowUp", key: "ArrowUp" })
-  holds.press_key(KeyEvent { code: "MetaLeft", key: "Meta", meta: true })
-  expect holds.hand() == :easing(:up, false)
-  holds.release_key(KeyEvent { code: "MetaLeft", key: "Meta" })
-  expect holds.hand() == :off
+  var holders = Holders()
+  holders.press_key(KeyEvent { code: "ArrowUp", key: "ArrowUp" })
+  holders.press_key(KeyEvent { code: "MetaLeft", key: "Meta", meta: true })
+  expect holders.pull() == :easing(:up, false)
+  holders.release_key(KeyEvent { code: "MetaLeft", key: "Meta" })
+  expect holders.pull() == :off
 }
