@@ -27,7 +27,7 @@ pub fn news(shift: Shift, just_left: [Guest]) -> Text {
 }
 
 pub fn on_shift(shift: Shift, setting: Drive) -> Text {
-  if setting != 0 and shift.car.is_gate_wanted {
+  if setting != 0 and shift.car.is_gate_unlocked() {
     return "The motor is cut out while the gate is open. Shut the gate first."
   }
 
@@ -40,7 +40,11 @@ pub fn on_shift(shift: Shift, setting: Drive) -> Text {
   if has_tea and shift.car.is_skidding() { return "The tea is spilling!" }
   if shift.crossing() is some(crossing) { return on_crossing(crossing) }
   if shift.car.machine.speed == 0 and at_landing(shift) is some(advice) { return advice }
-  if shift.car.is_gate_wanted { "Shut the gate. {next_errand(shift)}" } else { next_errand(shift) }
+  if shift.car.is_gate_unlocked() {
+    "Shut the gate. {next_errand(shift)}"
+  } else {
+    next_errand(shift)
+  }
 }
 
 fn on_crossing(crossing: Crossing) -> Text {
@@ -55,7 +59,7 @@ fn at_landing(shift: Shift) -> Text? {
   step = shift.car.resting_mm() - shaft.landing_mm(shift.car.floor())
   easiest = try here.min_by(other => (Int(shift.verdict_at(other, step)), -other.kind.tolerance_mm))
   guest = if shift.first_to_cross(step) is some(index) { shift.guests[index] } else { easiest }
-  is_open = shift.car.is_gate_wanted
+  is_open = shift.car.is_gate_unlocked()
   nudge = if is_open { "Shut the gate and nudge" } else { "Nudge" }
   limit = "{guest.name}, who takes {guest.kind.tolerance_mm} mm"
 

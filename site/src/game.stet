@@ -115,9 +115,9 @@ pub fn toggle_gate() {
 
 pub fn inch(way: Way) {
   if @phase != :working { return }
-  was_gate_wanted = @shift.car.is_gate_wanted
+  was_unlocked = @shift.car.is_gate_unlocked()
   @shift.start_inch(way, lever_input.pull)
-  if @shift.car.is_gate_wanted != was_gate_wanted { sound.rattle_gate() }
+  if @shift.car.is_gate_unlocked() != was_unlocked { sound.rattle_gate() }
 }
 
 action explain(why: GateRefusal) {
@@ -157,7 +157,7 @@ task run_shift {
 }
 
 fn tick() {
-  was_gate_wanted = @shift.car.is_gate_wanted
+  was_unlocked = @shift.car.is_gate_unlocked()
   @lever.tick(lever_input.pull)
   for cue in @shift.tick(@lever.setting()) {
     sound.play(cue)
@@ -165,5 +165,5 @@ fn tick() {
   }
 
   // The end of an inch may open the gate again.
-  if @shift.car.is_gate_wanted != was_gate_wanted { sound.rattle_gate() }
+  if @shift.car.is_gate_unlocked() != was_unlocked { sound.rattle_gate() }
 }

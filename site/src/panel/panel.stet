@@ -76,7 +76,7 @@ view Dial(name: Str, reading: Str, percent: Int, is_high: Bool, children: view()
 }
 
 fn gate_label(car: Car) -> Str {
-  if not car.is_gate_asked_for() { return "Open the gate" }
+  if not car.wants_gate_open { return "Open the gate" }
   if car.inch is none { "Shut the gate" } else { "Keep it shut" }
 }
 

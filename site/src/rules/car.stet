@@ -21,20 +21,21 @@ pub type Jolt = skid | clunk | bump
 // Braking from below this speed is too gentle to count as a skid.
 const skid_speed = 800_000
 
-// `inch` is the one that's unfinished, if any is.
+// `inch` is the one that's unfinished, if any is. The motor can't run with the gate open, so the
+// gate is unlocked only while the player wants it open and there's no inch.
 pub type Car {
   pub readonly machine: Hoist,
   pub readonly rope: Cable,
   pub readonly load: Load,
   pub readonly drive: Drive = 0,
   pub readonly gate: GateTravel = 0,
-  pub readonly is_gate_wanted: Bool = false,
+  pub readonly wants_gate_open: Bool = false,
   pub readonly inch: Inch? = none,
 }
   // The motor never drives the car while the gate is open, even by a crack.
   claim @gate == 0 or @drive == 0
   // Nor does the gate open on a car that's still sliding.
-  claim (@gate == 0 and not @is_gate_wanted) or @machine.speed == 0
+  claim if @gate > 0 or (@wants_gate_open and @inch is none) { @machine.speed == 0 }
   // With the gate open the hoist stays where it is, whatever is done to the lever.
   claim every method {
     if old @gate > 0 or @gate > 0 { @machine.height == old @machine.height }
@@ -43,58 +44,62 @@ pub type Car {
   claim every method except [tick] { stands_still(old self, self) }
   // The gate unlocks only when the hoist has stopped near a landing, and opens only once unlocked.
   claim every method {
-    if @is_gate_wanted and not old @is_gate_wanted { may_unlock(self) }
+    if is_unlocked(self) and not is_unlocked(old self) { may_unlock(self) }
   }
-  claim every method { @gate <= old @gate or @is_gate_wanted }
-  // An unfinished inch keeps the gate shutting or shut, and never goes the wrong way or too far.
-  claim if @inch is some(inch) { not @is_gate_wanted and inch.is_on_course(@machine) }
+  claim every method { @gate <= old @gate or is_unlocked(self) }
+  // An unfinished inch never goes the wrong way or too far.
+  claim if @inch is some(inch) { inch.is_on_course(@machine) }
   claim every method except [tick, start_inch] { keeps_inch(old self, self) }
 
 pub spec fn stands_still(before: Car, after: Car) -> Bool {
   identical(after, Car {
     ..before,
     load: after.load,
-    is_gate_wanted: after.is_gate_wanted,
+    wants_gate_open: after.wants_gate_open,
     inch: after.inch,
   })
 }
 
-pub spec fn keeps_inch(before: Car, after: Car) -> Bool {
-  after.inch?.way == before.inch?.way and after.inch?.start == before.inch?.start
-}
+pub spec fn keeps_inch(before: Car, after: Car) -> Bool { after.inch == before.inch }
+
+pub spec fn is_unlocked(car: Car) -> Bool { car.wants_gate_open and car.inch is none }
 
 pub spec fn may_unlock(car: Car) -> Bool { car.machine.speed == 0 and car.step_mm().abs() <= 250 }
 
 // The power that should reach the motor. With the gate shut it's the lever's setting, unless
 // the lever is left alone during an inch.
 pub spec fn power_for(car: Car, setting: Drive) -> Drive {
-  if car.gate > 0 or car.is_gate_wanted { return 0 }
+  if car.gate > 0 or is_unlocked(car) { return 0 }
   if setting == 0 and car.inch is some(inch) { inch.drive(car.machine) } else { setting }
 }
 
 // A press starts an inch from where the hoist is, or else leaves no trace.
 pub spec fn takes_press(before: Car, after: Car, way: Way, pull: Pull) -> Bool {
   if before.machine.speed == 0 and pull == :off and before.inch is none {
-    after.inch == Inch { way, start: before.machine.height, opens_gate: before.is_gate_wanted }
+    after.inch == Inch { way, start: before.machine.height }
+      and after.wants_gate_open == before.wants_gate_open
   } else {
     identical(after, before)
   }
 }
 
-// What a tick does about an inch. It's also the only way for a tick to ask for the gate.
+// What a tick does about an inch. It's also the only way for a tick to change what the player wants
+// of the gate.
 pub spec fn carries_out_inch(before: Car, after: Car, setting: Drive) -> Bool {
-  // The lever cancels an inch, and nothing but a press starts one.
-  if before.inch is none or setting != 0 {
-    return after.inch is none and after.is_gate_wanted == before.is_gate_wanted
-  }
+  // Nothing but a press starts an inch.
+  is_wish_kept = after.wants_gate_open == before.wants_gate_open
+  inch = before.inch else return after.inch is none and is_wish_kept
 
-  inch = before.inch else return false
+  // The lever cancels it, and the opening of the gate with it.
+  if setting != 0 { return after.inch is none and not after.wants_gate_open }
+
   (was_moved, moved) = (inch.moved(before.machine), inch.moved(after.machine))
 
   // It can't go on forever: once the gate has shut, each tick takes it further or slows it.
   if after.inch is not none {
     is_slower = after.machine.speed.abs() < before.machine.speed.abs()
     return after.inch == inch
+      and is_wish_kept
       and moved >= was_moved
       and (before.gate > 0 or moved > was_moved or is_slower)
   }
@@ -104,7 +109,7 @@ pub spec fn carries_out_inch(before: Car, after: Car, setting: Drive) -> Bool {
   after.machine.speed == 0
     and 0 <= moved <= 11_000
     and ((moved >= 9000 and after.drive == 0) or after.machine.height == buffer)
-    and after.is_gate_wanted == (inch.opens_gate and may_unlock(after))
+    and after.wants_gate_open == (before.wants_gate_open and may_unlock(after))
 }
 
 pub fn Car.new(floor: Floor, load: Load, heat: Heat = 0, stop_heat: Heat = 0) -> Car {
@@ -128,14 +133,14 @@ pub fn Car.step_mm(self) -> Int {
 
 pub fn Car.is_gate_open(self) -> Bool { @gate == gate_travel_ms }
 
-pub fn Car.is_gate_shut(self) -> Bool { @gate == 0 and not @is_gate_wanted }
+// An unlocked gate is open or opening, and a locked one is shut or shutting.
+pub fn Car.is_gate_unlocked(self) -> Bool {
+  claim result == is_unlocked(self)
 
-// Whether the player wants the gate open, either now or once an inch is over.
-pub fn Car.is_gate_asked_for(self) -> Bool {
-  claim result == (@is_gate_wanted or @inch?.opens_gate == true)
-
-  if @inch is some(inch) { inch.opens_gate } else { @is_gate_wanted }
+  @wants_gate_open and @inch is none
 }
+
+pub fn Car.is_gate_shut(self) -> Bool { @gate == 0 and not @is_gate_unlocked() }
 
 pub fn Car.is_skidding(self) -> Bool { @drive == 0 and @machine.speed.abs() > skid_speed }
 
@@ -157,23 +162,20 @@ pub fn Car.gate_refusal(self) -> GateRefusal? {
 
 pub fn Car.open_gate(edit self) {
   claim succeeds == may_unlock(old self)
-  claim @is_gate_asked_for() == (succeeds or (old self).is_gate_asked_for())
+  claim @wants_gate_open == (succeeds or old @wants_gate_open)
 
   if @gate_refusal() is some(refusal) { fail refusal }
-  if edit @inch is some(inch) { inch.opens_gate = true } else { @is_gate_wanted = true }
+  @wants_gate_open = true
 }
 
-pub fn Car.shut_gate(edit self) {
-  if edit @inch is some(inch) { inch.opens_gate = false } else { @is_gate_wanted = false }
-}
+pub fn Car.shut_gate(edit self) { @wants_gate_open = false }
 
 // A press that can't be carried out now is forgotten.
 pub fn Car.start_inch(edit self, way: Way, pull: Pull) {
   claim takes_press(old self, self, way, pull)
 
   if @machine.speed != 0 or pull != :off or @inch is not none { return }
-  @inch = Inch { way, start: @machine.height, opens_gate: @is_gate_wanted }
-  @is_gate_wanted = false
+  @inch = Inch { way, start: @machine.height }
 }
 
 // Moves on by one tick. The gate waits for anyone who is in the doorway.
@@ -189,13 +191,17 @@ pub fn Car.tick(edit self, setting: Drive, is_doorway_busy: Bool) -> Jolt? {
   }
 
   // The gate never sticks.
-  claim if old @is_gate_wanted { @gate > old @gate or @gate == gate_travel_ms }
-  claim if not old @is_gate_wanted and not is_doorway_busy { @gate < old @gate or @gate == 0 }
+  claim if is_unlocked(old self) { @gate > old @gate or @gate == gate_travel_ms }
+  claim if not is_unlocked(old self) and not is_doorway_busy { @gate < old @gate or @gate == 0 }
 
-  if setting != 0 { @inch = none }
+  if setting != 0 and @inch is not none {
+    @inch = none
+    @wants_gate_open = false
+  }
+
   wanted = if @inch is some(inch) { inch.drive(@machine) } else { setting }
   @drive = if @is_gate_shut() { wanted } else { 0 }
-  if @is_gate_wanted {
+  if @is_gate_unlocked() {
     @gate = min(@gate + tick_ms, gate_travel_ms)
   } else if not is_doorway_busy {
     @gate = max(@gate - tick_ms, 0)
@@ -209,7 +215,7 @@ pub fn Car.tick(edit self, setting: Drive, is_doorway_busy: Bool) -> Jolt? {
   has_hit_buffer = @machine.tick(@drive, @load)
   @rope.tick(@machine, @load)
   if @inch is some(inch) and inch.is_over(@machine) {
-    @is_gate_wanted = inch.opens_gate and @gate_refusal() is none
+    @wants_gate_open = @wants_gate_open and @gate_refusal() is none
     @inch = none
   }
 

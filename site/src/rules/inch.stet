@@ -12,9 +12,8 @@ const powered_length = 9700
 pub const bottom_buffer = -600_000
 pub const top_buffer = 29_400_000
 
-// `start` is the hoist's height at the press. The motor can't run with the gate open, so an inch
-// keeps it shut, and `opens_gate` says whether the player wants it open afterward.
-pub data Inch { way: Way, start: Int, opens_gate: Bool }
+// `start` is the hoist's height at the press.
+pub data Inch { way: Way, start: Int }
 
 // How far the hoist has gone since the press, the way that was asked.
 pub spec fn Inch.moved(self, machine: Hoist) -> Int {

@@ -1,8 +1,8 @@
 // One shift at the lever: the car, the guests who ring for it, and their crossings of the sill.
 import ./bookings { ShiftNumber }
 import ./car {
-  Car, Jolt, gate_travel_ms, carries_out_inch, keeps_inch, may_unlock, power_for, stands_still,
-  takes_press,
+  Car, Jolt, gate_travel_ms, carries_out_inch, is_unlocked, keeps_inch, may_unlock, power_for,
+  stands_still, takes_press,
 }
 import ./guests { Guest, Place }
 import ./hoist { Drive, Heat, rated_kg, tick_ms }
@@ -81,7 +81,7 @@ pub type Shift {
   }
   // Only the player asks for the gate or an inch. `tick` says what becomes of them.
   claim every pub method except [toggle_gate, tick] {
-    @car.is_gate_asked_for() == (old @car).is_gate_asked_for()
+    @car.wants_gate_open == old @car.wants_gate_open
   }
   claim every pub method except [start_inch, tick] { keeps_inch(old @car, @car) }
 
@@ -283,10 +283,10 @@ pub fn Shift.verdict_at(self, guest: Guest, step: Int) -> Verdict {
 }
 
 pub fn Shift.toggle_gate(edit self) {
-  claim succeeds == ((old @car).is_gate_asked_for() or may_unlock(old @car))
-  claim succeeds == (@car.is_gate_asked_for() != (old @car).is_gate_asked_for())
+  claim succeeds == (old @car.wants_gate_open or may_unlock(old @car))
+  claim succeeds == (@car.wants_gate_open != old @car.wants_gate_open)
 
-  if @car.is_gate_asked_for() { @car.shut_gate() } else { @car.open_gate() }
+  if @car.wants_gate_open { @car.shut_gate() } else { @car.open_gate() }
 }
 
 pub fn Shift.start_inch(edit self, way: Way, pull: Pull) {
@@ -363,8 +363,8 @@ pub fn Shift.tick(edit self, setting: Drive) -> List<Cue> {
   }
 
   // The gate does as it's asked, once the doorway is clear.
-  claim if old @car.is_gate_wanted { @car.gate > old @car.gate or @car.gate == gate_travel_ms }
-  claim if not old @car.is_gate_wanted and old @doorway_ms <= tick_ms {
+  claim if is_unlocked(old @car) { @car.gate > old @car.gate or @car.gate == gate_travel_ms }
+  claim if not is_unlocked(old @car) and old @doorway_ms <= tick_ms {
     @car.gate < old @car.gate or @car.gate == 0
   }
 

@@ -6,7 +6,7 @@ fn Shift.run(edit self, setting: Drive, ms: Int) {
 
 // Shuts the gate, and stops the car within a few millimeters of a step at a floor.
 pub fn park(edit shift: Shift, floor: Floor, step_mm: Int = 0) {
-  if shift.car.is_gate_wanted { shift.toggle_gate() }
+  if shift.car.is_gate_unlocked() { shift.toggle_gate() }
   while not shift.car.is_gate_shut() { _ = shift.tick(0) }
 
   target = shaft.landing_mm(floor) + step_mm
