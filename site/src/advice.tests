@@ -88,7 +88,7 @@ test "a hard stop with the tea aboard is pointed out, and a sleeper's clunks are
   var shift = Shift([guest("Nod", :sleepwalker, 70, 9, 2), guest("Mabel", :tea_cart, 70, 9, 1)])
   park(edit shift, 9)
   serve(edit shift)
-  shift.toggle_gate()
+  _ = shift.toggle_gate()
   for _ in 0..700 { _ = shift.tick(-100) }
   expect on_shift(shift, -100) == "Take Nod to floor 2. 3 more clunks will wake them."
   _ = shift.tick(0)

@@ -7,7 +7,7 @@ import ./rules/guests { Guest }
 import ./rules/hoist { tick_ms }
 import ./rules/lever { Lever, Way }
 import ./rules/rota { Duty, Job }
-import ./rules/shift { Shift }
+import ./rules/shift { Cue, Shift }
 import ./sound
 
 // A longer gap between frames counts as this long, so the car doesn't leap after a stall.
@@ -105,19 +105,13 @@ task pause_when_away {
 pub fn toggle_gate() {
   if @phase != :working { return }
   @refusal = none
-  @shift.toggle_gate() catch why {
-    explain(why)
-    return
-  }
-
-  sound.rattle_gate()
+  cues = @shift.toggle_gate() catch why { return explain(why) }
+  play(cues)
 }
 
 pub fn inch(way: Way) {
   if @phase != :working { return }
-  was_unlocked = @shift.car.is_gate_unlocked()
-  @shift.start_inch(way, lever_input.pull)
-  if @shift.car.is_gate_unlocked() != was_unlocked { sound.rattle_gate() }
+  play(@shift.start_inch(way, lever_input.pull))
 }
 
 action explain(why: GateRefusal) {
@@ -157,13 +151,13 @@ task run_shift {
 }
 
 fn tick() {
-  was_unlocked = @shift.car.is_gate_unlocked()
   @lever.tick(lever_input.pull)
-  for cue in @shift.tick(@lever.setting()) {
+  play(@shift.tick(@lever.setting()))
+}
+
+fn play(cues: [Cue]) {
+  for cue in cues {
     sound.play(cue)
     if cue is :took_stairs(guest) { announce(guest) }
   }
-
-  // The end of an inch may open the gate again.
-  if @shift.car.is_gate_unlocked() != was_unlocked { sound.rattle_gate() }
 }

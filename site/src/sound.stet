@@ -87,6 +87,11 @@ pub fn play(cue: Cue) {
       strike(1976.0, 0.06, 0.15)
       strike(2637.0, 0.06, 0.4, delay: 0.07)
     }
+    :rattle => {
+      for i in 0..7 {
+        strike(520.0 + 70.0 * F64(i % 3), 0.04, 0.04, delay: 0.05 * F64(i))
+      }
+    }
     :took_stairs(_) => {
       strike(330.0, 0.12, 0.25)
       strike(247.0, 0.12, 0.5, delay: 0.2)
@@ -94,12 +99,6 @@ pub fn play(cue: Cue) {
     :felt(:clunk) => strike(110.0, 0.35, 0.12)
     :felt(:bump) => strike(62.0, 0.6, 0.7)
     :felt(:skid) => {}
-  }
-}
-
-pub fn rattle_gate() {
-  for i in 0..7 {
-    strike(520.0 + 70.0 * F64(i % 3), 0.04, 0.04, delay: 0.05 * F64(i))
   }
 }
 

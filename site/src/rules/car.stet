@@ -18,6 +18,9 @@ pub type GateRefusal = moving | between_floors
 // brake coming to rest, and a bump is a buffer.
 pub type Jolt = skid | clunk | bump
 
+// What came of a tick. The gate reopens when an inch ends and the player still wants it open.
+pub data Outcome { jolt: Jolt?, has_gate_reopened: Bool }
+
 // Braking from below this speed is too gentle to count as a skid.
 const skid_speed = 800_000
 
@@ -49,7 +52,7 @@ pub type Car {
   claim every method { @gate <= old @gate or is_unlocked(self) }
   // An unfinished inch never goes the wrong way or too far.
   claim if @inch is some(inch) { inch.is_on_course(@machine) }
-  claim every method except [tick, start_inch] { keeps_inch(old self, self) }
+  claim every method except [tick, start_inch, end_inch] { keeps_inch(old self, self) }
 
 pub spec fn stands_still(before: Car, after: Car) -> Bool {
   identical(after, Car {
@@ -170,16 +173,17 @@ pub fn Car.open_gate(edit self) {
 
 pub fn Car.shut_gate(edit self) { @wants_gate_open = false }
 
-// A press that can't be carried out now is forgotten.
-pub fn Car.start_inch(edit self, way: Way, pull: Pull) {
+// Returns true if the inch starts. A press that can't be carried out now is forgotten.
+pub fn Car.start_inch(edit self, way: Way, pull: Pull) -> Bool {
   claim takes_press(old self, self, way, pull)
 
-  if @machine.speed != 0 or pull != :off or @inch is not none { return }
+  if @machine.speed != 0 or pull != :off or @inch is not none { return false }
   @inch = Inch { way, start: @machine.height }
+  true
 }
 
-// Moves on by one tick. The gate waits for anyone who is in the doorway.
-pub fn Car.tick(edit self, setting: Drive, is_doorway_busy: Bool) -> Jolt? {
+// Moves on by one tick.
+pub fn Car.tick(edit self, setting: Drive, is_doorway_busy: Bool) -> Outcome {
   // The hoist really gets that power, and the whole load.
   claim @drive == power_for(old self, setting)
   claim @machine == (old @machine).after_tick(@drive, @load) and @load == old @load
@@ -187,26 +191,17 @@ pub fn Car.tick(edit self, setting: Drive, is_doorway_busy: Bool) -> Jolt? {
   // An inch is never felt as a skid or a bump, so it spills no tea, and its stop is a clunk.
   claim carries_out_inch(old self, self, setting)
   claim if old @inch is not none and setting == 0 {
-    result == if old @machine.speed != 0 and @machine.speed == 0 { some(Jolt.clunk) } else { none }
+    result.jolt
+      == if old @machine.speed != 0 and @machine.speed == 0 { some(Jolt.clunk) } else { none }
   }
 
   // The gate never sticks.
   claim if is_unlocked(old self) { @gate > old @gate or @gate == gate_travel_ms }
   claim if not is_unlocked(old self) and not is_doorway_busy { @gate < old @gate or @gate == 0 }
 
-  if setting != 0 and @inch is not none {
-    @inch = none
-    @wants_gate_open = false
-  }
-
-  wanted = if @inch is some(inch) { inch.drive(@machine) } else { setting }
-  @drive = if @is_gate_shut() { wanted } else { 0 }
-  if @is_gate_unlocked() {
-    @gate = min(@gate + tick_ms, gate_travel_ms)
-  } else if not is_doorway_busy {
-    @gate = max(@gate - tick_ms, 0)
-  }
-
+  if setting != 0 and @inch is not none { @end_inch(:canceled) }
+  @drive = @power(setting)
+  @gate = @gate_after_tick(is_doorway_busy)
   if @inch is some(under_way) {
     proof inch.stays_on_course(under_way, @machine, @load)
   }
@@ -214,11 +209,37 @@ pub fn Car.tick(edit self, setting: Drive, is_doorway_busy: Bool) -> Jolt? {
   speed_before = @machine.speed.abs()
   has_hit_buffer = @machine.tick(@drive, @load)
   @rope.tick(@machine, @load)
-  if @inch is some(inch) and inch.is_over(@machine) {
-    @wants_gate_open = @wants_gate_open and @gate_refusal() is none
-    @inch = none
-  }
 
+  is_inch_over = @inch is some(inch) and inch.is_over(@machine)
+  if is_inch_over { @end_inch(:finished) }
+  Outcome {
+    jolt: @jolt(speed_before, has_hit_buffer),
+    has_gate_reopened: is_inch_over and @wants_gate_open,
+  }
+}
+
+// This is the interlock.
+fn Car.power(self, setting: Drive) -> Drive {
+  if not @is_gate_shut() { return 0 }
+  if @inch is some(inch) { inch.drive(@machine) } else { setting }
+}
+
+// The gate waits for anyone who is in the doorway.
+fn Car.gate_after_tick(self, is_doorway_busy: Bool) -> GateTravel {
+  if @is_gate_unlocked() { return min(@gate + tick_ms, gate_travel_ms) }
+  if is_doorway_busy { @gate } else { max(@gate - tick_ms, 0) }
+}
+
+type Ending = finished | canceled
+
+// The gate stays shut after an inch that was canceled, or that left the car too far from a landing.
+fn Car.end_inch(edit self, ending: Ending) {
+  if ending == :canceled or @gate_refusal() is not none { @wants_gate_open = false }
+  @inch = none
+}
+
+// What those aboard felt, once the hoist has moved.
+fn Car.jolt(self, speed_before: Int, has_hit_buffer: Bool) -> Jolt? {
   if has_hit_buffer and speed_before > skid_speed { return Jolt.bump }
   if speed_before > 0 and @machine.speed == 0 and (@drive == 0 or has_hit_buffer) {
     return Jolt.clunk

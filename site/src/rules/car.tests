@@ -2,7 +2,7 @@
 fn run(edit car: Car, setting: Drive, ms: Int) -> List<Jolt> {
   var jolts = List<Jolt>()
   for _ in 0..ms / tick_ms {
-    if car.tick(setting, false) is some(jolt) { jolts.push(jolt) }
+    if car.tick(setting, false).jolt is some(jolt) { jolts.push(jolt) }
   }
 
   jolts
@@ -146,14 +146,14 @@ test "no shaking or crash bounces the car far enough to carry an open gate to an
 
 test "the worst bounce, a full car's from the bottom buffer, is about half a meter" {
   var car = Car(10, hoist.rated_kg)
-  while car.tick(-100, false) != :bump {}
+  while car.tick(-100, false).jolt != :bump {}
   expect 450.0 < car.rope.swing(car.machine, car.load) < 550.0
 }
 
 // Presses an inch's button, waits a second, and returns how many micrometers the hoist has risen.
 fn inch_by(edit car: Car, way: Way) -> Int {
   before = car.machine.height
-  car.start_inch(way, :off)
+  _ = car.start_inch(way, :off)
   _ = run(edit car, 0, 1000)
   expect car.inch is none and car.machine.speed == 0 and car.drive == 0
   car.machine.height - before
@@ -199,7 +199,7 @@ test "an inch is 9 to 11 mm, and just the same wherever the landing is" (
 
 test "an inch ends in one clunk, and never skids" (load: Load, heat: Heat, way: Way) {
   var car = Car(5, load, heat: heat)
-  car.start_inch(way, :off)
+  _ = car.start_inch(way, :off)
   expect run(edit car, 0, 3000) == [:clunk]
 }
 
@@ -212,18 +212,18 @@ test "a press is forgotten if the hoist is moving, the lever is held or an inch 
     :braking => _ = [run(edit car, 100, 500), run(edit car, 0, 100)]
     :pointer_at_brake => pull = :at(0)
     :arrow_down => pull = :easing(:up, false)
-    :unfinished_inch => car.start_inch(:up, :off)
+    :unfinished_inch => _ = car.start_inch(:up, :off)
   }
 
   before = car
-  car.start_inch(:down, pull)
+  _ = car.start_inch(:down, pull)
   expect car == before
 }
 
 test "moving the lever cancels what's left of an inch" {
   var car = Car(5, 64)
   start = car.machine.height
-  car.start_inch(:up, :off)
+  _ = car.start_inch(:up, :off)
   _ = run(edit car, 0, 100)
   _ = run(edit car, each(10, -10), tick_ms)
   _ = run(edit car, 0, 3000)
@@ -238,9 +238,11 @@ test "a buffer cuts an inch short, and the motor stays off for another that way"
   expect 3800 <= inch_by(edit car, toward) * sign <= 4000
   expect car.machine.height == buffer_mm * 1000
 
-  car.start_inch(toward, :off)
+  _ = car.start_inch(toward, :off)
   for _ in 0..250 {
-    expect car.tick(0, false) is none and car.drive == 0 and car.machine.height == buffer_mm * 1000
+    expect car.tick(0, false).jolt is none
+      and car.drive == 0
+      and car.machine.height == buffer_mm * 1000
   }
 
   expect 9000 <= inch_by(edit car, away) * -sign <= 11_000

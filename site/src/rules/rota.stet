@@ -70,7 +70,7 @@ pub fn poster() -> Shift {
     call(0, "Otto", :porter, 74, 2, 1),
   ])
 
-  moment.toggle_gate() catch _ { panic("the car starts at rest in the lobby") }
+  _ = moment.toggle_gate() catch _ { panic("the car starts at rest in the lobby") }
   for _ in 0..1000 { _ = moment.tick(0) }
   moment
 }

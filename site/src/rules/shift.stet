@@ -1,8 +1,8 @@
 // One shift at the lever: the car, the guests who ring for it, and their crossings of the sill.
 import ./bookings { ShiftNumber }
 import ./car {
-  Car, Jolt, gate_travel_ms, carries_out_inch, is_unlocked, keeps_inch, may_unlock, power_for,
-  stands_still, takes_press,
+  Car, Jolt, Outcome, gate_travel_ms, carries_out_inch, is_unlocked, keeps_inch, may_unlock,
+  power_for, stands_still, takes_press,
 }
 import ./guests { Guest, Place }
 import ./hoist { Drive, Heat, rated_kg, tick_ms }
@@ -28,8 +28,8 @@ const warning_seconds = 15
 // In Full house, the brake gains this much each time that it stops the hoist.
 const full_house_stop_heat = 12 * hoist.heat_per_degree
 
-// Something that can be heard.
-pub type Cue = bell | coin | felt(Jolt) | took_stairs(Guest)
+// Something that can be heard. The rattle is the gate's.
+pub type Cue = bell | coin | rattle | felt(Jolt) | took_stairs(Guest)
 
 // What a guest who wants to cross at this floor makes of the car.
 pub type Verdict = willing | too_high | too_low | no_room
@@ -282,17 +282,20 @@ pub fn Shift.verdict_at(self, guest: Guest, step: Int) -> Verdict {
   if guest.accepts(step) { :willing } else if step > 0 { :too_high } else { :too_low }
 }
 
-pub fn Shift.toggle_gate(edit self) {
+pub fn Shift.toggle_gate(edit self) -> List<Cue> {
   claim succeeds == (old @car.wants_gate_open or may_unlock(old @car))
   claim succeeds == (@car.wants_gate_open != old @car.wants_gate_open)
 
   if @car.wants_gate_open { @car.shut_gate() } else { @car.open_gate() }
+  [:rattle]
 }
 
-pub fn Shift.start_inch(edit self, way: Way, pull: Pull) {
+// The gate rattles if the inch has to shut it.
+pub fn Shift.start_inch(edit self, way: Way, pull: Pull) -> List<Cue> {
   claim takes_press(old @car, @car, way, pull)
 
-  @car.start_inch(way, pull)
+  has_started = @car.start_inch(way, pull)
+  if has_started and @car.wants_gate_open { [:rattle] } else { [] }
 }
 
 pub fn Shift.tick(edit self, setting: Drive) -> List<Cue> {
@@ -400,7 +403,7 @@ pub fn Shift.tick(edit self, setting: Drive) -> List<Cue> {
   @clock_ms += if may_ring and @is_idle() { idle_speedup * tick_ms } else { tick_ms }
   @doorway_ms = max(@doorway_ms - tick_ms, 0)
 
-  jolt = @car.tick(setting, @doorway_ms > 0)
+  Outcome { jolt, has_gate_reopened } = @car.tick(setting, @doorway_ms > 0)
   if jolt is some(felt) { cues.push(:felt(felt)) }
   if pass_time(edit @guests, @clock_ms, jolt, may_ring) { cues.push(:bell) }
   if @number is some(number) and @guests.last() is some(last) and last.place != :expected {
@@ -418,6 +421,7 @@ pub fn Shift.tick(edit self, setting: Drive) -> List<Cue> {
     for guest in give_up(edit @guests, @clock_ms) { cues.push(:took_stairs(guest)) }
   }
 
+  if has_gate_reopened { cues.push(:rattle) }
   cues
 }
 

@@ -6,7 +6,7 @@ fn Shift.run(edit self, setting: Drive, ms: Int) {
 
 // Shuts the gate, and stops the car within a few millimeters of a step at a floor.
 pub fn park(edit shift: Shift, floor: Floor, step_mm: Int = 0) {
-  if shift.car.is_gate_unlocked() { shift.toggle_gate() }
+  if shift.car.is_gate_unlocked() { _ = shift.toggle_gate() }
   while not shift.car.is_gate_shut() { _ = shift.tick(0) }
 
   target = shaft.landing_mm(floor) + step_mm
@@ -24,7 +24,7 @@ pub fn park(edit shift: Shift, floor: Floor, step_mm: Int = 0) {
 
 // Opens the gate, and waits until nobody else will cross.
 pub fn serve(edit shift: Shift) {
-  shift.toggle_gate()
+  _ = shift.toggle_gate()
   shift.run(0, 600)
   while shift.doorway_ms > 0 { _ = shift.tick(0) }
 }
@@ -61,9 +61,9 @@ test "the car rises as a guest steps off, and that can stop the next one" {
   park(edit shift, 1)
   shift.run(0, 5000)
   before = shift.car.step_mm()
-  shift.toggle_gate()
+  _ = shift.toggle_gate()
   shift.run(0, 400)
-  shift.toggle_gate()
+  _ = shift.toggle_gate()
   shift.run(0, 9000)
 
   // 190 kg comes off 34 m of cable, which gives 42 mm.
@@ -85,7 +85,7 @@ test "a guest waits if they'd overload the car, and gets in once someone has got
 // The tick at which each guest crosses, while the gate stands open for five seconds.
 fn crossing_ticks(edit shift: Shift) -> List<(Text, Int)> {
   var crossed = List<(Text, Int)>()
-  shift.toggle_gate()
+  _ = shift.toggle_gate()
   for tick in 1..=1250 {
     before = shift.places()
     _ = shift.tick(0)
@@ -141,7 +141,7 @@ test "a buffer wakes a sleeper who is aboard, and brings back nobody who has lef
 
   expect shift.places() == [:delivered, :aboard] and shift.guests[1].sleep == 2
   takings = shift.book.cents()
-  shift.toggle_gate()
+  _ = shift.toggle_gate()
   shift.run(100, 3000)
   expect shift.guests[1].sleep == 0
 
@@ -159,9 +159,9 @@ test "whatever the operator does, every crossing is logged and within tolerance"
   for move in moves {
     match move {
       :hold(setting, length) => shift.run(setting, Int(length) * 8)
-      :toggle => shift.toggle_gate() catch _ { continue }
+      :toggle => _ = shift.toggle_gate() catch _ { continue }
       :inch(way, length) => {
-        shift.start_inch(way, :off)
+        _ = shift.start_inch(way, :off)
         shift.run(0, Int(length) * 8)
       }
     }
@@ -194,7 +194,7 @@ test "each tip is entered under the stop at which it was paid, however the stops
     if has_left or stops.last()?.0 != visit.floor { stops.push((visit.floor, [])) }
 
     for (name, _) in crossing_ticks(edit shift) { stops[stops.size - 1].1.push(name) }
-    shift.toggle_gate()
+    _ = shift.toggle_gate()
     while not shift.car.is_gate_shut() { _ = shift.tick(0) }
   }
 
@@ -214,7 +214,7 @@ pub fn wait_until(edit shift: Shift, clock_ms: Int) {
 // Opens the gate so that it's fully open at just this time, and waits until then.
 fn open_at(edit shift: Shift, clock_ms: Int) {
   wait_until(edit shift, clock_ms - gate_travel_ms)
-  shift.toggle_gate()
+  _ = shift.toggle_gate()
   wait_until(edit shift, clock_ms)
 }
 
@@ -340,14 +340,14 @@ test "a tap of the lever warms a cold brake by 12 °C in Full house, and by noth
 
 // Presses an inch's button, and waits until the inch is over.
 fn inch(edit shift: Shift, way: Way) {
-  shift.start_inch(way, :off)
+  _ = shift.start_inch(way, :off)
   while shift.car.inch is not none { _ = shift.tick(0) }
 }
 
 // Pip is in the lobby's doorway, and sinks the car from 14 mm low to 21, which is too low for Vi.
 fn sunk_by_pip() -> Shift {
   var shift = Shift([guest("Pip", :child, 30, 1, 2), guest("Vi", :dowager, 60, 1, 2)])
-  shift.toggle_gate()
+  _ = shift.toggle_gate()
   shift.run(0, 500)
   expect shift.places() == [:aboard, :waiting] and shift.doorway_ms == 960
   shift
@@ -358,7 +358,7 @@ test "in the middle of serving a landing, one press shuts the gate, inches and o
   shift.run(0, 8000)
   expect shift.car.step_mm() == -21 and shift.verdict_of(shift.guests[1]) == :too_low
 
-  shift.start_inch(:up, :off)
+  _ = shift.start_inch(:up, :off)
   for _ in 0..400 {
     before = shift.car.machine.height
     _ = shift.tick(0)
@@ -372,7 +372,7 @@ test "in the middle of serving a landing, one press shuts the gate, inches and o
 test "an inch waits for a guest who is in the doorway" {
   var shift = sunk_by_pip()
   start = shift.car.machine.height
-  shift.start_inch(:down, :off)
+  _ = shift.start_inch(:down, :off)
   shift.run(0, 956)
   expect shift.car.is_gate_open() and shift.car.machine.height == start
   shift.run(0, 1400)
@@ -384,14 +384,14 @@ test "after an inch the gate is as the player last asked, before the press or si
   serve(edit shift)
   (before, since) = (each(0..3), each(0..3))
   for _ in 0..before {
-    shift.toggle_gate()
+    _ = shift.toggle_gate()
     shift.run(0, 100)
   }
 
-  shift.start_inch(:up, :off)
+  _ = shift.start_inch(:up, :off)
   for _ in 0..since {
     shift.run(0, 100)
-    shift.toggle_gate()
+    _ = shift.toggle_gate()
   }
 
   shift.run(0, 2000)
@@ -402,9 +402,9 @@ test "after an inch the gate is as the player last asked, before the press or si
 test "while an inch moves the hoist, the gate can be kept shut but can't be asked to open" {
   var shift = Shift([dash()])
   serve(edit shift)
-  shift.start_inch(:up, :off)
+  _ = shift.start_inch(:up, :off)
   shift.run(0, 500)
-  shift.toggle_gate()
+  _ = shift.toggle_gate()
   expect shift.toggle_gate() fails car.GateRefusal.moving
   shift.run(0, 2000)
   expect shift.car.is_gate_shut() and 9000 <= shift.car.machine.height <= 11_000
@@ -413,7 +413,7 @@ test "while an inch moves the hoist, the gate can be kept shut but can't be aske
 test "the lever cancels an inch that's waiting for the gate, and the gate then stays shut" {
   var shift = sunk_by_pip()
   start = shift.car.machine.height
-  shift.start_inch(:down, :off)
+  _ = shift.start_inch(:down, :off)
   shift.run(10, 100)
   shift.run(0, 5000)
   expect shift.car.is_gate_shut() and shift.car.machine.height == start
@@ -443,7 +443,7 @@ test "the third inch wakes a sleepwalker, and none spills the tea" {
   park(edit shift, 9)
   serve(edit shift)
   shuts_gate_first = each(true, false)
-  if shuts_gate_first { shift.toggle_gate() }
+  if shuts_gate_first { _ = shift.toggle_gate() }
   for (way, sleep) in [(Way.up, 2), (Way.down, 1), (Way.up, 0)] {
     inch(edit shift, way)
     shift.run(0, 1000)
@@ -451,4 +451,23 @@ test "the third inch wakes a sleepwalker, and none spills the tea" {
   }
 
   expect shift.places() == [:aboard, :aboard]
+}
+
+fn rattles_in(edit shift: Shift, setting: Drive, ms: Int) -> Int {
+  var rattles = 0
+  for _ in 0..ms / tick_ms { rattles += shift.tick(setting).count(cue => cue == :rattle) }
+  rattles
+}
+
+type Meddling = nothing | keeping_it_shut | moving_the_lever
+
+test "an inch rattles an open gate as it shuts it, and again only if it reopens it" {
+  var shift = Shift([dash()])
+  serve(edit shift)
+  expect shift.start_inch(:up, :at(0)) == []
+  expect shift.start_inch(:up, :off) == [:rattle] and shift.start_inch(:up, :off) == []
+  meddling = each(Meddling.all)
+  if meddling == :keeping_it_shut { expect shift.toggle_gate() == [:rattle] }
+  if meddling == :moving_the_lever { expect rattles_in(edit shift, 10, 100) == 0 }
+  expect rattles_in(edit shift, 0, 2000) == if meddling == :nothing { 1 } else { 0 }
 }
