@@ -4,7 +4,7 @@ import ../rules/logbook { Approach, Crossing }
 import ../rules/rota { Job }
 import ../rules/shaft
 import ../rules/shift { Shift }
-import ../rules/tips { Loss }
+import ../rules/tips { Tip }
 import ../scene/figures { Figure }
 import ../stars { Stars }
 import ../words { money }
@@ -81,10 +81,10 @@ view Stairs(takers: List<Guest>) {
   </div>
 }
 
-view Losses(loss: Loss) {
+view Losses(loss: Tip) {
   <dl class="losses">
     <div><dt>"Lost to the step"</dt><dd>{money(loss.step)}</dd></div>
-    <div><dt>"Lost to delay"</dt><dd>{money(loss.delay)}</dd></div>
+    <div><dt>"Lost to delay"</dt><dd>{money(loss.speed)}</dd></div>
     <div><dt>"Lost to spilled tea or waking"</dt><dd>{money(loss.care)}</dd></div>
   </dl>
 }
@@ -134,10 +134,10 @@ view Receipt(crossing: Crossing) {
 // What each part of a tip was for.
 fn items(crossing: Crossing) -> List<Text> {
   Crossing { guest, step_mm, tip } = crossing
-  var lines: List<Text> = ["{money(tip.level)} for {words.step(step_mm)}"]
+  var lines: List<Text> = ["{money(tip.step)} for {words.step(step_mm)}"]
   if guest.place == :aboard { return lines }
 
-  lines.push("{money(tip.promptness)} for speed")
+  lines.push("{money(tip.speed)} for speed")
   match guest.kind {
     :tea_cart => lines.push("{money(tip.care)} for {guest.tea_percent()}% of the tea")
     :sleepwalker if guest.sleep > 0 => lines.push("{money(tip.care)} for sound sleep")
@@ -154,7 +154,7 @@ fn losses(crossing: Crossing) -> List<Text> {
   if loss.cents() == 0 { return ["Nothing lost"] }
 
   harm = if crossing.guest.kind == :tea_cart { "spilled tea" } else { "waking" }
-  [(loss.step, "the step"), (loss.delay, "delay"), (loss.care, harm)]
+  [(loss.step, "the step"), (loss.speed, "delay"), (loss.care, harm)]
     .filter(((cents, _)) => cents > 0)
     .map(((cents, cause)) => "{money(cents)} lost to {cause}")
 }

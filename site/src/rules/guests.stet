@@ -2,7 +2,7 @@
 import ./car { Jolt }
 import ./shaft { Floor }
 
-// `generosity` is in cents, and `patience` is the seconds from a call until the tip for promptness
+// `generosity` is in cents, and `patience` is the seconds from a call until the tip for speed
 // has run out.
 pub table Kind | tolerance_mm: Int | luggage: Str | luggage_kg: Int | generosity: Int
     | patience: Int {

@@ -3,7 +3,7 @@ import ./car { Car }
 import ./guests { Guest }
 import ./hoist { tick_ms }
 import ./shaft { Floor }
-import ./tips { Loss, Tip }
+import ./tips { Tip }
 
 pub const sample_ms = 40
 
@@ -36,9 +36,9 @@ pub data Approach {
   marks: List<Mark> = [],
 }
 
-pub spec fn Crossing.paid(self) -> Int { @tip.level + @tip.promptness + @tip.care }
+pub spec fn Crossing.paid(self) -> Int { @tip.step + @tip.speed + @tip.care }
 
-pub fn Crossing.loss(self) -> Loss { tips.lost_from(@guest, @tip) }
+pub fn Crossing.loss(self) -> Tip { tips.lost_from(@guest, @tip) }
 
 spec fn Approach.crossings(self) -> [Crossing] { @marks.map(mark => mark.crossing) }
 
@@ -46,18 +46,6 @@ pub fn Approach.cents(self) -> Int {
   claim result == @crossings().sum(crossing => crossing.paid())
 
   @marks.sum(mark => mark.crossing.tip.cents())
-}
-
-fn Approach.loss(self) -> Loss {
-  claim result.step == @crossings().sum(crossing => crossing.loss().step)
-  claim result.delay == @crossings().sum(crossing => crossing.loss().delay)
-  claim result.care == @crossings().sum(crossing => crossing.loss().care)
-
-  Loss {
-    step: @marks.sum(mark => mark.crossing.loss().step),
-    delay: @marks.sum(mark => mark.crossing.loss().delay),
-    care: @marks.sum(mark => mark.crossing.loss().care),
-  }
 }
 
 // `trail` is the car's path since the gate last shut. `stayed_at` is the floor of the latest
@@ -102,16 +90,13 @@ pub fn Logbook.cents(self) -> Int {
 }
 
 // The total of each kind of loss.
-pub fn Logbook.loss(self) -> Loss {
+pub fn Logbook.loss(self) -> Tip {
   claim result.step == @crossings().sum(crossing => crossing.loss().step)
-  claim result.delay == @crossings().sum(crossing => crossing.loss().delay)
+  claim result.speed == @crossings().sum(crossing => crossing.loss().speed)
   claim result.care == @crossings().sum(crossing => crossing.loss().care)
 
-  Loss {
-    step: @approaches.sum(approach => approach.loss().step),
-    delay: @approaches.sum(approach => approach.loss().delay),
-    care: @approaches.sum(approach => approach.loss().care),
-  }
+  crossings = @approaches.flat_map(approach => approach.marks.map(mark => mark.crossing))
+  tips.total(crossings.map(crossing => crossing.loss()))
 }
 
 // Call this once a tick.

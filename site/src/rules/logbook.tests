@@ -95,11 +95,11 @@ test "a long wait adds nothing to the path, and a long wander only its last half
 test "a tip goes beside the approach that earned it" {
   var rig = Rig { car: Car(1, 64) }
   rig.open_and_shut()
-  rig.book.note(Crossing { guest: rider(:child), step_mm: 0, tip: Tip { level: 5 } })
+  rig.book.note(Crossing { guest: rider(:child), step_mm: 0, tip: Tip { step: 5 } })
   rig.drive_to(2)
   rig.open_and_shut()
-  for level in [7, 10] {
-    tip = Tip { level, promptness: 2, care: 1 }
+  for step in [7, 10] {
+    tip = Tip { step, speed: 2, care: 1 }
     rig.book.note(Crossing { guest: rider(:porter), step_mm: 0, tip })
   }
 

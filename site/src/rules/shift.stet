@@ -109,7 +109,7 @@ spec fn adds_up(crossing: Crossing) -> Bool {
   (kind, loss) = (crossing.guest.kind, crossing.loss())
   is_boarding = crossing.guest.place == :aboard
   perfect = if is_boarding { kind.generosity } else { tips.most_from(kind) - kind.generosity }
-  crossing.paid() + loss.step + loss.delay + loss.care == perfect
+  crossing.paid() + loss.step + loss.speed + loss.care == perfect
 }
 
 spec fn is_out_of_patience(guest: Guest, clock_ms: Int) -> Bool {

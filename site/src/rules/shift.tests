@@ -245,7 +245,7 @@ test "one who gets in with a second to spare stays aboard, and loses only their 
   open_at(edit shift, 70_000)
   leaving = shift.crossing() else panic("he didn't get out")
   expect leaving.step_mm == 24 and leaving.tip.cents() == 12
-  expect leaving.loss() == tips.Loss { step: 8, delay: 20 } and shift.book.loss() == leaving.loss()
+  expect leaving.loss() == tips.Tip { step: 8, speed: 20 } and shift.book.loss() == leaving.loss()
 }
 
 test "one who can get in at the very instant does, and a tick later is too late" {

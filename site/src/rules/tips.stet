@@ -4,47 +4,63 @@ import ./guests { Guest, Kind }
 // A step this small counts as dead level.
 pub const dead_level_mm = 3
 
-pub data Tip { level: Int, promptness: Int = 0, care: Int = 0 }
+// A tip's three parts, which are for a small step, for speed, and for the tea or the sleep that's
+// left. A loss has the same parts, since it's the rest of a perfect tip.
+pub data Tip { step: Int = 0, speed: Int = 0, care: Int = 0 }
 
-pub fn Tip.cents(self) -> Int { @level + @promptness + @care }
+pub fn Tip.cents(self) -> Int { @step + @speed + @care }
+
+fn Tip.minus(self, other: Tip) -> Tip {
+  Tip { step: @step - other.step, speed: @speed - other.speed, care: @care - other.care }
+}
+
+pub fn total(list: [Tip]) -> Tip {
+  Tip {
+    step: list.sum(tip => tip.step),
+    speed: list.sum(tip => tip.speed),
+    care: list.sum(tip => tip.care),
+  }
+}
 
 pub fn for_boarding(guest: Guest, step_mm: Int) -> Tip {
-  claim 0 < result.level <= guest.kind.generosity and result.promptness == 0 and result.care == 0
+  claim 0 < result.step <= guest.kind.generosity and result.speed == 0 and result.care == 0
 
-  Tip { level: for_step(guest.kind, step_mm) }
+  Tip { step: for_step(guest.kind, step_mm) }
 }
 
 pub fn for_leaving(guest: Guest, step_mm: Int, since_call_ms: Int) -> Tip {
   // With the tip for getting in, this is never more than a perfect ride's.
-  claim result.level > 0 and result.promptness >= 0 and result.care >= 0
-  claim result.level + result.promptness + result.care
-    <= most_from(guest.kind) - guest.kind.generosity
+  claim result.step > 0 and result.speed >= 0 and result.care >= 0
+  claim result.step + result.speed + result.care <= most_from(guest.kind) - guest.kind.generosity
 
   Tip {
-    level: for_step(guest.kind, step_mm),
-    promptness: for_promptness(guest.kind, since_call_ms),
+    step: for_step(guest.kind, step_mm),
+    speed: for_speed(guest.kind, since_call_ms),
     care: for_care(guest),
   }
 }
 
-// All that a guest could give for a perfect ride.
-pub fn most_from(kind: Kind) -> Int {
-  kind.generosity * if kind is :tea_cart | :sleepwalker { 5 } else { 3 }
+// Getting in pays only for the step. Each part is worth a guest's generosity, but care twice that.
+fn perfect_boarding(kind: Kind) -> Tip { Tip { step: kind.generosity } }
+
+fn perfect_leaving(kind: Kind) -> Tip {
+  care = if kind is :tea_cart | :sleepwalker { 2 * kind.generosity } else { 0 }
+  Tip { step: kind.generosity, speed: kind.generosity, care }
 }
 
-// How far each part of a tip fell short of a perfect crossing's. `care` is spilled tea or lost
-// sleep.
-pub data Loss { step: Int = 0, delay: Int = 0, care: Int = 0 }
+// All that a guest could give for a perfect ride.
+pub fn most_from(kind: Kind) -> Int {
+  // Two steps and the speed make three times their generosity, and care makes it five.
+  claim result == kind.generosity * if kind is :tea_cart | :sleepwalker { 5 } else { 3 }
 
-pub fn Loss.cents(self) -> Int { @step + @delay + @care }
+  perfect_boarding(kind).cents() + perfect_leaving(kind).cents()
+}
 
-// `guest` is as they were just after crossing.
-pub fn lost_from(guest: Guest, tip: Tip) -> Loss {
-  whole = guest.kind.generosity
-  if guest.place == :aboard { return Loss { step: whole - tip.level } }
-
-  whole_care = if guest.kind is :tea_cart | :sleepwalker { 2 * whole } else { 0 }
-  Loss { step: whole - tip.level, delay: whole - tip.promptness, care: whole_care - tip.care }
+// How far each part of a tip fell short of a perfect crossing's. `guest` is as they were just after
+// crossing.
+pub fn lost_from(guest: Guest, tip: Tip) -> Tip {
+  if guest.place == :aboard { return perfect_boarding(guest.kind).minus(tip) }
+  perfect_leaving(guest.kind).minus(tip)
 }
 
 // The guest's whole generosity at dead level, falling evenly to a fifth of it at their tolerance.
@@ -58,7 +74,7 @@ fn for_step(kind: Kind, step_mm: Int) -> Int {
 }
 
 // The whole generosity for the first half of their patience, and then it runs down to nothing.
-fn for_promptness(kind: Kind, since_call_ms: Int) -> Int {
+fn for_speed(kind: Kind, since_call_ms: Int) -> Int {
   claim 0 <= result <= kind.generosity
 
   half_ms = kind.patience * 500
@@ -96,7 +112,7 @@ pub proof fn boarding_adds_up(guest: Guest, step_mm: i32) {
   spec tip = for_boarding(guest, step_mm)
   spec loss = lost_from(guest, tip)
   claim tip.cents() + loss.cents() == for_boarding(guest, 0).cents()
-  claim loss.step >= 0 and loss.delay == 0 and loss.care == 0
+  claim loss.step >= 0 and loss.speed == 0 and loss.care == 0
 }
 
 // The same goes for getting out, where a perfect ride also takes no time, and does no harm. Each
@@ -109,7 +125,7 @@ pub proof fn leaving_adds_up(guest: Guest, step_mm: i32, since_call_ms: Size) {
   spec loss = lost_from(guest, tip)
   claim tip.cents() + loss.cents() == for_leaving(unharmed, 0, 0).cents()
   claim loss.step == for_leaving(guest, 0, since_call_ms).cents() - tip.cents()
-  claim loss.delay == for_leaving(guest, step_mm, 0).cents() - tip.cents()
+  claim loss.speed == for_leaving(guest, step_mm, 0).cents() - tip.cents()
   claim loss.care == for_leaving(unharmed, step_mm, since_call_ms).cents() - tip.cents()
-  claim loss.step >= 0 and loss.delay >= 0 and loss.care >= 0
+  claim loss.step >= 0 and loss.speed >= 0 and loss.care >= 0
 }

@@ -11,14 +11,14 @@ test "the step counts the same getting out as getting in, and high as low" (
   step_mm: i8,
 ) {
   guest = rider(kind)
-  level = for_boarding(guest, step_mm).level
-  expect for_leaving(guest, step_mm, 0).level == level
-    and for_boarding(guest, -Int(step_mm)).level == level
+  cents = for_boarding(guest, step_mm).step
+  expect for_leaving(guest, step_mm, 0).step == cents
+    and for_boarding(guest, -Int(step_mm)).step == cents
 }
 
 test "someone in a hurry pays in full for 22 seconds, and nothing after 45" {
   guest = rider(:hurried)
-  cents = [0, 22_500, 36_000, 45_000, 999_000].map(ms => for_leaving(guest, 0, ms).promptness)
+  cents = [0, 22_500, 36_000, 45_000, 999_000].map(ms => for_leaving(guest, 0, ms).speed)
   expect cents == [20, 20, 8, 0, 0]
 }
 
@@ -36,12 +36,12 @@ test "a perfect ride earns exactly the most that a guest can give" (kind: Kind) 
 
 test "each part of a tip that's missing is lost to its own cause" {
   cart = Guest { ..rider(:tea_cart), tea: 600 }
-  expect lost_from(cart, for_boarding(cart, 18)) == Loss { step: 12 }
+  expect lost_from(cart, for_boarding(cart, 18)) == Tip { step: 12 }
 
   // Her patience is 120 seconds, so 100 leave a third of her 15¢ for speed.
   out = Guest { ..cart, place: :delivered }
-  expect lost_from(out, for_leaving(out, 8, 100_000)) == Loss { step: 4, delay: 10, care: 12 }
+  expect lost_from(out, for_leaving(out, 8, 100_000)) == Tip { step: 4, speed: 10, care: 12 }
 
   woken = Guest { ..rider(:sleepwalker), place: :delivered, sleep: 0 }
-  expect lost_from(woken, for_leaving(woken, 0, 0)) == Loss { care: 30 }
+  expect lost_from(woken, for_leaving(woken, 0, 0)) == Tip { care: 30 }
 }
