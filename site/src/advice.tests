@@ -1,8 +1,8 @@
 import ./rules/guests { guest }
-import ./rules/shift { park, serve }
+import ./rules/shift { fixed_shift, park, serve }
 
 test "the advice follows a guest from their call to their floor" {
-  var shift = Shift([guest("Wren", :wheelchair, 70, 9, 1)])
+  var shift = fixed_shift([guest("Wren", :wheelchair, 70, 9, 1)])
   expect on_shift(shift, 0) == "Nobody is ringing just now."
   _ = shift.tick(0)
   expect on_shift(shift, 0) == "Wren is ringing from floor 9."
@@ -20,7 +20,7 @@ test "the advice follows a guest from their call to their floor" {
 }
 
 test "the advice names the piano mover who gets in first, and not the guest behind him" {
-  var shift = Shift([guest("Sal", :piano, 70, 1, 10), guest("Maestro", :hurried, 70, 1, 10)])
+  var shift = fixed_shift([guest("Sal", :piano, 70, 1, 10), guest("Maestro", :hurried, 70, 1, 10)])
   _ = shift.tick(0)
   expect on_shift(shift, 0) == "That will do for Sal. Open the gate."
 }
@@ -39,7 +39,7 @@ test "a stop is said to do for just the guest who then crosses first, if anyone 
     list.push(guest("Guest {i}", caller.kind, 70, from, to))
   }
 
-  var shift = Shift(list)
+  var shift = fixed_shift(list)
   park(edit shift, 9)
   serve(edit shift)
   park(edit shift, 10, step_mm: step_mm)
@@ -56,14 +56,14 @@ test "a stop is said to do for just the guest who then crosses first, if anyone 
 
 test "the advice gives each kind of guest's real tolerance" {
   kind = each(guests.Kind.all)
-  var shift = Shift([guest("Ada", kind, 70, 9, 1)])
+  var shift = fixed_shift([guest("Ada", kind, 70, 9, 1)])
   park(edit shift, 9, step_mm: 100)
   expect on_shift(shift, 0)
     == "Too high for Ada, who takes {kind.tolerance_mm} mm. Nudge the car down."
 }
 
 test "the advice doesn't send the car for someone who wouldn't fit" {
-  var shift = Shift([guest("Sal", :piano, 70, 9, 1), guest("Otto", :porter, 70, 8, 1)])
+  var shift = fixed_shift([guest("Sal", :piano, 70, 9, 1), guest("Otto", :porter, 70, 8, 1)])
   park(edit shift, 9)
   serve(edit shift)
   expect on_shift(shift, 0) == "Shut the gate. Take Sal to the lobby."
@@ -72,7 +72,7 @@ test "the advice doesn't send the car for someone who wouldn't fit" {
 }
 
 test "a bouncing car is told to wait, and not to go up and down by turns" {
-  var shift = Shift([guest("Sam", :stroller, 70, 2, 1)])
+  var shift = fixed_shift([guest("Sam", :stroller, 70, 2, 1)])
   while shift.car.resting_mm() < 3200 { _ = shift.tick(70) }
   var said = Set<Text>()
   for _ in 0..1500 {
@@ -85,7 +85,8 @@ test "a bouncing car is told to wait, and not to go up and down by turns" {
 }
 
 test "a hard stop with the tea aboard is pointed out, and a sleeper's clunks are counted" {
-  var shift = Shift([guest("Nod", :sleepwalker, 70, 9, 2), guest("Mabel", :tea_cart, 70, 9, 1)])
+  var shift =
+    fixed_shift([guest("Nod", :sleepwalker, 70, 9, 2), guest("Mabel", :tea_cart, 70, 9, 1)])
   park(edit shift, 9)
   serve(edit shift)
   _ = shift.toggle_gate()

@@ -2,16 +2,17 @@
 import browser
 import widgets/shortcuts { Command }
 import widgets/tooltips { Tooltips }
-import ./game { GuestList }
+import ./game
 import ./lever_input
 import ./menu { Menu }
 import ./pause { Pause }
 import ./report/report { Report }
 import ./rules/rota { Duty }
 import ./sound
+import ./staging { GuestList }
 import ./workplace { Workplace }
 
-with GuestList = game.AsBooked {}
+with GuestList = staging.AsBooked {}
 
 type Shortcut = gate | inch_up | inch_down | mute
 
@@ -61,11 +62,7 @@ view Page() {
     match game.phase {
       :choosing => <Menu/>
       :working | :paused => <Workplace/>
-      :reporting => <Report
-        job={game.job}
-        shift={game.shift}
-        earlier_best_cents={game.earlier_best_cents}
-      >
+      :reporting => <Report shift={game.shift} earlier_best_cents={game.earlier_best_cents}>
         <WhatNext/>
       </Report>
     }

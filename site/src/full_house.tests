@@ -1,11 +1,11 @@
 // Full house on the page: the warnings, the stairs, the warming brake and the report. Choosing its
 // number is in menu.tests.
 import test_tabs { BrowserTab, becomes_true, css, wait }
-import ./game { GuestList }
 import ./helpers {
   Chosen, advice_line, calls, drive_to, end_shift, hold, let_cross, start, start_full_house,
 }
 import ./rules/guests { guest }
+import ./staging { GuestList }
 
 with test_tabs
 

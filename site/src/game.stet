@@ -6,30 +6,20 @@ import ./rules/car { GateRefusal }
 import ./rules/guests { Guest }
 import ./rules/hoist { tick_ms }
 import ./rules/lever { Lever, Way }
-import ./rules/rota { Duty, Job }
+import ./rules/rota { Job }
 import ./rules/shift { Cue, Shift }
 import ./sound
+import ./staging
 
 // A longer gap between frames counts as this long, so the car doesn't leap after a stall.
 const longest_frame_ms = 100.0
 
-// A test of the page provides this to choose a shift's guests, such as a crowd that's rare in play.
-pub port GuestList {
-  chosen() pure -> List<Guest>?
-}
-
-pub data AsBooked {}
-
-pub AsBooked is GuestList {
-  fn chosen(self) -> List<Guest>? { none }
-}
-
 pub type Phase = choosing | working | paused | reporting
 
 pub var phase = Phase.choosing
-pub var job = Job.duty(:breakfast)
-pub var shift = Duty.breakfast.begin()
+pub var shift = Shift(:duty(:breakfast))
 pub var lever = Lever()
+pub live job: Job = @shift.job
 
 // The record when this shift began. The saved one won't do, since each pause may raise it.
 pub var earlier_best_cents = 0
@@ -58,12 +48,7 @@ pub live chalk_mm: Int? = if @job.has_chalk_mark() and @shift.car.machine.speed 
 }
 
 pub fn begin(chosen: Job) {
-  @job = chosen
-  @shift = match GuestList.chosen() {
-    some(list) => Shift(list, is_full_house: chosen is :full_house(_))
-    none => chosen.begin()
-  }
-
+  @shift = staging.shift_for(chosen)
   @earlier_best_cents = records.best_cents(chosen)
   @lever = Lever()
   @refusal = none

@@ -1,7 +1,7 @@
 // What the tests of the page share: starting a shift, working its controls, and reading it back.
 import test_tabs { BrowserTab, css, open_tab, wait }
-import ./game { GuestList }
 import ./rules/guests { Guest }
+import ./staging { GuestList }
 
 // These guests take the place of any shift's own.
 pub data Chosen { list: List<Guest> }

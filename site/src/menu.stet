@@ -5,13 +5,14 @@ import ./game
 import ./help { Help }
 import ./records
 import ./rules/bookings
+import ./rules/poster
 import ./rules/rota { Duty, Job }
 import ./scene/scene { Scene }
 import ./stars { Stars }
 import ./words
 
 pub view Menu() {
-  var poster = rota.poster()
+  var moment = poster.moment()
 
   <div class="front">
     <hgroup>
@@ -20,7 +21,7 @@ pub view Menu() {
         "The hotel's old elevator has a lever, a tired brake and a very long cable. Stop it exactly level."
       </p>
     </hgroup>
-    <div class="poster gala"><Scene shift={@poster} lever_setting={0}/></div>
+    <div class="poster gala"><Scene shift={@moment} lever_setting={0}/></div>
     <ol aria-label="Shifts">
       for duty in Duty.all { <li><Choice duty={duty}/></li> }
       <li><FullHouse/></li>

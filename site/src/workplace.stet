@@ -39,7 +39,7 @@ view Masthead() {
       <em>{game.job.title()}</em>
       if game.job is :full_house(number) { <small class="shift-number">"No. {number}"</small> }
     </h1>
-    if game.shift.is_full_house {
+    if game.job.is_full_house() {
       <p><small>"Delivered"</small><b class="served">"{game.shift.count_at(:delivered)}"</b></p>
       <p><small>"Stairs"</small><b class="stairs">"{game.shift.count_at(:took_stairs)}"</b></p>
     } else {

@@ -1,7 +1,6 @@
 // The shift report, which draws every approach beside the tip that it earned.
 import ../rules/guests { Guest }
 import ../rules/logbook { Approach, Crossing }
-import ../rules/rota { Job }
 import ../rules/shaft
 import ../rules/shift { Shift }
 import ../rules/tips { Tip }
@@ -18,15 +17,15 @@ const remarks = [
 ]
 
 // The children are the buttons.
-pub view Report(job: Job, shift: Shift, earlier_best_cents: Int, children: view()) {
+pub view Report(shift: Shift, earlier_best_cents: Int, children: view()) {
   live cents = shift.book.cents()
-  live stars = job.stars_for(@cents)
+  live stars = shift.job.stars_for(@cents)
 
   <div class="report">
     <header>
       <hgroup>
-        <h1 tabindex="-1" autofocus>"Shift report: {job.title()}"</h1>
-        <p class="summary">{summary(job, shift)}</p>
+        <h1 tabindex="-1" autofocus>"Shift report: {shift.job.title()}"</h1>
+        <p class="summary">{summary(shift)}</p>
         <div class="row">children()</div>
       </hgroup>
       <div class="takings">
@@ -34,7 +33,9 @@ pub view Report(job: Job, shift: Shift, earlier_best_cents: Int, children: view(
         <Stars count={@stars}/>
         <p class="remark">
           {remarks[@stars]}
-          if job.star_cents().get(@stars) is some(next) { " The next star is at {money(next)}." }
+          if shift.job.star_cents().get(@stars) is some(next) {
+            " The next star is at {money(next)}."
+          }
         </p>
         if earlier_best_cents > 0 {
           <p class="earlier">"Best before this shift: {money(earlier_best_cents)}"</p>
@@ -42,7 +43,7 @@ pub view Report(job: Job, shift: Shift, earlier_best_cents: Int, children: view(
       </div>
     </header>
     <Losses loss={shift.book.loss()}/>
-    if shift.is_full_house { <Stairs takers={shift.stair_takers()}/> }
+    if shift.job.is_full_house() { <Stairs takers={shift.stair_takers()}/> }
     if shift.book.approaches.is_empty() {
       <p class="legend">"The gate never opened, so there's nothing to draw."</p>
     } else {
@@ -57,11 +58,11 @@ pub view Report(job: Job, shift: Shift, earlier_best_cents: Int, children: view(
   </div>
 }
 
-fn summary(job: Job, shift: Shift) -> Text {
+fn summary(shift: Shift) -> Text {
   stops = shift.book.approaches.size.with_noun("approach", "approaches")
   delivered = shift.count_at(:delivered)
   :full_house(number) =
-    job else return "{delivered} of {shift.guests.size} guests delivered, in {stops}."
+    shift.job else return "{delivered} of {shift.guests.size} guests delivered, in {stops}."
 
   lasted = words.minutes(shift.clock_ms / 1000)
   "Number {number} lasted {lasted}. {delivered.with_noun("guest", "guests")} delivered, in {stops}."

@@ -1,10 +1,9 @@
-// The five shifts of the hotel's day, and Full house. Each has the same guests every time, or for
-// the same number, so it can be learned.
+// The five fixed shifts of the hotel's day, and Full house. Each has the same guests every time, or
+// for the same number, so it can be learned.
 import ./bookings { ShiftNumber }
 import ./guests { BodyKg, Guest, Kind }
 import ./hoist { Heat }
 import ./shaft { Floor }
-import ./shift { Shift }
 import ./tips
 
 pub table Duty | title: Str      | hour: Str | lesson: Str {
@@ -13,10 +12,6 @@ pub table Duty | title: Str      | hour: Str | lesson: Str {
   tea          | "Afternoon tea" | "4 pm"    | "Slow down before you brake, or the tea spills. Wheelchairs need dead level."
   gala         | "The gala"      | "8 pm"    | "Everyone is late, the brake is already warm, and there's a piano."
   midnight     | "Small hours"   | "2 am"    | "Sleepwalkers wake at the third clunk of the brake, so stop just once."
-}
-
-pub fn Duty.begin(self) -> Shift {
-  Shift(@guests(), heat: if self == :gala { hoist.hottest / 2 } else { 0 })
 }
 
 pub fn Duty.most_cents(self) -> Int { @guests().sum(guest => tips.most_from(guest.kind)) }
@@ -40,11 +35,23 @@ pub fn Job.lesson(self) -> Str {
   if self is :duty(duty) { duty.lesson } else { full_house_lesson }
 }
 
-pub fn Job.begin(self) -> Shift {
+pub fn Job.is_full_house(self) -> Bool { self is :full_house(_) }
+
+// All of a fixed shift's guests, or the first of Full house's.
+pub fn Job.first_guests(self) -> List<Guest> {
   match self {
-    :duty(duty) => duty.begin()
-    :full_house(number) => Shift.full_house(number)
+    :duty(duty) => duty.guests()
+    :full_house(number) => [bookings.draw(number, 0, 0)]
   }
+}
+
+pub fn Job.starting_heat(self) -> Heat {
+  if self == :duty(:gala) { hoist.hottest / 2 } else { 0 }
+}
+
+// The brake gains this much each time that it stops the hoist.
+pub fn Job.stop_heat(self) -> Heat {
+  if @is_full_house() { 12 * hoist.heat_per_degree } else { 0 }
 }
 
 pub fn Job.has_chalk_mark(self) -> Bool { self == :duty(:breakfast) }
@@ -60,22 +67,14 @@ pub fn Job.star_cents(self) -> List<Int> {
 
 pub fn Job.stars_for(self, cents: Int) -> Size { @star_cents().count(needed => cents >= needed) }
 
-// A moment for the first screen. The tea cart has sunk the car, and the next guests won't follow.
-pub fn poster() -> Shift {
-  var moment = Shift([
-    call(0, "Mabel", :tea_cart, 57, 1, 7),
-    call(0, "Judge Amari", :wheelchair, 76, 1, 9),
-    call(0, "Lady Plume", :dowager, 58, 1, 4),
-    call(0, "Mr. Nod", :sleepwalker, 73, 2, 10),
-    call(0, "Otto", :porter, 74, 2, 1),
-  ])
-
-  _ = moment.toggle_gate() catch _ { panic("the car starts at rest in the lobby") }
-  for _ in 0..1000 { _ = moment.tick(0) }
-  moment
-}
-
-fn call(second: Int, name: Str, kind: Kind, body_kg: BodyKg, from: Floor, to: Floor) -> Guest {
+internal fn call(
+  second: Int,
+  name: Str,
+  kind: Kind,
+  body_kg: BodyKg,
+  from: Floor,
+  to: Floor,
+) -> Guest {
   Guest { name, kind, body_kg, from, to, calls_at_ms: second * 1000 }
 }
 

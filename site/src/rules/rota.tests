@@ -1,4 +1,4 @@
-import ./shift { park, serve, wait_until }
+import ./shift { Shift, park, serve, wait_until }
 
 // A careful operator, who always goes to the nearest floor where someone can get in or out. They
 // take `thinking_ms` over each stop before they open the gate.
@@ -22,7 +22,7 @@ fn work(edit work_shift: Shift, thinking_ms: Int = 0) {
 
 test "a careful operator can finish each shift with three stars" {
   duty = each(Duty.all)
-  var worked = duty.begin()
+  var worked = Shift(:duty(duty))
   work(edit worked)
   expect worked.is_over() and worked.car.load == 64
   expect Job.duty(duty).stars_for(worked.book.cents()) == 3
@@ -41,7 +41,7 @@ test "breakfast can earn $2.10, and its stars come at 50%, 70% and 88% of that" 
 }
 
 test "in Breakfast, Mr. Dash is still waiting ten minutes after he rang" {
-  var breakfast = Duty.breakfast.begin()
+  var breakfast = Shift(:duty(:breakfast))
   wait_until(edit breakfast, 675_000)
   expect breakfast.guests[3].name == "Mr. Dash" and breakfast.count_at(:waiting) == 5
 }
@@ -53,7 +53,7 @@ test "a careful operator usually lasts 8 to 15 minutes of Full house, and earns 
   (thinking_ms, least_days) = each((0, 20), (4000, 11))
   var good_days = 0
   for number in 20270101..=20270120 {
-    var worked = Shift.full_house(number)
+    var worked = Shift(:full_house(number))
     work(edit worked, thinking_ms: thinking_ms)
     expect worked.is_over() and worked.car.load == 64
     stars = Job.full_house(number).stars_for(worked.book.cents())
@@ -71,14 +71,14 @@ fn callers(worked: Shift) -> List<Guest> {
 }
 
 fn left_alone(number: ShiftNumber) -> Shift {
-  var idle = Shift.full_house(number)
+  var idle = Shift(:full_house(number))
   while not idle.is_over() { _ = idle.tick(0) }
   idle
 }
 
 test "left alone, number 42 ends with nothing, and has the first guests of a careful run" {
   idle = left_alone(42)
-  var careful = Shift.full_house(42)
+  var careful = Shift(:full_house(42))
   work(edit careful)
   expect idle.book.cents() == 0 and idle.count_at(:took_stairs) == callers(idle).size
   expect 3 <= callers(idle).size < callers(careful).size
@@ -93,7 +93,7 @@ test "the stars of Full house come at $4, $8 and $12" {
 
 // Its takings, its clock, and the hoist's height and heat, once a careful operator has finished.
 fn ending_of(job: Job) -> (Int, Int, Int, Int) {
-  var worked = job.begin()
+  var worked = Shift(job)
   work(edit worked)
   (worked.book.cents(), worked.clock_ms, worked.car.machine.height, worked.car.machine.heat)
 }

@@ -5,9 +5,10 @@ import ./car {
   power_for, stands_still, takes_press,
 }
 import ./guests { Guest, Place }
-import ./hoist { Drive, Heat, rated_kg, tick_ms }
+import ./hoist { Drive, rated_kg, tick_ms }
 import ./lever { Pull, Way }
 import ./logbook { Crossing, Logbook }
+import ./rota { Job }
 import ./shaft { Floor }
 import ./tips
 
@@ -25,19 +26,18 @@ pub const stairs_to_stop_calls = 3
 
 const warning_seconds = 15
 
-// In Full house, the brake gains this much each time that it stops the hoist.
-const full_house_stop_heat = 12 * hoist.heat_per_degree
-
 // Something that can be heard. The rattle is the gate's.
 pub type Cue = bell | coin | rattle | felt(Jolt) | took_stairs(Guest)
 
 // What a guest who wants to cross at this floor makes of the car.
 pub type Verdict = willing | too_high | too_low | no_room
 
-// A shift with a `number` draws its guests as it goes, and the last on its list has yet to ring.
+// Full house draws its guests as it goes, and the last on its list has yet to ring.
 pub type Shift {
-  pub readonly is_full_house: Bool,
-  pub readonly number: ShiftNumber? = none,
+  pub readonly job: Job,
+  // A staged shift has its job's rules, but only the guests that it was given. That's for the tests
+  // and the first screen's poster. No shift that a player works is staged.
+  pub readonly is_staged: Bool,
   pub readonly car: Car,
   pub readonly guests: List<Guest>,
   pub readonly book: Logbook = Logbook(),
@@ -58,20 +58,21 @@ pub type Shift {
   claim every crossing in @book.crossings() { adds_up(crossing) }
   // Nobody takes the stairs but in Full house, once their patience has ended.
   claim every guest in @guests {
-    if guest.place == :took_stairs { @is_full_house and is_out_of_patience(guest, @clock_ms) }
+    if guest.place == :took_stairs {
+      @job is :full_house(_) and is_out_of_patience(guest, @clock_ms)
+    }
   }
   // No call is ever overdue, until the calls stop.
   claim stairs_taken(@guests) >= 3 or every guest in @guests {
     if guest.place == :expected { @clock_ms <= guest.calls_at_ms }
   }
-  claim @car.machine.stop_heat == if @is_full_house { 12 * hoist.heat_per_degree } else { 0 }
+  claim @car.machine.stop_heat
+    == if @job is :full_house(_) { 12 * hoist.heat_per_degree } else { 0 }
   // The number alone settles who each guest is and when they call, and the calls never run out.
-  claim if @number is some(number) {
-    @is_full_house and are_drawn_from(number, @guests) and @guests.last()?.place == :expected
+  claim if @job is :full_house(number) and not @is_staged {
+    are_drawn_from(number, @guests) and @guests.last()?.place == :expected
   }
-  claim every method {
-    @is_full_house == old @is_full_house and @number == old @number
-  }
+  claim every method { @job == old @job and @is_staged == old @is_staged }
   // The guests stay who they are, and only go forward.
   claim every method { all_go_forward(old @guests, @guests) }
   // Only a tick moves anyone or enters anything, so a method that's added later can't go around
@@ -188,22 +189,23 @@ spec fn nobody_crossed(before: [Guest], after: [Guest]) -> Bool {
     and every i, guest in before { not has_crossed(guest.place, after[i].place) }
 }
 
-// Everyone on the list is still to call, and the car stands empty in the lobby.
-pub fn Shift.new(list: [Guest], heat: Heat = 0, is_full_house: Bool = false) -> Shift {
-  claim result.guests == list.map(guest => Guest { ..guest, place: :expected })
+pub fn Shift.new(job: Job) -> Shift {
+  claim result.job == job and not result.is_staged
+  claim result.guests == job.first_guests().map(guest => Guest { ..guest, place: :expected })
 
-  stop_heat = if is_full_house { full_house_stop_heat } else { 0 }
-  Shift {
-    is_full_house,
-    car: Car(1, operator_kg, heat: heat, stop_heat: stop_heat),
-    guests: list.map(guest => Guest { ..guest, place: :expected }),
-  }
+  Shift { ..Shift.staged(job, job.first_guests()), is_staged: false }
 }
 
-pub fn Shift.full_house(number: ShiftNumber) -> Shift {
-  claim result.number == number
+// Everyone on the list is still to call, and the car stands empty in the lobby.
+pub fn Shift.staged(job: Job, list: [Guest]) -> Shift {
+  claim result.guests == list.map(guest => Guest { ..guest, place: :expected })
 
-  Shift { ..Shift([bookings.draw(number, 0, 0)], is_full_house: true), number }
+  Shift {
+    job,
+    is_staged: true,
+    car: Car(1, operator_kg, heat: job.starting_heat(), stop_heat: job.stop_heat()),
+    guests: list.map(guest => Guest { ..guest, place: :expected }),
+  }
 }
 
 pub fn Shift.count_at(self, place: Place) -> Size { @guests.count(guest => guest.place == place) }
@@ -227,8 +229,8 @@ pub fn Shift.is_over(self) -> Bool {
         or (guest.place == :expected and stairs_taken(@guests) >= 3)
     })
 
-  claim if result and @number is not none { stairs_taken(@guests) >= 3 }
-  claim if result and not @is_full_house {
+  claim if result and @job is :full_house(_) and not @is_staged { stairs_taken(@guests) >= 3 }
+  claim if result and @job is not :full_house(_) {
     every guest in @guests { guest.place == :delivered }
   }
 
@@ -254,11 +256,11 @@ pub fn Shift.seconds_left(self, guest: Guest) -> Int {
 // Whether this guest will take the stairs within 15 seconds, unless they get in.
 pub fn Shift.is_about_to_leave(self, guest: Guest) -> Bool {
   claim result
-    == (@is_full_house
+    == (@job is :full_house(_)
       and guest.place == :waiting
       and is_out_of_patience(guest, @clock_ms + 15_000))
 
-  @is_full_house and guest.place == :waiting and @seconds_left(guest) <= warning_seconds
+  @job.is_full_house() and guest.place == :waiting and @seconds_left(guest) <= warning_seconds
 }
 
 // The crossing that's under way, if someone is in the doorway.
@@ -308,9 +310,9 @@ pub fn Shift.tick(edit self, setting: Drive) -> List<Cue> {
   // An inch goes on until it has moved the hoist 10 mm, unless the lever or a buffer stops it.
   claim carries_out_inch(old @car, @car, setting)
 
-  // Only a shift with a number gains guests, and they have yet to ring.
+  // Only Full house gains guests, and they have yet to ring.
   claim @guests.size == old @guests.size
-    or (@number is not none and @guests.size > old @guests.size)
+    or (@job is :full_house(_) and not @is_staged and @guests.size > old @guests.size)
   claim every i in old @guests.size..@guests.size { @guests[i].place == :expected }
 
   // Nobody ever crosses a step that's beyond their tolerance, through a gate that isn't open, or at
@@ -388,7 +390,9 @@ pub fn Shift.tick(edit self, setting: Drive) -> List<Cue> {
 
   // In Full house, nobody is left waiting once their patience has ended.
   claim every guest in @guests {
-    if guest.place == :waiting and @is_full_house { not is_out_of_patience(guest, @clock_ms) }
+    if guest.place == :waiting and @job is :full_house(_) {
+      not is_out_of_patience(guest, @clock_ms)
+    }
   }
 
   // Nobody takes the stairs who could have got in at that instant.
@@ -406,7 +410,10 @@ pub fn Shift.tick(edit self, setting: Drive) -> List<Cue> {
   Outcome { jolt, has_gate_reopened } = @car.tick(setting, @doorway_ms > 0)
   if jolt is some(felt) { cues.push(:felt(felt)) }
   if pass_time(edit @guests, @clock_ms, jolt, may_ring) { cues.push(:bell) }
-  if @number is some(number) and @guests.last() is some(last) and last.place != :expected {
+  if @job is :full_house(number)
+      and not @is_staged
+      and @guests.last() is some(last)
+      and last.place != :expected {
     @guests.push(bookings.draw(number, @guests.size, last.calls_at_ms))
   }
 
@@ -417,7 +424,7 @@ pub fn Shift.tick(edit self, setting: Drive) -> List<Cue> {
   }
 
   // This comes after the crossing, so that one who can get in at their last instant does.
-  if @is_full_house {
+  if @job.is_full_house() {
     for guest in give_up(edit @guests, @clock_ms) { cues.push(:took_stairs(guest)) }
   }
 

@@ -1,5 +1,9 @@
 import ./guests { Kind, guest }
 
+pub fn fixed_shift(list: [Guest]) -> Shift { Shift.staged(:duty(:breakfast), list) }
+
+fn full_house(list: [Guest]) -> Shift { Shift.staged(:full_house(7), list) }
+
 fn Shift.run(edit self, setting: Drive, ms: Int) {
   for _ in 0..ms / tick_ms { _ = @tick(setting) }
 }
@@ -32,7 +36,7 @@ pub fn serve(edit shift: Shift) {
 fn Shift.places(self) -> List<Place> { @guests.map(guest => guest.place) }
 
 test "the load counts the operator, each guest and their luggage" {
-  var shift = Shift([guest("Otto", :porter, 70, 9, 10), guest("Pia", :child, 25, 9, 8)])
+  var shift = fixed_shift([guest("Otto", :porter, 70, 9, 10), guest("Pia", :child, 25, 9, 8)])
   expect shift.car.load == 64
   park(edit shift, 9)
   serve(edit shift)
@@ -43,7 +47,7 @@ test "the load counts the operator, each guest and their luggage" {
 }
 
 test "at one step, each guest decides by their own tolerance" {
-  var shift = Shift([guest("Wren", :wheelchair, 60, 9, 1), guest("Sam", :stroller, 60, 9, 1)])
+  var shift = fixed_shift([guest("Wren", :wheelchair, 60, 9, 1), guest("Sam", :stroller, 60, 9, 1)])
   park(edit shift, 9, step_mm: -18)
   serve(edit shift)
   expect shift.places() == [:waiting, :aboard]
@@ -55,7 +59,7 @@ test "at one step, each guest decides by their own tolerance" {
 }
 
 test "the car rises as a guest steps off, and that can stop the next one" {
-  var shift = Shift([guest("Otto", :porter, 70, 2, 1), guest("Sam", :stroller, 60, 2, 1)])
+  var shift = fixed_shift([guest("Otto", :porter, 70, 2, 1), guest("Sam", :stroller, 60, 2, 1)])
   park(edit shift, 2, step_mm: 25)
   serve(edit shift)
   park(edit shift, 1)
@@ -73,7 +77,7 @@ test "the car rises as a guest steps off, and that can stop the next one" {
 }
 
 test "a guest waits if they'd overload the car, and gets in once someone has got out" {
-  var shift = Shift([guest("Big", :piano, 90, 9, 10), guest("Otto", :porter, 70, 10, 1)])
+  var shift = fixed_shift([guest("Big", :piano, 90, 9, 10), guest("Otto", :porter, 70, 10, 1)])
   park(edit shift, 9)
   serve(edit shift)
   expect shift.verdict_of(Guest { ..shift.guests[1], place: :waiting }) == :no_room
@@ -98,7 +102,7 @@ fn crossing_ticks(edit shift: Shift) -> List<(Text, Int)> {
 }
 
 test "those getting out go first, even if there's room for all, and each takes 1.1 seconds" {
-  var shift = Shift([
+  var shift = fixed_shift([
     guest("In", :child, 30, 10, 1),
     guest("Out", :child, 30, 9, 10),
     guest("Also out", :child, 30, 9, 10),
@@ -112,7 +116,7 @@ test "those getting out go first, even if there's room for all, and each takes 1
 }
 
 test "a rider who refuses the step doesn't hold up a guest who accepts it" {
-  var shift = Shift([guest("Wren", :wheelchair, 60, 9, 10), guest("Pip", :child, 30, 10, 1)])
+  var shift = fixed_shift([guest("Wren", :wheelchair, 60, 9, 10), guest("Pip", :child, 30, 10, 1)])
   park(edit shift, 9)
   serve(edit shift)
   park(edit shift, 10, step_mm: 30)
@@ -120,7 +124,7 @@ test "a rider who refuses the step doesn't hold up a guest who accepts it" {
 }
 
 test "a guest rings at their time, which comes sooner if the car has nothing to do" {
-  var shift = Shift([
+  var shift = fixed_shift([
     guest("A", :child, 30, 2, 3, calls_at: 20s),
     guest("B", :child, 30, 2, 3, calls_at: 30s),
   ])
@@ -133,7 +137,8 @@ test "a guest rings at their time, which comes sooner if the car has nothing to 
 }
 
 test "a buffer wakes a sleeper who is aboard, and brings back nobody who has left" {
-  var shift = Shift([guest("Sam", :stroller, 60, 9, 10), guest("Nod", :sleepwalker, 60, 9, 1)])
+  var shift =
+    fixed_shift([guest("Sam", :stroller, 60, 9, 10), guest("Nod", :sleepwalker, 60, 9, 1)])
   for floor in [9, 10] {
     park(edit shift, floor)
     serve(edit shift)
@@ -155,7 +160,7 @@ type Move = hold(Drive, u8) | toggle | inch(Way, u8)
 test "whatever the operator does, every crossing is logged and within tolerance" (
   moves: List<Move>,
 ) {
-  var shift = Shift(Kind.all.map(kind => guest(kind.name, kind, 40, 1, 2)))
+  var shift = fixed_shift(Kind.all.map(kind => guest(kind.name, kind, 40, 1, 2)))
   for move in moves {
     match move {
       :hold(setting, length) => shift.run(setting, Int(length) * 8)
@@ -181,7 +186,7 @@ type Visits = List<Visit> where it.size <= 8
 test "each tip is entered under the stop at which it was paid, however the stops go" (
   visits: Visits,
 ) {
-  var shift = Shift(
+  var shift = fixed_shift(
     Kind.all.map(kind => guest(kind.name, kind, 40, 1 + Int(kind) % 3, 1 + (Int(kind) + 1) % 3))
   )
 
@@ -203,8 +208,6 @@ test "each tip is entered under the stop at which it was paid, however the stops
   )
   expect entered == stops
 }
-
-fn full_house(list: [Guest]) -> Shift { Shift(list, is_full_house: true) }
 
 // Leaves the lever alone until the shift's clock reaches a time.
 pub fn wait_until(edit shift: Shift, clock_ms: Int) {
@@ -325,8 +328,8 @@ test "a fourth may take the stairs too, and the shift ends only once the rider i
 }
 
 test "a tap of the lever warms a cold brake by 12 °C in Full house, and by nothing elsewhere" {
-  (is_full_house, celsius) = each((true, 32), (false, 20))
-  var shift = Shift([dash()], is_full_house: is_full_house)
+  (job, celsius) = each((Job.full_house(7), 32), (Job.duty(:breakfast), 20))
+  var shift = Shift.staged(job, [dash()])
   shift.run(0, 1000)
   shift.run(15, 100)
   expect shift.car.machine.brake_celsius() == 20
@@ -335,7 +338,7 @@ test "a tap of the lever warms a cold brake by 12 °C in Full house, and by noth
 
   // In 70 seconds, the 12 °C fall to 12 / e.
   shift.run(0, 70_000)
-  expect shift.car.machine.brake_celsius() == if is_full_house { 24 } else { 20 }
+  expect shift.car.machine.brake_celsius() == if job is :full_house(_) { 24 } else { 20 }
 }
 
 // Presses an inch's button, and waits until the inch is over.
@@ -346,7 +349,7 @@ fn inch(edit shift: Shift, way: Way) {
 
 // Pip is in the lobby's doorway, and sinks the car from 14 mm low to 21, which is too low for Vi.
 fn sunk_by_pip() -> Shift {
-  var shift = Shift([guest("Pip", :child, 30, 1, 2), guest("Vi", :dowager, 60, 1, 2)])
+  var shift = fixed_shift([guest("Pip", :child, 30, 1, 2), guest("Vi", :dowager, 60, 1, 2)])
   _ = shift.toggle_gate()
   shift.run(0, 500)
   expect shift.places() == [:aboard, :waiting] and shift.doorway_ms == 960
@@ -380,7 +383,7 @@ test "an inch waits for a guest who is in the doorway" {
 }
 
 test "after an inch the gate is as the player last asked, before the press or since" {
-  var shift = Shift([dash()])
+  var shift = fixed_shift([dash()])
   serve(edit shift)
   (before, since) = (each(0..3), each(0..3))
   for _ in 0..before {
@@ -400,7 +403,7 @@ test "after an inch the gate is as the player last asked, before the press or si
 }
 
 test "while an inch moves the hoist, the gate can be kept shut but can't be asked to open" {
-  var shift = Shift([dash()])
+  var shift = fixed_shift([dash()])
   serve(edit shift)
   _ = shift.start_inch(:up, :off)
   shift.run(0, 500)
@@ -421,7 +424,7 @@ test "the lever cancels an inch that's waiting for the gate, and the gate then s
 
 test "an inch that takes the car over 250 mm from the landing leaves the gate locked" {
   (step_mm, is_open) = each((228, true), (245, false))
-  var shift = Shift([dash()])
+  var shift = fixed_shift([dash()])
   park(edit shift, 9, step_mm: step_mm)
   serve(edit shift)
   before = shift.car.step_mm()
@@ -431,8 +434,8 @@ test "an inch that takes the car over 250 mm from the landing leaves the gate lo
 }
 
 test "an inch's stop warms a cold brake by 12 °C in Full house, and by nothing elsewhere" {
-  (is_full_house, celsius) = each((true, 32), (false, 20))
-  var shift = Shift([dash()], is_full_house: is_full_house)
+  (job, celsius) = each((Job.full_house(7), 32), (Job.duty(:breakfast), 20))
+  var shift = Shift.staged(job, [dash()])
   inch(edit shift, each(Way.all))
   expect shift.car.machine.brake_celsius() == celsius
 }
@@ -462,7 +465,7 @@ fn rattles_in(edit shift: Shift, setting: Drive, ms: Int) -> Int {
 type Meddling = nothing | keeping_it_shut | moving_the_lever
 
 test "an inch rattles an open gate as it shuts it, and again only if it reopens it" {
-  var shift = Shift([dash()])
+  var shift = fixed_shift([dash()])
   serve(edit shift)
   expect shift.start_inch(:up, :at(0)) == []
   expect shift.start_inch(:up, :off) == [:rattle] and shift.start_inch(:up, :off) == []

@@ -1,4 +1,4 @@
-import ../rules/rota { Duty }
+import ../rules/rota { Duty, Job }
 
 fn are_apart(a: Point, b: Point) -> Bool {
   (a.x - b.x).abs() >= badge_width or (a.y - b.y).abs() >= badge_height
@@ -73,7 +73,7 @@ test "that goes for a line of any length that's all of one kind" {
 }
 
 test "and for any set of a fixed shift's guests" {
-  list = each(Duty.all).begin().guests
+  list = Job.duty(each(Duty.all)).first_guests()
   for members in 0..1 << list.size {
     var line = List<Guest>()
     for i, guest in list {
@@ -86,7 +86,7 @@ test "and for any set of a fixed shift's guests" {
 }
 
 test "in Checkout all four riders are at full size, and each badge is just over its own head" {
-  spots = line_up(Duty.checkout.begin().guests[..4], car_room)
+  spots = line_up(Job.duty(:checkout).first_guests()[..4], car_room)
   expect spots.map(spot => spot.stand.guest.name) == ["Kenji", "Col. Brandt", "Mrs. Ito", "Otto"]
   for spot in spots {
     top = spot.stand.head_top()

@@ -1,9 +1,9 @@
 // A guest decides by their own tolerance and adds their own weight, so each place that shows those
 // has to show the real ones. No claim can say what a view draws, so these read it back.
 import test_tabs { BrowserTab, css, wait }
-import ../game { GuestList }
 import ../helpers { Chosen, drive_to, end_shift, hold, let_cross, start, start_full_house }
 import ../rules/guests { Guest, Kind, guest }
+import ../staging { GuestList }
 
 with test_tabs
 
