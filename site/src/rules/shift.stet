@@ -12,25 +12,13 @@ import ./rota { Job }
 import ./shaft { Floor }
 import ./tips
 
+part shift/calls, shift/controls, shift/crossings, shift/entries, shift/questions, shift/stairs
+
 // The player is aboard too.
 pub const operator_kg = 64
 
-// One guest is in the doorway at a time, for this long.
-pub const crossing_ms = 1100
-
-// While nobody needs the car, the clock hurries on to the next call.
-const idle_speedup = 20
-
-// In Full house, nobody else rings once this many have taken the stairs.
-pub const stairs_to_stop_calls = 3
-
-const warning_seconds = 15
-
 // Something that can be heard. The rattle is the gate's.
 pub type Cue = bell | coin | rattle | felt(Jolt) | took_stairs(Guest)
-
-// What a guest who wants to cross at this floor makes of the car.
-pub type Verdict = willing | too_high | too_low | no_room
 
 // Full house draws its guests as it goes, and the last on its list has yet to ring.
 pub type Shift {
@@ -90,105 +78,6 @@ spec fn weight_aboard(guest: Guest) -> Int {
   if guest.place == :aboard { guest.body_kg + guest.kind.luggage_kg } else { 0 }
 }
 
-spec fn crossings_made(guest: Guest) -> Int {
-  match guest.place {
-    :expected | :waiting | :took_stairs => 0
-    :aboard => 1
-    :delivered => 2
-  }
-}
-
-spec fn most_so_far(guest: Guest) -> Int {
-  match guest.place {
-    :expected | :waiting | :took_stairs => 0
-    :aboard => guest.kind.generosity
-    :delivered => tips.most_from(guest.kind)
-  }
-}
-
-spec fn adds_up(crossing: Crossing) -> Bool {
-  (kind, loss) = (crossing.guest.kind, crossing.loss())
-  is_boarding = crossing.guest.place == :aboard
-  perfect = if is_boarding { kind.generosity } else { tips.most_from(kind) - kind.generosity }
-  crossing.paid() + loss.step + loss.speed + loss.care == perfect
-}
-
-spec fn is_out_of_patience(guest: Guest, clock_ms: Int) -> Bool {
-  clock_ms - guest.calls_at_ms >= guest.kind.patience * 1000
-}
-
-spec fn stairs_taken(guests: [Guest]) -> Int { guests.count(guest => guest.place == :took_stairs) }
-
-// What the logbook should say of a guest who has just crossed.
-spec fn entry_for(guest: Guest, step_mm: Int, clock_ms: Size) -> Crossing {
-  tip = if guest.place == :aboard {
-    tips.for_boarding(guest, step_mm)
-  } else {
-    tips.for_leaving(guest, step_mm, clock_ms - guest.calls_at_ms)
-  }
-
-  Crossing { guest, step_mm, tip }
-}
-
-// Whether a guest at this place should cross now, if it's their turn.
-spec fn should_cross(guest: Guest, car: Car) -> Bool {
-  is_leaving = guest.place == :aboard and guest.to == car.floor()
-  is_boarding = guest.place == :waiting
-    and guest.from == car.floor()
-    and car.load + guest.body_kg + guest.kind.luggage_kg <= 550
-
-  car.gate == gate_travel_ms
-    and (is_leaving or is_boarding)
-    and car.step_mm().abs() <= guest.kind.tolerance_mm
-}
-
-spec fn is_rider_ready(guests: [Guest], car: Car) -> Bool {
-  any guest in guests { guest.place == :aboard and should_cross(guest, car) }
-}
-
-spec fn is_same_person(before: Guest, after: Guest) -> Bool {
-  after == Guest { ..before, place: after.place, tea: after.tea, sleep: after.sleep }
-}
-
-spec fn are_drawn_from(number: ShiftNumber, guests: [Guest]) -> Bool {
-  every i, guest in guests {
-    last_call_ms = if i == 0 { 0 } else { guests[i - 1].calls_at_ms }
-    is_same_person(bookings.draw(number, i, last_call_ms), guest)
-  }
-}
-
-// A guest keeps their name, tolerance, weight and journey, and nothing gives back their tea or
-// their sleep. They go from expected to waiting to aboard to delivered, and can't skip the ride.
-// Only one who is waiting can take the stairs, and they never return.
-spec fn goes_forward(before: Guest, after: Guest) -> Bool {
-  is_onward = match before.place {
-    // They may ring and walk through an open gate in the same tick.
-    :expected => after.place is :expected | :waiting | :aboard
-    :waiting => after.place is :waiting | :aboard | :took_stairs
-    :aboard => after.place is :aboard | :delivered
-    :delivered | :took_stairs => after.place == before.place
-  }
-
-  is_same_person(before, after)
-    and is_onward
-    and after.tea <= before.tea
-    and after.sleep <= before.sleep
-}
-
-spec fn all_go_forward(before: [Guest], after: [Guest]) -> Bool {
-  after.size >= before.size and every i, guest in before { goes_forward(guest, after[i]) }
-}
-
-// A guest crosses the sill by getting in or by getting out.
-spec fn has_crossed(before: Place, after: Place) -> Bool {
-  before != after and after is :aboard | :delivered
-}
-
-spec fn nobody_crossed(before: [Guest], after: [Guest]) -> Bool {
-  after.size >= before.size
-    and every i, guest in before { not has_crossed(guest.place, after[i].place) }
-}
-
 pub fn Shift.new(job: Job) -> Shift {
   claim result.job == job and not result.is_staged
   claim result.guests == job.first_guests().map(guest => Guest { ..guest, place: :expected })
@@ -208,19 +97,6 @@ pub fn Shift.staged(job: Job, list: [Guest]) -> Shift {
   }
 }
 
-pub fn Shift.count_at(self, place: Place) -> Size { @guests.count(guest => guest.place == place) }
-
-pub fn Shift.have_calls_stopped(self) -> Bool { @count_at(:took_stairs) >= stairs_to_stop_calls }
-
-// Those who have taken the stairs, in the order that they went.
-pub fn Shift.stair_takers(self) -> List<Guest> {
-  claim is_permutation(result, @guests.filter(guest => guest.place == :took_stairs))
-
-  @guests.filter(guest => guest.place == :took_stairs).sorted_by(guest => guest.patience_ends_ms())
-}
-
-fn Shift.is_idle(self) -> Bool { @guests.all(guest => guest.next_stop() is none) }
-
 pub fn Shift.is_over(self) -> Bool {
   // A shift doesn't end by itself with anyone left behind, or still to ring.
   claim result
@@ -235,69 +111,6 @@ pub fn Shift.is_over(self) -> Bool {
   }
 
   @doorway_ms <= 0 and @is_idle() and (@have_calls_stopped() or @count_at(:expected) == 0)
-}
-
-pub fn Shift.riders(self) -> List<Guest> { @guests.filter(guest => guest.place == :aboard) }
-
-pub fn Shift.queue_at(self, floor: Floor) -> List<Guest> {
-  @guests.filter(guest => guest.place == :waiting and guest.from == floor)
-}
-
-// Those who want to get in or out at this floor.
-pub fn Shift.guests_for(self, floor: Floor) -> List<Guest> {
-  @guests.filter(guest => guest.next_stop() == floor)
-}
-
-// How much of a guest's patience is left, in seconds that are rounded up.
-pub fn Shift.seconds_left(self, guest: Guest) -> Int {
-  max(guest.patience_ends_ms() - @clock_ms, 0).ceil_div(1000)
-}
-
-// Whether this guest will take the stairs within 15 seconds, unless they get in.
-pub fn Shift.is_about_to_leave(self, guest: Guest) -> Bool {
-  claim result
-    == (@job is :full_house(_)
-      and guest.place == :waiting
-      and is_out_of_patience(guest, @clock_ms + 15_000))
-
-  @job.is_full_house() and guest.place == :waiting and @seconds_left(guest) <= warning_seconds
-}
-
-// The crossing that's under way, if someone is in the doorway.
-pub fn Shift.crossing(self) -> Crossing? {
-  if @doorway_ms <= 0 { return none }
-  approach = try @book.approaches.last()
-  approach.marks.last()?.crossing
-}
-
-pub fn Shift.verdict_of(self, guest: Guest) -> Verdict { @verdict_at(guest, @car.step_mm()) }
-
-pub fn Shift.verdict_at(self, guest: Guest, step: Int) -> Verdict {
-  // This colors the guest's badge, and tells the player which way to go.
-  spec fits =
-    guest.place != :waiting or @car.load + guest.body_kg + guest.kind.luggage_kg <= rated_kg
-  claim (result == :willing) == (fits and step.abs() <= guest.kind.tolerance_mm)
-  claim (result == :too_high) == (fits and step > guest.kind.tolerance_mm)
-  claim (result == :too_low) == (fits and step < -guest.kind.tolerance_mm)
-
-  if guest.place == :waiting and @car.load + guest.weight_kg() > rated_kg { return :no_room }
-  if guest.accepts(step) { :willing } else if step > 0 { :too_high } else { :too_low }
-}
-
-pub fn Shift.toggle_gate(edit self) -> List<Cue> {
-  claim succeeds == (old @car.wants_gate_open or may_unlock(old @car))
-  claim succeeds == (@car.wants_gate_open != old @car.wants_gate_open)
-
-  if @car.wants_gate_open { @car.shut_gate() } else { @car.open_gate() }
-  [:rattle]
-}
-
-// The gate rattles if the inch has to shut it.
-pub fn Shift.start_inch(edit self, way: Way, pull: Pull) -> List<Cue> {
-  claim takes_press(old @car, @car, way, pull)
-
-  has_started = @car.start_inch(way, pull)
-  if has_started and @car.wants_gate_open { [:rattle] } else { [] }
 }
 
 pub fn Shift.tick(edit self, setting: Drive) -> List<Cue> {
@@ -430,104 +243,4 @@ pub fn Shift.tick(edit self, setting: Drive) -> List<Cue> {
 
   if has_gate_reopened { cues.push(:rattle) }
   cues
-}
-
-// Those aboard feel the jolt, and those whose time has come ring. Returns true if anyone rang.
-fn pass_time(edit guests: List<Guest>, clock_ms: Int, jolt: Jolt?, may_ring: Bool) -> Bool {
-  claim guests.size == old guests.size and all_go_forward(old guests, guests)
-  claim guests.sum(weight_aboard) == (old guests).sum(weight_aboard)
-  claim guests.sum(crossings_made) == (old guests).sum(crossings_made)
-  claim guests.sum(most_so_far) == (old guests).sum(most_so_far)
-  claim nobody_crossed(old guests, guests)
-  claim every i, guest in guests {
-    if guest.place == :took_stairs { guest == (old guests)[i] }
-  }
-
-  claim every i, guest in old guests {
-    if guest.place == :expected {
-      (guests[i].place == :expected) == (clock_ms < guest.calls_at_ms or not may_ring)
-    }
-  }
-
-  var has_rung = false
-  for edit guest in guests {
-    if jolt is some(felt) { guest.feel(felt) }
-    if may_ring and guest.place == :expected and guest.calls_at_ms <= clock_ms {
-      guest.place = :waiting
-      has_rung = true
-    }
-  }
-
-  has_rung
-}
-
-// Those who are still waiting when their patience ends take the stairs. Returns them.
-fn give_up(edit guests: List<Guest>, clock_ms: Int) -> List<Guest> {
-  claim guests.size == old guests.size and every i, guest in old guests {
-    leaves = guest.place == :waiting and is_out_of_patience(guest, clock_ms)
-    guests[i] == if leaves { Guest { ..guest, place: :took_stairs } } else { guest }
-  }
-
-  var gone = List<Guest>()
-  for edit guest in guests {
-    if guest.place == :waiting and guest.patience_ends_ms() <= clock_ms {
-      guest.place = :took_stairs
-      gone.push(guest)
-    }
-  }
-
-  gone
-}
-
-// The guest whose turn it is to cross, if there is one.
-fn Shift.next_to_cross(self) -> Size? {
-  claim (result is none)
-    == (@doorway_ms > 0 or not any guest in @guests { should_cross(guest, @car) })
-  claim if result is some(index) { index < @guests.size and should_cross(@guests[index], @car) }
-  claim if result is some(index) and is_rider_ready(@guests, @car) {
-    @guests[index].place == :aboard
-  }
-
-  if @doorway_ms > 0 or not @car.is_gate_open() { return none }
-  @first_to_cross(@car.step_mm())
-}
-
-// Who would cross first at this floor, given this step. Those who are getting out go first.
-pub fn Shift.first_to_cross(self, step: Int) -> Size? {
-  @first_willing(:aboard, step) else @first_willing(:waiting, step)
-}
-
-fn Shift.first_willing(self, place: Place, step: Int) -> Size? {
-  @guests.find_where(guest => {
-    guest.place == place
-      and guest.next_stop() == @car.floor()
-      and @verdict_at(guest, step) == :willing
-  })
-}
-
-fn Shift.cross(edit self, index: Size) {
-  proved require index < @guests.size and should_cross(@guests[index], @car)
-  proved require @book.approaches.size > 0
-  claim every i, guest in old @guests { i == index or @guests[i] == guest }
-  claim has_crossed((old @guests)[index].place, @guests[index].place)
-  claim @book.crossings()
-    == (old @book).crossings() + [entry_for(@guests[index], @car.step_mm(), @clock_ms)]
-  claim @book.takings() > (old @book).takings()
-  claim @doorway_ms == crossing_ms
-  claim @car.step_mm() == (old @car).step_mm() and @car.floor() == (old @car).floor()
-
-  step_mm = @car.step_mm()
-  edit guest = @guests[index]
-  tip = if guest.place == :waiting {
-    guest.place = :aboard
-    @car.set_load(@car.load + guest.weight_kg())
-    tips.for_boarding(guest, step_mm)
-  } else {
-    guest.place = :delivered
-    @car.set_load(@car.load - guest.weight_kg())
-    tips.for_leaving(guest, step_mm, @clock_ms - guest.calls_at_ms)
-  }
-
-  @book.note(Crossing { guest, step_mm, tip })
-  @doorway_ms = crossing_ms
 }
