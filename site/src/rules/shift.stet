@@ -1,4 +1,7 @@
 // One shift at the lever: the car, the guests who ring for it, and their crossings of the sill.
+//
+// Each part in shift/ has one subject's rules, as spec functions, and then the code that keeps
+// them. The type and `tick` claim those rules by name, and `before` and `after` are a tick apart.
 import ./bookings { ShiftNumber }
 import ./car {
   Car, Jolt, Outcome, gate_travel_ms, carries_out_inch, is_unlocked, keeps_inch, may_unlock,
@@ -34,35 +37,23 @@ pub type Shift {
 }
   // The load is exactly the sum of everyone and everything aboard.
   claim @car.load == operator_kg + @guests.sum(weight_aboard)
-  // The gate never closes on anyone, so the motor is never on while someone is in the doorway.
-  claim @doorway_ms <= 0 or @car.gate == gate_travel_ms
-  // The logbook never misses the gate's opening or shutting.
-  claim @book.has_gate_open() == (@car.gate > 0)
-  // The logbook has one entry for each guest who has got in, and another for each who has got out.
-  claim @book.crossings().size == @guests.sum(crossings_made)
-  // So nobody tips twice: the takings are at most what one perfect ride each would have earned.
-  claim 0 <= @book.takings() <= @guests.sum(most_so_far)
-  // At each crossing, what was earned and what was lost add up to a perfect crossing's tip.
+  // These are in shift/calls.stet.
+  claim no_call_is_overdue(@guests, @clock_ms)
+  claim if @job is :full_house(number) and not @is_staged { are_drawn_from(number, @guests) }
+  claim every method { all_go_forward(old @guests, @guests) }
+  // This is in shift/crossings.stet.
+  claim gate_closes_on_nobody(@car, @doorway_ms)
+  // This is in shift/stairs.stet.
+  claim only_the_impatient_leave(@job, @guests, @clock_ms)
+  // These are in shift/entries.stet.
+  claim follows_gate(@book, @car)
+  claim has_entry_for_each_crossing(@book, @guests)
+  claim nobody_tips_twice(@book, @guests)
   claim every crossing in @book.crossings() { adds_up(crossing) }
-  // Nobody takes the stairs but in Full house, once their patience has ended.
-  claim every guest in @guests {
-    if guest.place == :took_stairs {
-      @job is :full_house(_) and is_out_of_patience(guest, @clock_ms)
-    }
-  }
-  // No call is ever overdue, until the calls stop.
-  claim stairs_taken(@guests) >= 3 or every guest in @guests {
-    if guest.place == :expected { @clock_ms <= guest.calls_at_ms }
-  }
+  // A shift keeps its job, and only in Full house does each stop add 12 °C to the brake.
+  claim every method { @job == old @job and @is_staged == old @is_staged }
   claim @car.machine.stop_heat
     == if @job is :full_house(_) { 12 * hoist.heat_per_degree } else { 0 }
-  // The number alone settles who each guest is and when they call, and the calls never run out.
-  claim if @job is :full_house(number) and not @is_staged {
-    are_drawn_from(number, @guests) and @guests.last()?.place == :expected
-  }
-  claim every method { @job == old @job and @is_staged == old @is_staged }
-  // The guests stay who they are, and only go forward.
-  claim every method { all_go_forward(old @guests, @guests) }
   // Only a tick moves anyone or enters anything, so a method that's added later can't go around
   // the claims of `tick`.
   claim every pub method except [tick] {
@@ -114,121 +105,40 @@ pub fn Shift.is_over(self) -> Bool {
 }
 
 pub fn Shift.tick(edit self, setting: Drive) -> List<Cue> {
-  // The hoist gets the lever's setting or an inch's if the gate is shut, and no power if it isn't.
-  // While the gate is open, even by a crack, the hoist stays where it is.
-  claim @car.drive == power_for(old @car, setting)
-  claim @car.machine == (old @car.machine).after_tick(@car.drive, old @car.load)
-  claim if old @car.gate > 0 or @car.gate > 0 { @car.machine.height == old @car.machine.height }
-
-  // An inch goes on until it has moved the hoist 10 mm, unless the lever or a buffer stops it.
+  // These are in shift/controls.stet, but the inch's is in car.stet.
+  claim powers_hoist(old @car, @car, setting)
+  claim open_gate_holds_hoist(old @car, @car)
+  claim gate_moves_as_asked(old self, self)
   claim carries_out_inch(old @car, @car, setting)
 
-  // Only Full house gains guests, and they have yet to ring.
-  claim @guests.size == old @guests.size
-    or (@job is :full_house(_) and not @is_staged and @guests.size > old @guests.size)
-  claim every i in old @guests.size..@guests.size { @guests[i].place == :expected }
+  // These are in shift/calls.stet.
+  claim clock_keeps_time(old self, self)
+  claim guests_ring_on_time(old self, self)
+  claim only_full_house_gains_guests(old self, self)
 
-  // Nobody ever crosses a step that's beyond their tolerance, through a gate that isn't open, or at
-  // the wrong floor.
-  claim every i, before in old @guests {
-    guest = @guests[i]
-    if has_crossed(before.place, guest.place) {
-      @car.gate == gate_travel_ms
-        and @car.step_mm().abs() <= guest.kind.tolerance_mm
-        and @car.floor() == if guest.place == :aboard { guest.from } else { guest.to }
-    }
-  }
+  // These are in shift/crossings.stet.
+  claim cross_one_at_a_time(old self, self)
+  claim nobody_crosses_unwillingly(old self, self)
+  claim nobody_willing_is_left(self)
+  claim riders_get_out_first(old self, self)
 
-  // Nor is anyone who accepts the step left standing at an empty doorway.
-  claim @doorway_ms > 0 or not any guest in @guests { should_cross(guest, @car) }
+  // These are in shift/stairs.stet.
+  claim nobody_outwaits_patience(self)
+  claim nobody_leaves_who_could_get_in(old self, self)
 
-  // Guests cross one at a time. Each has the doorway for all of 1.1 seconds, and nothing else
-  // holds it.
-  claim every i, before in old @guests {
-    guest = @guests[i]
-    if has_crossed(before.place, guest.place) {
-      old @doorway_ms <= tick_ms and @doorway_ms == 1100 and every j, other in old @guests {
-        j == i or not has_crossed(other.place, @guests[j].place)
-      }
-    }
-  }
+  // These are in shift/entries.stet.
+  claim enters_each_crossing(old self, self)
+  claim keeps_what_was_entered(old @book, @book)
+  claim enters_each_approach(old self, self)
 
-  claim if nobody_crossed(old @guests, @guests) { @doorway_ms == max(old @doorway_ms - tick_ms, 0) }
-
-  // Nobody gets in while a rider is ready to get out.
-  claim if is_rider_ready(old @guests, @car) {
-    every i, guest in old @guests { guest.place == :aboard or @guests[i].place != :aboard }
-  }
-
-  // Each crossing is entered once, with its own guest, step and tip. Nothing else changes the
-  // entries, so the takings never fall.
-  claim every i, before in old @guests {
-    guest = @guests[i]
-    if has_crossed(before.place, guest.place) {
-      @book.crossings() == (old @book).crossings() + [entry_for(guest, @car.step_mm(), @clock_ms)]
-    }
-  }
-
-  claim if nobody_crossed(old @guests, @guests) { @book.crossings() == (old @book).crossings() }
-  claim @book.takings() >= (old @book).takings()
-  claim logbook.keeps_entries(old @book.approaches, @book.approaches)
-
-  // When the gate opens, the latest approach is one to this floor. Nothing else adds an approach.
-  claim if old @car.gate == 0 and @car.gate > 0 {
-    @book.approaches.last()?.floor == @car.floor()
-  } else {
-    @book.approaches.size == old @book.approaches.size
-  }
-
-  // The gate does as it's asked, once the doorway is clear.
-  claim if is_unlocked(old @car) { @car.gate > old @car.gate or @car.gate == gate_travel_ms }
-  claim if not is_unlocked(old @car) and old @doorway_ms <= tick_ms {
-    @car.gate < old @car.gate or @car.gate == 0
-  }
-
-  // The clock never hurries while a guest's tip for speed is running down.
-  claim if any guest in old @guests { guest.place is :waiting | :aboard } {
-    @clock_ms == old @clock_ms + tick_ms
-  }
-
-  // The clock never stands still, and each guest rings as soon as it reaches their time, unless
-  // three have taken the stairs.
-  claim @clock_ms >= old @clock_ms + tick_ms
-  claim every i, guest in old @guests {
-    if guest.place == :expected {
-      (@guests[i].place == :expected)
-        == (@clock_ms < guest.calls_at_ms or stairs_taken(old @guests) >= 3)
-    }
-  }
-
-  // In Full house, nobody is left waiting once their patience has ended.
-  claim every guest in @guests {
-    if guest.place == :waiting and @job is :full_house(_) {
-      not is_out_of_patience(guest, @clock_ms)
-    }
-  }
-
-  // Nobody takes the stairs who could have got in at that instant.
-  claim every i, guest in old @guests {
-    if guest.place == :waiting and @guests[i].place == :took_stairs {
-      @doorway_ms > 0 or not should_cross(guest, @car)
-    }
-  }
-
-  var cues = List<Cue>()
   may_ring = not @have_calls_stopped()
   @clock_ms += if may_ring and @is_idle() { idle_speedup * tick_ms } else { tick_ms }
   @doorway_ms = max(@doorway_ms - tick_ms, 0)
 
-  Outcome { jolt, has_gate_reopened } = @car.tick(setting, @doorway_ms > 0)
-  if jolt is some(felt) { cues.push(:felt(felt)) }
-  if pass_time(edit @guests, @clock_ms, jolt, may_ring) { cues.push(:bell) }
-  if @job is :full_house(number)
-      and not @is_staged
-      and @guests.last() is some(last)
-      and last.place != :expected {
-    @guests.push(bookings.draw(number, @guests.size, last.calls_at_ms))
-  }
+  outcome = @car.tick(setting, @doorway_ms > 0)
+  var cues = noises_of(outcome)
+  if pass_time(edit @guests, @clock_ms, outcome.jolt, may_ring) { cues.push(:bell) }
+  if @job is :full_house(number) and not @is_staged { draw_next(edit @guests, number) }
 
   @book.watch(@car)
   if @next_to_cross() is some(index) {
@@ -241,6 +151,5 @@ pub fn Shift.tick(edit self, setting: Drive) -> List<Cue> {
     for guest in give_up(edit @guests, @clock_ms) { cues.push(:took_stairs(guest)) }
   }
 
-  if has_gate_reopened { cues.push(:rattle) }
   cues
 }

@@ -7,6 +7,59 @@ pub const crossing_ms = 1100
 // What a guest who wants to cross at this floor makes of the car.
 pub type Verdict = willing | too_high | too_low | no_room
 
+// Guests cross one at a time. Each has the doorway for all of 1.1 seconds, and nothing else holds
+// it.
+spec fn cross_one_at_a_time(before: Shift, after: Shift) -> Bool {
+  index = crosser(before.guests, after.guests)
+    else return after.doorway_ms == max(before.doorway_ms - tick_ms, 0)
+
+  before.doorway_ms <= tick_ms and after.doorway_ms == 1100 and every i, other in before.guests {
+    i == index or not has_crossed(other.place, after.guests[i].place)
+  }
+}
+
+// Nobody ever crosses a step that's beyond their tolerance, through a gate that isn't open, or at
+// the wrong floor.
+spec fn nobody_crosses_unwillingly(before: Shift, after: Shift) -> Bool {
+  index = crosser(before.guests, after.guests) else return true
+  guest = after.guests[index]
+  after.car.gate == gate_travel_ms
+    and after.car.step_mm().abs() <= guest.kind.tolerance_mm
+    and after.car.floor() == if guest.place == :aboard { guest.from } else { guest.to }
+}
+
+// Nor is anyone who accepts the step left standing at an empty doorway.
+spec fn nobody_willing_is_left(shift: Shift) -> Bool {
+  shift.doorway_ms > 0 or not any guest in shift.guests { should_cross(guest, shift.car) }
+}
+
+// Nobody gets in while a rider is ready to get out.
+spec fn riders_get_out_first(before: Shift, after: Shift) -> Bool {
+  if is_rider_ready(before.guests, after.car) {
+    after.guests.size >= before.guests.size and every i, guest in before.guests {
+      guest.place == :aboard or after.guests[i].place != :aboard
+    }
+  }
+}
+
+// The gate never closes on anyone, so the motor is never on while someone is in the doorway.
+spec fn gate_closes_on_nobody(car: Car, doorway_ms: Int) -> Bool {
+  doorway_ms <= 0 or car.gate == gate_travel_ms
+}
+
+// The position of the guest who has just crossed, if anyone has. There's never a second.
+spec fn crosser(before: [Guest], after: [Guest]) -> Int? {
+  opaque
+
+  claim if after.size >= before.size { (result is none) == nobody_crossed(before, after) }
+  claim if result is some(i) {
+    0 <= i < min(before.size, after.size) and has_crossed(before[i].place, after[i].place)
+  }
+
+  range_list(0, min(before.size, after.size))
+    .find_where(i => has_crossed(before[i].place, after[i].place))
+}
+
 // A guest crosses the sill by getting in or by getting out.
 spec fn has_crossed(before: Place, after: Place) -> Bool {
   before != after and after is :aboard | :delivered
