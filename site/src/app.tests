@@ -1,9 +1,22 @@
 import test_tabs { css, wait }
 import ./helpers {
-  Switch, drawn_gate_cm, drawn_height_mm, drive_to, end_shift, hold, let_cross, motor, start,
+  Switch, advice_line, drawn_gate_cm, drawn_height_mm, drive_to, end_shift, hold, let_cross, motor,
+  settled_step, start, step,
 }
 
 with test_tabs
+
+test "the README's example earns a first tip, as it's shown there" {
+  tab = start(title: "The gala")
+  wait(100ms)
+  expect tab.texts(css("[data-guest='Big Sal'] .tolerance")) == ["±20 mm"]
+  expect step(tab) == "14 mm low"
+  tab.press("w")
+  expect settled_step(tab) == "4 mm low"
+  tab.press("space")
+  wait(500ms)
+  expect advice_line(tab) == "Big Sal gets in, and tips 34¢."
+}
 
 test "an arrow key drives the car, and letting go stops it" {
   tab = start()
